@@ -1,0 +1,32 @@
+// The candidates take turns on the rock, round and round.
+import ./dog { Dog }
+
+// At the end of each turn the rock is bare for this long, while one dog leaves and the next comes.
+pub const changeover = 400
+
+pub data Parade { dogs: List<Dog>, turn: Int } where dogs.size > 0 and turn > changeover
+
+pub fn Parade.lap(self) -> Int { @turn * @dogs.size }
+
+// How long it is since the dog at this place in the parade last took the rock.
+pub fn Parade.since_turn(self, place: Int, time: Int) -> Int {
+  (time - place * @turn).floor_mod(@lap())
+}
+
+pub fn Parade.standing(self, time: Int) -> Dog? {
+  claim if result is some(dog) { @dogs.has(dog) }
+
+  for place, dog in @dogs {
+    if @since_turn(place, time) < @turn - changeover { return dog }
+  }
+
+  none
+}
+
+test "each dog stands in turn, with a bare rock between them" {
+  parade = Parade { dogs: [:collie, :puppy, :poodle], turn: 2000 }
+  expect [0, 1599, 6000].all(time => parade.standing(time) == Dog.collie)
+  expect [2000, 3599].all(time => parade.standing(time) == Dog.puppy)
+  expect [4000, 11_599].all(time => parade.standing(time) == Dog.poodle)
+  expect [1600, 1999, 5999].all(time => parade.standing(time) is none)
+}
