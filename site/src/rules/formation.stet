@@ -1,0 +1,101 @@
+// Each dog's idea of order: where the sheep stand, and in what order they lift their heads.
+import math { pi, tau }
+import ../vector { Vector, polar, xy }
+import ./dog { Dog }
+import ./ground { flock_radius, ms_per_unit }
+import ./venue { Venue, tempo }
+
+const radius: F64 = F64(flock_radius)
+const golden_angle = 2.399963
+
+// Where each sheep stands under this dog, or under no government at all. Your place is the first.
+pub fn places(dog: Dog?, venue: Venue) -> List<Vector> {
+  // Lanes are a little less than earshot apart, so that a cry can cross between them.
+  lane = F64(venue.earshot) * 0.92
+  count = venue.sheep
+  match dog {
+    none => with_you_near(xy(-230.0, 20.0), cluster(count, radius))
+    some(:collie) => [Vector {}] + rings(count - 1, (radius / lane).ceil())
+    some(:old_dog) => with_you_near(xy(-240.0, -40.0), huddles(count))
+    some(:puppy) => with_you_near(xy(-150.0, 0.0), spiral(count, radius / lane))
+    some(:dachshund) => with_you_near(xy(-radius, 1.0), queues(count, lane))
+    some(:poodle) => with_you_near(xy(-radius, 0.0), flower(count))
+  }
+}
+
+// How long after yours a head at this place comes up, in milliseconds. Heads mostly rise in a wave
+// that's a little slower than sound, which a cry can ride.
+pub fn head_lag(dog: Dog?, venue: Venue, yours: Vector, place: Vector) -> F64 {
+  pace = F64(ms_per_unit)
+  away = place - yours
+  match dog {
+    some(:puppy) => (place.angle() - yours.angle()) / tau * F64(tempo(venue).period)
+    some(:dachshund) => (away.x + away.y.abs() * 0.7) * pace
+    some(:old_dog) | some(:poodle) => away.length() * pace * 1.35
+    else => away.length() * pace * 1.2
+  }
+}
+
+fn with_you_near(spot: Vector, flock: [Vector]) -> List<Vector> {
+  flock.sorted_by(place => (place - spot).length())
+}
+
+// Fills a disk evenly, as a sunflower does with its seeds.
+fn cluster(count: Size, size: F64) -> List<Vector> {
+  List.filled_by(
+    count,
+    i => polar(size * ((F64(i) + 0.5) / F64(count)).sqrt(), F64(i) * golden_angle),
+  )
+}
+
+// Stragglers bridge three of the four gaps. The old dog never got round to the last.
+fn huddles(count: Size) -> List<Vector> {
+  var flock = List.filled_by(3, i => polar(150.0, 0.2 + pi / 4.0 + F64(i) * pi / 2.0))
+  for i in 0..4 {
+    center = polar(188.0, 0.2 + F64(i) * pi / 2.0)
+    for place in cluster((count - flock.size) / (4 - i), 88.0) { flock.push(center + place) }
+  }
+
+  flock
+}
+
+fn rings(count: Size, ring_count: F64) -> List<Vector> {
+  along(
+    count,
+    t => polar(radius * ((t * ring_count).floor() + 1.0) / ring_count, t * ring_count * tau),
+  )
+}
+
+fn spiral(count: Size, turns: F64) -> List<Vector> {
+  along(count, t => polar(25.0 + (radius - 20.0) * t, t * turns * tau))
+}
+
+fn queues(count: Size, lane: F64) -> List<Vector> {
+  rows = (1.85 * radius / lane).floor()
+  along(count, t => {
+    row = (t * rows).floor()
+    y = (row - (rows - 1.0) / 2.0) * lane
+    xy((2.0 * (t * rows - row) - 1.0) * (radius * radius - y * y).sqrt(), y)
+  })
+}
+
+fn flower(count: Size) -> List<Vector> {
+  cluster(3, 42.0) + along(count - 3, t => polar(186.0 + 88.0 * (6.0 * t * tau).cos(), t * tau))
+}
+
+// Spaces sheep evenly along a curve, whose parameter runs from 0 up to 1. Where the curve jumps, as
+// from one ring to the next, the jump adds nothing to its length.
+fn along(count: Size, curve: fn(F64) -> Vector) -> List<Vector> {
+  samples = List.filled_by(2000, i => curve(F64(i) / 2000.0))
+  var lengths: List<F64> = [0.0], total = 0.0
+  for i in 1..samples.size {
+    step = (samples[i] - samples[i - 1]).length()
+    if step < 20.0 { total += step }
+    lengths.push(total)
+  }
+
+  List.filled_by(count, i => {
+    wanted = total * (F64(i) + 0.5) / F64(count)
+    samples[lengths.partition_point(length => length < wanted)]
+  })
+}
