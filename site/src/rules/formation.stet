@@ -24,15 +24,18 @@ pub fn places(dog: Dog?, venue: Venue) -> List<Vector> {
 }
 
 // How long after yours a head at this place comes up, in milliseconds. Heads mostly rise in a wave
-// that's a little slower than sound, which a cry can ride.
+// that's a little faster than sound, so a cry that sets off late falls behind it and dies.
 pub fn head_lag(dog: Dog?, venue: Venue, yours: Vector, place: Vector) -> F64 {
   pace = F64(ms_per_unit)
   away = place - yours
   match dog {
     some(:puppy) => (place.angle() - yours.angle()) / tau * F64(tempo(venue).period)
-    some(:dachshund) => (away.x + away.y.abs() * 0.7) * pace
-    some(:old_dog) | some(:poodle) => away.length() * pace * 1.35
-    else => away.length() * pace * 1.2
+    some(:dachshund) => (away.x + away.y.abs() * 0.5) * pace * 0.75
+    some(:collie) => away.length() * pace * 0.55
+    some(:old_dog) => away.length() * pace * 0.95
+    // The cry has to go round the petals, so this wave waits for it.
+    some(:poodle) => away.length() * pace * 1.2
+    none => away.length() * pace * 0.75
   }
 }
 

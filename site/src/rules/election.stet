@@ -1,0 +1,119 @@
+// An election is a flock in formation, its buildings and a parade, in which every dog can win.
+import random
+import ./bleat { Bleat }
+import ./dog { Dog }
+import ./formation
+import ./parade { Parade }
+import ./venue { Venue, tempo }
+import ./verdict { Verdict, judge }
+import ./voice { Rhythm, Voice }
+
+// A bleat starts on a tick, which is this many milliseconds, so there are few enough to try.
+pub const tick = 20
+
+// A chance is no use unless a person can hit it, so it has to last this many ticks, or 0.4 s.
+pub const grace = 20
+
+const most_drafts = 40
+
+// Even a loyal sheep may lift its head this late.
+const dawdling = 260
+
+pub type Election {
+  pub readonly venue: Venue,
+  pub readonly incumbent: Dog?,
+  pub readonly voices: List<Voice>,
+  pub readonly parade: Parade,
+  pub readonly cues: List<Int>,
+}
+  claim @voices.size > 0 and @cues.size == @parade.dogs.size
+  // Every candidate has a cue: a run of ticks on any of which a single bleat wins it a mandate.
+  claim every cue in @cues { cue >= 0 and (cue + grace) * tick <= cycle(@parade) }
+  claim every i in 0..@cues.size {
+    every n in @cues[i]..@cues[i] + grace {
+      outcome(@voices, @parade, @venue.quota, n) == :mandate(@parade.dogs[i])
+    }
+  }
+
+// After two laps of the parade, the dogs and the heads are all back where they began.
+pub fn cycle(parade: Parade) -> Int { 2 * parade.lap() }
+
+// What a single bleat on tick number `n` would decide.
+pub fn outcome(voices: [Voice], parade: Parade, quota: Int, n: Int) -> Verdict {
+  judge(Bleat(voices, parade, n * tick).votes, quota)
+}
+
+pub fn Election.bleat_at(self, time: Int) -> Bleat { Bleat(@voices, @parade, time / tick * tick) }
+
+// The election that this dog's formation makes at this venue. It's the same every time, so the
+// tests can make every one that there is.
+pub fn Election.new(venue: Venue, incumbent: Dog?) -> Election {
+  claim result.venue == venue and result.incumbent == incumbent
+
+  parade = venue.parade()
+  for seed in 0..most_drafts {
+    voices = draft_flock(venue, incumbent, seed) + venue.buildings()
+    cues = find_cues(voices, parade, venue.quota) else continue
+    return Election { venue, incumbent, voices, parade, cues }
+  }
+
+  panic("no draft gave every dog a chance")
+}
+
+// The formation says where the sheep stand. The seed says how late each one's head is.
+fn draft_flock(venue: Venue, incumbent: Dog?, seed: Int) -> List<Voice> {
+  var rng = random.new(seed)
+  beat = tempo(venue)
+  offset = rng.below(beat.period)
+  places = formation.places(incumbent, venue)
+  var flock = List<Voice>()
+  for i, place in places {
+    lag = formation.head_lag(incumbent, venue, places[0], place).to_int_clamped()
+    is_rebel = rng.below(100) < beat.rebels
+    rises_at = offset + lag + rng.below(if is_rebel { beat.period } else { dawdling })
+    rhythm = Rhythm { period: beat.period, rises_at, up_for: beat.up_for }
+    flock.push(Voice {
+      place: place.to_point(),
+      kind: if i == 0 { :you } else { :sheep(rhythm) },
+      reach: venue.earshot,
+    })
+  }
+
+  flock
+}
+
+// Each dog's cue in the parade's order, or none if some dog hasn't got one.
+fn find_cues(voices: [Voice], parade: Parade, quota: Int) -> List<Int>? {
+  require voices.size > 0
+
+  var cues = List<Int>()
+  for dog in parade.dogs { cues.push(try find_cue(voices, parade, quota, dog)) }
+  cues
+}
+
+// Each run is tried from its far end, since a miss there rules out every run that includes it.
+fn find_cue(voices: [Voice], parade: Parade, quota: Int, dog: Dog) -> Int? {
+  claim if result is some(cue) {
+    cue >= 0
+      and (cue + grace) * tick <= cycle(parade)
+      and every n in cue..cue + grace { outcome(voices, parade, quota, n) == :mandate(dog) }
+  }
+
+  var first = 0, untried = grace
+  while (first + grace) * tick <= cycle(parade) {
+    invariant first >= 0 and 0 <= untried <= grace
+    invariant every n in first + untried..first + grace {
+      outcome(voices, parade, quota, n) == :mandate(dog)
+    }
+
+    if untried == 0 { return first }
+    if outcome(voices, parade, quota, first + untried - 1) == :mandate(dog) {
+      untried -= 1
+    } else {
+      first += untried
+      untried = grace
+    }
+  }
+
+  none
+}

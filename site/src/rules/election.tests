@@ -1,0 +1,34 @@
+import ./bleat { votes_for }
+
+fn wins(election: Election, dog: Dog, time: Int) -> Bool {
+  votes_for(election.bleat_at(time).votes, dog) >= election.venue.quota
+}
+
+test "all 36 elections can be drafted, and are worth playing" {
+  venue = Venue.all[each(0..Venue.all.size)]
+  election = Election(venue, Dog.all.get(each(0..=Dog.all.size)))
+  expect election.voices.count(voice => voice.is_sheep()) == venue.sheep
+  expect election.voices.find_last_where(voice => voice.kind == :you) == 0
+  expect election.parade.dogs.size == venue.dogs
+
+  for i, dog in election.parade.dogs {
+    // A bleat at any time in the 0.4 s after the cue wins.
+    for late in 0..400 by 19 { expect wins(election, dog, election.cues[i] * tick + late) }
+
+    // A bleat at any old time usually doesn't.
+    tries = List.filled_by(cycle(election.parade) / 700, n => n * 700)
+    expect 2 * tries.count(time => wins(election, dog, time)) < tries.size
+  }
+
+  // The buildings are near enough to take part.
+  echoes = election.cues.flat_map(cue => election.bleat_at(cue * tick).cries[venue.sheep..].list())
+  expect venue == :paddock or echoes.any(cry => cry is not none)
+}
+
+test "the heads repeat with the cycle, so nothing jumps when the clock wraps" (venue: Venue) {
+  expect cycle(venue.parade()) % tempo(venue).period == 0
+}
+
+test "a quota is more than half of the flock" (venue: Venue) {
+  expect 2 * venue.quota > venue.sheep
+}
