@@ -27,13 +27,17 @@ pub type Election {
   pub readonly cues: List<Int>,
 }
   claim @voices.size > 0 and @cues.size == @parade.dogs.size
-  // Every candidate has a cue: a run of ticks on any of which a single bleat wins it a mandate.
-  claim every cue in @cues { cue >= 0 and (cue + grace) * tick <= cycle(@parade) }
+  // Every candidate can win, with the right timing.
   claim every i in 0..@cues.size {
-    every n in @cues[i]..@cues[i] + grace {
-      outcome(@voices, @parade, @venue.quota, n) == :mandate(@parade.dogs[i])
-    }
+    is_cue(@voices, @parade, @venue.quota, @parade.dogs[i], @cues[i])
   }
+
+// The cue starts a run of ticks within the cycle, on any of which a single bleat wins a mandate.
+pub spec fn is_cue(voices: [Voice], parade: Parade, quota: Int, dog: Dog, cue: Int) -> Bool {
+  cue >= 0
+    and (cue + grace) * tick <= cycle(parade)
+    and every n in cue..cue + grace { outcome(voices, parade, quota, n) == :mandate(dog) }
+}
 
 // After two laps of the parade, the dogs and the heads are all back where they began.
 pub fn cycle(parade: Parade) -> Int { 2 * parade.lap() }
@@ -93,11 +97,7 @@ fn find_cues(voices: [Voice], parade: Parade, quota: Int) -> List<Int>? {
 
 // Each run is tried from its far end, since a miss there rules out every run that includes it.
 fn find_cue(voices: [Voice], parade: Parade, quota: Int, dog: Dog) -> Int? {
-  claim if result is some(cue) {
-    cue >= 0
-      and (cue + grace) * tick <= cycle(parade)
-      and every n in cue..cue + grace { outcome(voices, parade, quota, n) == :mandate(dog) }
-  }
+  claim if result is some(cue) { is_cue(voices, parade, quota, dog, cue) }
 
   var first = 0, untried = grace
   while (first + grace) * tick <= cycle(parade) {
