@@ -1,0 +1,31 @@
+// The canvas, and the loop that keeps the game and its drawing moving.
+import browser
+import ./drawing/flock { draw_detail, draw_flock }
+import ./drawing/pen { fresh }
+import ./drawing/sheet { Sheet }
+import ./game
+import ./vector { xy }
+
+// A hidden tab gets no frames, so a longer gap than this counts as a pause.
+const longest_frame = 250
+
+pub view Field() {
+  <canvas id="field" role="img" aria-label="The flock" on.mount={await animate(element)}></canvas>
+}
+
+fn animate(canvas: HTMLCanvasElement) {
+  var last_frame = (await Window.next_frame()).round()
+  loop {
+    draw(canvas)
+    now = (await Window.next_frame()).round()
+    game.advance((now - last_frame).to_int_clamped(0, longest_frame))
+    last_frame = now
+  }
+}
+
+fn draw(canvas: HTMLCanvasElement) {
+  sheet = Sheet(xy(F64(canvas.client_width), F64(canvas.client_height)))
+  pen = fresh(canvas, sheet.origin, sheet.scale) else return
+  if not sheet.is_tall { draw_detail(pen, game.poll) }
+  draw_flock(pen, sheet, game.poll)
+}

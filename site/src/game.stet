@@ -1,0 +1,7 @@
+// The state of the game, and all that can change it.
+import ./rules/election { Election }
+import ./rules/poll { Poll }
+
+pub var poll = Poll(Election(:paddock, none))
+
+pub fn advance(elapsed: Size) { @poll.advance(elapsed) }
