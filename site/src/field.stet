@@ -1,7 +1,7 @@
 // The canvas, and the loop that keeps the game and its drawing moving.
 import browser
-import ./drawing/flock { draw_detail, draw_flock }
 import ./drawing/pen { fresh }
+import ./drawing/plan { draw_poll }
 import ./drawing/sheet { Sheet }
 import ./game
 import ./vector { xy }
@@ -26,6 +26,5 @@ fn animate(canvas: HTMLCanvasElement) {
 fn draw(canvas: HTMLCanvasElement) {
   sheet = Sheet(xy(F64(canvas.client_width), F64(canvas.client_height)))
   pen = fresh(canvas, sheet.origin, sheet.scale) else return
-  if not sheet.is_tall { draw_detail(pen, game.poll) }
-  draw_flock(pen, sheet, game.poll)
+  draw_poll(pen, sheet, game.poll, game.backed)
 }

@@ -72,11 +72,7 @@ fn measure_wool(pen: Pen, sheet: Sheet, election: Election) {
 fn point_you_out(pen: Pen, place: Vector, election: Election) {
   pen.ink(0.5, width: 1.0)
   pen.dashed([2.0, 6.0], () => pen.arc(place, F64(election.venue.earshot)))
-  pen.ink(1.0)
-  pen.at(place + xy(-3.0, -18.0) * sheep_scale(election), () => {
-    pen.letter("YOU", xy(0.0, -19.0), size: 15.0, weight: 700)
-    pen.solid("M0 0l-4 -8h8Z", wash: 1.0)
-  })
+  pen.pointer("YOU", place + xy(-5.0, -18.0) * sheep_scale(election))
 }
 
 // An enlarged view of you, in the empty ground between the flock and the rock.

@@ -132,6 +132,15 @@ pub fn Pen.letter(self, text: Str, center: Vector, size: F64 = 12.0, weight: Int
   @context.restore()
 }
 
+// A label over an arrowhead that points down.
+pub fn Pen.pointer(self, label: Str, tip: Vector) {
+  @ink(1.0)
+  @at(tip, () => {
+    @letter(label, xy(0.0, -19.0), size: 14.0, weight: 700)
+    @solid("M0 0l-4 -8h8Z", wash: 1.0)
+  })
+}
+
 // A dimension line, with an arrow and a stop at each end, and its label along the top.
 pub fn Pen.dimension(self, from: Vector, to: Vector, label: Str, size: F64 = 10.0) {
   half = (to - from).length() / 2.0

@@ -1,8 +1,10 @@
 // An election is a flock in formation, its buildings and a parade, in which every dog can win.
 import random
 import ./bleat { Bleat }
+import ./cry { you }
 import ./dog { Dog }
 import ./formation
+import ./ground { rock, travel_time }
 import ./parade { Parade }
 import ./venue { Venue, tempo }
 import ./verdict { Verdict, judge }
@@ -49,6 +51,9 @@ pub fn outcome(voices: [Voice], parade: Parade, quota: Int, n: Int) -> Verdict {
 
 pub fn Election.bleat_at(self, time: Int) -> Bleat { Bleat(@voices, @parade, time / tick * tick) }
 
+// How long your own voice takes to get to the rock.
+pub fn Election.delay(self) -> Int { travel_time(@voices[you].place, rock) }
+
 // The election that this dog's formation makes at this venue. It's the same every time, so the
 // tests can make every one that there is.
 pub fn Election.new(venue: Venue, incumbent: Dog?) -> Election {
@@ -78,7 +83,7 @@ fn draft_flock(venue: Venue, incumbent: Dog?, seed: Int) -> List<Voice> {
     rhythm = Rhythm { period: beat.period, rises_at, up_for: beat.up_for }
     flock.push(Voice {
       place: place.to_point(),
-      kind: if i == 0 { :you } else { :sheep(rhythm) },
+      kind: if i == you { :you } else { :sheep(rhythm) },
       reach: venue.earshot,
     })
   }

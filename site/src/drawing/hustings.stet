@@ -1,0 +1,104 @@
+// The rock, and the track that the candidates walk round. The origin is the top of the rock.
+import math { pi, tau }
+import ../rules/dog { Dog }
+import ../rules/parade { Parade, changeover }
+import ../vector { Vector, polar, xy }
+import ./dogs { draw_dog, height_of }
+import ./pen { Pen }
+
+const track_center = xy(0.0, 172.0)
+const track_size = xy(235.0, 68.0)
+
+// The track leaves the rock, and comes back to it, this many radians from straight behind.
+const gap = 0.5
+
+// A share of the way round, from the left foot of the rock to the right.
+fn on_track(share: F64, outward: F64 = 0.0) -> Vector {
+  ray = polar(1.0, -pi / 2.0 - gap - share * (tau - 2.0 * gap))
+  track_center + xy(ray.x * (track_size.x + outward), ray.y * (track_size.y + outward))
+}
+
+fn walking_time(parade: Parade) -> Int { parade.lap() - parade.turn - changeover }
+
+// How far round the track a dog is, when it's due on the rock after `wait`.
+fn share_when_due_in(parade: Parade, wait: Int) -> F64 {
+  1.0 - F64(wait - changeover) / F64(walking_time(parade))
+}
+
+// `height` runs from 0 on the track to 1 on the rock.
+pub data Step { place: Vector, facing: F64 = -1.0, height: F64 = 0.0, is_standing: Bool = false }
+
+// A dog stands, jumps down, walks the track, and jumps up again.
+pub fn step_of(parade: Parade, place: Int, time: Int) -> Step {
+  since = parade.since_turn(place, time)
+  wait = parade.lap() - since
+  if since < parade.turn - changeover {
+    return Step { place: Vector {}, height: 1.0, is_standing: true }
+  }
+
+  if since < parade.turn { return jump(on_track(0.0), parade.turn - since) }
+  if wait <= changeover { return jump(on_track(1.0), changeover - wait) }
+
+  spot = on_track(share_when_due_in(parade, wait))
+  turn = (spot.y - track_center.y) / 9.0
+  Step { place: spot, facing: turn.abs().clamp(0.4, 1.0).copysign(turn) }
+}
+
+fn jump(foot: Vector, time_from_foot: Int) -> Step {
+  height = F64(time_from_foot) / F64(changeover)
+  Step { place: foot * (1.0 - height) - xy(0.0, 48.0 * (height * pi).sin()), height }
+}
+
+pub fn draw_rock(pen: Pen) {
+  pen.ink(1.0, width: 1.8)
+  pen.solid("M-56 0H52L64 18L60 34L78 52L88 90H-92L-84 58L-68 44L-70 20Z", wash: 0.08)
+  pen.ink(0.55, width: 1.0)
+  pen.sketch("M-68 44l26 -8l12 -22M-42 36l8 20M60 34l-22 6l-10 -18M38 40l8 22l-8 14")
+  pen.sketch("M50 46l12 -4M52 54l16 -5M52 63l22 -7M50 73l27 -9M47 83l32 -10M62 87l19 -6")
+  pen.ink(0.9)
+  pen.letter("THE ROCK", xy(-10.0, 72.0), size: 11.0)
+}
+
+// The track is graduated in seconds to go, for judging the delay.
+pub fn draw_track(pen: Pen, parade: Parade) {
+  pen.ink(0.55, width: 1.0)
+  pen.dashed([7.0, 6.0], () => pen.line(List.filled_by(61, i => on_track(F64(i) / 60.0))))
+  pen.ink(0.85, width: 1.2)
+  for seconds in 1..=5 {
+    share = share_when_due_in(parade, seconds * 1000)
+    pen.line([on_track(share, outward: -5.0), on_track(share, outward: 6.0)])
+    pen.letter("{seconds}s", on_track(share, outward: 21.0), size: 13.0)
+  }
+}
+
+pub fn draw_parade(pen: Pen, parade: Parade, time: Int, backed: Dog) {
+  var steps = List.filled_by(parade.dogs.size, i => (parade.dogs[i], step_of(parade, i, time)))
+  steps.sort_by(((_, step)) => step.place.y)
+  for (dog, step) in steps { draw_candidate(pen, dog, step, time, dog == backed) }
+}
+
+fn draw_candidate(pen: Pen, dog: Dog, step: Step, time: Int, is_backed: Bool) {
+  scale = 0.85 + 0.35 * step.height
+  beat = (F64(time) / (if dog == :puppy { 45.0 } else { 80.0 })).sin()
+  pen.ink(1.0, width: 1.4)
+  pen.at(step.place, scale: scale, facing: step.facing, () => {
+    stride = if step.is_standing { 0.0 } else { beat }
+    draw_dog(pen, dog, is_solid: step.is_standing, stride: stride, wag: beat)
+  })
+
+  if is_backed {
+    pen.pointer("YOUR DOG", step.place - xy(0.0, height_of(dog) * scale))
+  }
+}
+
+test "a dog is drawn on the rock exactly when it would get the vote" (time: u16) {
+  parade = Parade { dogs: [:collie, :puppy, :poodle], turn: 2000 }
+  for i, dog in parade.dogs {
+    expect step_of(parade, i, time).is_standing == (parade.standing(time) == dog)
+  }
+}
+
+test "a dog passes the mark for three seconds, three seconds before it takes the rock" {
+  parade = Parade { dogs: [:collie, :puppy, :poodle], turn: 2000 }
+  expect step_of(parade, 2, 1000).place == on_track(share_when_due_in(parade, 3000))
+}
