@@ -4,6 +4,7 @@ import ../rules/dog { Dog }
 import ../rules/election { Election }
 import ../rules/poll { Poll }
 import ../vector { xy }
+import ./buildings { draw_capitol, draw_echoes }
 import ./flock { draw_detail, draw_flock }
 import ./hustings { draw_parade, draw_rock, draw_track }
 import ./pen { Pen }
@@ -20,7 +21,9 @@ pub fn draw_poll(pen: Pen, sheet: Sheet, poll: Poll, backed: Dog) {
 
 fn draw_site(pen: Pen, sheet: Sheet, poll: Poll) {
   if not sheet.is_tall { draw_detail(pen, poll) }
+  draw_echoes(pen, sheet, poll)
   pen.at(sheet.rock(), scale: sheet.rock_scale(), () => {
+    draw_capitol(pen, poll.election.venue)
     draw_rock(pen)
     draw_track(pen, poll.election.parade)
   })

@@ -1,0 +1,97 @@
+// The parliament that grows up around the rock, and the buildings that echo in the field.
+import math { tau }
+import ../rules/poll { Poll }
+import ../rules/venue { Venue }
+import ../rules/voice { pause }
+import ../vector { Vector, polar, xy }
+import ./pen { Pen, ease }
+import ./sheet { Sheet }
+
+// Each venue adds a part. Those still to come are dashed, as proposed work is. The origin is the
+// top of the rock.
+pub fn draw_capitol(pen: Pen, venue: Venue) {
+  for stage in Venue.all {
+    if Int(stage) <= Int(venue) {
+      pen.ink(0.8, width: 1.2)
+      pen.sketch(outline(stage) + trim(stage))
+    } else {
+      pen.ink(0.25, width: 1.0)
+      pen.dashed([4.0, 6.0], () => pen.sketch(outline(stage)))
+    }
+  }
+
+  pen.ink(0.7, width: 0.8)
+  pen.sketch("M72 -246l36 -20h20")
+  pen.letter(
+    if venue == :parliament { "DOME, AS BUILT" } else { "DOME, PROPOSED" },
+    xy(192.0, -266.0),
+  )
+}
+
+fn outline(stage: Venue) -> Text {
+  match stage {
+    :paddock => "M-270 90H270M-262 66H-196M-262 78H-196M196 66H262M196 78H262"
+    :farmyard => column(-104) + column(104) + "M-122 -112h244v-10h-244Z"
+    :parish => "M-126 -122L0 -172L126 -122"
+    :county => [-172, -138, 138, 172].map(x => column(x)).join("")
+      + "M-122 -112h-66v-10h66M122 -112h66v-10h-66"
+    :senate => "M-180 -122v-20H-76M180 -122v-20H76M-92 -142v-52M92 -142v-52M-99 -194h198v-8h-198Z"
+    :parliament => "M-90 -202A90 76 0 0 1 90 -202M-11 -278v-14h22v14M-14 -292Q0 -306 14 -292Z"
+  }
+}
+
+fn trim(stage: Venue) -> Text {
+  match stage {
+    :paddock => [-256, -229, -202, 202, 229, 256].map(x => "M{x - 2} 90v-31l2 -4l2 4v31").join("")
+    :farmyard => fluting(-104) + fluting(104)
+    :parish => "M-92 -128L0 -164L92 -128ZM8 -143a8 8 0 1 1 0 -.1M0 -148v5h4"
+    :county => [-172, -138, 138, 172].map(x => fluting(x)).join("")
+    :senate => [-78, -56, -34, 26, 48, 70].map(x => "M{x} -169v-13a4 4 0 0 1 8 0v13Z").join("")
+    :parliament =>
+      [24, 50, 73].map(x => "M{-x} -202A{x} 76 0 0 1 {x} -202").join("") + "M0 -202v-76M0 -299v-9"
+  }
+}
+
+fn column(x: Int) -> Text {
+  "M{x - 11} 90v-7h22v7M{x - 8} 83l1 -188M{x + 8} 83l-1 -188M{x - 11} -112v7h22v-7"
+}
+
+fn fluting(x: Int) -> Text { "M{x - 2} 76v-174M{x + 2} 76v-174" }
+
+pub fn draw_echoes(pen: Pen, sheet: Sheet, poll: Poll) {
+  for i, building in poll.election.voices {
+    match building.kind {
+      :barn => pen.at(sheet.place(building.place), () => draw_barn(pen, ringing(poll, i)))
+      :dome => draw_dome_plan(pen, F64(building.reach), ringing(poll, i))
+      else => continue
+    }
+  }
+}
+
+// Rises to 1 while a building holds a cry, and dies away once it has thrown it back.
+fn ringing(poll: Poll, i: Int) -> F64 {
+  bleat = poll.flight else return 0.0
+  cry = bleat.cries[i] else return 0.0
+  (age, held) = (F64(poll.clock - cry.heard_at), F64(pause(poll.election.voices[i].kind)))
+  ease(age, 0.0, held) - ease(age, held, held + 700.0)
+}
+
+fn draw_barn(pen: Pen, glow: F64) {
+  pen.ink(0.85, width: 1.3)
+  pen.solid("M-32 24V-8L-22 -28L0 -39L22 -28L32 -8V24Z", wash: 0.06 + 0.6 * glow)
+  pen.sketch("M-37 -6L-25 -31L0 -44L25 -31L37 -6M-42 24H42M-5 -26h10v10h-10Z")
+  pen.sketch("M-15 24V-4H15V24L-15 -4M-15 24L15 -4")
+  pen.letter(if glow > 0.3 { "(baa)" } else { "ECHO BARN" }, xy(0.0, 36.0), size: 10.0)
+}
+
+// The dome also roofs the flock. What's overhead is shown on a plan by dashed lines.
+fn draw_dome_plan(pen: Pen, radius: F64, glow: F64) {
+  pen.ink(0.25 + 0.65 * glow, width: 1.0 + glow)
+  pen.dashed([9.0, 7.0], () => {
+    for ring in [26.0, radius, radius + 8.0] { pen.arc(Vector {}, ring) }
+    for rib in 0..16 {
+      angle = F64(rib) * tau / 16.0
+      pen.line([polar(26.0, angle), polar(radius, angle)])
+    }
+  })
+}
