@@ -58,10 +58,12 @@ h1, h2 {
 
 h1 { white-space: nowrap }
 
+.stage { position: relative; flex: 1 1 0; overflow: hidden }
+
 #field {
-  flex: 1 1 0;
+  position: absolute;
   width: 100%;
-  min-height: 0;
+  height: 100%;
   cursor: pointer;
   touch-action: manipulation;
   -webkit-tap-highlight-color: transparent;
@@ -73,4 +75,16 @@ h1 { white-space: nowrap }
     linear-gradient(var(--minor)) center / 20px 20px,
     linear-gradient(90deg, var(--minor)) center / 20px 20px,
     radial-gradient(transparent 65%, rgb(4 22 66 / 0.3));
+}
+
+.clerk {
+  display: grid;
+  place-content: center;
+  height: 2.6rem;
+  margin: 0;
+  padding: 0 1rem;
+  border-top: 1px solid var(--rule);
+  font-size: 0.9rem;
+  line-height: 1.25;
+  text-align: center;
 }

@@ -1,9 +1,34 @@
 // The Baas Have It: time one bleat, so that it swells through the flock and elects your sheepdog.
+import widgets/shortcuts { Command }
+import ./ballot { Ballot }
+import ./clerk
 import ./field { Field }
+import ./game
+import ./rules/dog { Dog }
+
+type Key = bleat | back(Dog)
+
+live commands = [Command { id: Key.bleat, label: "Bleat", keys: "space" }]
+  + game.poll.election.parade.dogs.map(dog => {
+    Command { id: Key.back(dog), label: "Back the {dog.title}", keys: "{Int(dog) + 1}" }
+  })
+
+var listener = shortcuts.Listener()
+
+fn press(event: KeyEvent) {
+  match @listener.press(event, @commands) {
+    // A key that's held down mustn't spend one breath after another.
+    some(:bleat) if not event.repeat => game.bleat()
+    some(:back(dog)) => game.back(dog)
+    else => return
+  }
+}
 
 view Page() {
-  <main class="dark">
+  <main class="dark" on.keydown={press(event)}>
     <header><h1>"The Baas Have It"</h1></header>
     <Field/>
+    <p class="clerk" role="status">{clerk.commentary(game.poll, game.backed)}</p>
+    <Ballot/>
   </main>
 }

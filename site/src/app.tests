@@ -1,9 +1,69 @@
-import test_tabs { css, open_tab }
+import test_tabs { css, wait }
+import ./playing { breaths_left, clerk_says, open_game, tallies }
 
 with test_tabs
 
-test "the page opens on the paddock" {
-  tab = open_tab("/")
-  expect tab.texts(css("h1")) == ["The Baas Have It"]
-  expect tab.is_visible(css("#field"))
+// In the first election you're 921 units from the rock, which is 3,684 ms. The collie stands there
+// from 0 to 2.6 s, the old dog from 3 to 5.6 s and the puppy from 6 to 8.6 s, and so on every 9 s.
+// Your neighbors look up at about 2.6 s for 1.8 s, and so on every 3.6 s.
+
+test "the page opens on the paddock, and says what to do" {
+  tab = open_game()
+  expect tab.name_of(css("#field"))
+    == "The Paddock: 26 sheep in no particular order. The rock is 3.7s away."
+  expect clerk_says(tab).starts_with("Win the Collie 14 votes.")
+  expect tallies(tab) == ["0/14", "0/14", "0/14"]
+  expect breaths_left(tab) == "3 breaths"
+}
+
+test "a bleat among grazers is one vote, for the dog that's there when it arrives" {
+  tab = open_game()
+  wait(1200ms)
+  tab.click("Bleat")
+  wait(3400ms)
+  expect tallies(tab) == ["0/14", "0/14", "0/14"]
+  wait(1s)
+  expect tallies(tab) == ["0/14", "1/14", "0/14"]
+  expect tab.attribute(css("progress[aria-label$='Old Dog']"), "value") == "1"
+  expect clerk_says(tab)
+    == "Nobody seconded you: your neighbors were grazing. The Collie needs 14 more."
+  expect breaths_left(tab) == "2 breaths" and tab.count(css("#breaths .spent")) == 1
+}
+
+test "pressing again, or holding the key, spends only one breath" {
+  tab = open_game()
+  wait(1200ms)
+  tab.key_down("space")
+  tab.click(css("#field"))
+  wait(5s)
+  tab.key_repeat("space")
+  tab.key_up("space")
+  expect breaths_left(tab) == "2 breaths"
+  tab.click(css("#field"))
+  expect breaths_left(tab) == "1 breath"
+}
+
+test "you can change dogs until your first bleat" {
+  tab = open_game()
+  tab.press("2")
+  expect tab.is_checked("Back the Old Dog")
+  tab.click("Back the Puppy")
+  expect clerk_says(tab).starts_with("Win the Puppy 14 votes.")
+  tab.press("space")
+  expect breaths_left(tab) == "2 breaths"
+  tab.press("1")
+  expect tab.is_checked("Back the Puppy") and tab.is_disabled("Back the Collie")
+}
+
+test "a hidden tab pauses the bleat in the air" {
+  tab = open_game()
+  wait(1200ms)
+  tab.press("space")
+  tab.hide()
+  wait(1m)
+  tab.show()
+  wait(1s)
+  expect clerk_says(tab) == "The question is put…"
+  wait(4s)
+  expect tallies(tab) == ["0/14", "1/14", "0/14"]
 }

@@ -1,5 +1,6 @@
 // The canvas, and the loop that keeps the game and its drawing moving.
 import browser
+import ./clerk
 import ./drawing/pen { fresh }
 import ./drawing/plan { draw_poll }
 import ./drawing/sheet { Sheet }
@@ -10,7 +11,14 @@ import ./vector { xy }
 const longest_frame = 250
 
 pub view Field() {
-  <canvas id="field" role="img" aria-label="The flock" on.mount={await animate(element)}></canvas>
+  <div class="stage" role="presentation" on.click={game.bleat()}>
+    <canvas
+      id="field"
+      role="img"
+      aria-label={clerk.describe(game.poll.election)}
+      on.mount={await animate(element)}
+    ></canvas>
+  </div>
 }
 
 fn animate(canvas: HTMLCanvasElement) {

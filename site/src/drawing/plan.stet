@@ -4,6 +4,7 @@ import ../rules/dog { Dog }
 import ../rules/election { Election }
 import ../rules/poll { Poll }
 import ../vector { xy }
+import ./arcs { draw_construction, draw_sound }
 import ./buildings { draw_capitol, draw_echoes }
 import ./flock { draw_detail, draw_flock }
 import ./hustings { draw_parade, draw_rock, draw_track }
@@ -13,10 +14,13 @@ import ./sheet { Sheet }
 pub fn draw_poll(pen: Pen, sheet: Sheet, poll: Poll, backed: Dog) {
   draw_site(pen, sheet, poll)
   draw_delay(pen, sheet, poll.election)
+  draw_construction(pen, sheet, poll)
   draw_flock(pen, sheet, poll)
   pen.at(sheet.rock(), scale: sheet.rock_scale(), () => {
     draw_parade(pen, poll.election.parade, poll.clock, backed)
   })
+
+  draw_sound(pen, sheet, poll)
 }
 
 fn draw_site(pen: Pen, sheet: Sheet, poll: Poll) {
@@ -45,6 +49,5 @@ fn draw_delay(pen: Pen, sheet: Sheet, election: Election) {
   })
 
   pen.ink(0.9, width: 0.9)
-  seconds = F64(election.delay()) / 1000.0
-  pen.dimension(from, to, "{seconds.to_fixed(1)}s AS THE BAA FLIES", size: 14.0)
+  pen.dimension(from, to, "{election.delay_in_seconds()} AS THE BAA FLIES", size: 14.0)
 }

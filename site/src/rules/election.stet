@@ -54,6 +54,8 @@ pub fn Election.bleat_at(self, time: Int) -> Bleat { Bleat(@voices, @parade, tim
 // How long your own voice takes to get to the rock.
 pub fn Election.delay(self) -> Int { travel_time(@voices[you].place, rock) }
 
+pub fn Election.delay_in_seconds(self) -> Text { "{(F64(@delay()) / 1000.0).to_fixed(1)}s" }
+
 // The election that this dog's formation makes at this venue. It's the same every time, so the
 // tests can make every one that there is.
 pub fn Election.new(venue: Venue, incumbent: Dog?) -> Election {

@@ -1,0 +1,76 @@
+// The strip along the bottom of the sheet: the candidates, their votes, and the one button.
+import browser
+import ./drawing/dogs { draw_dog }
+import ./drawing/pen { fresh }
+import ./game
+import ./rules/bleat { votes_for }
+import ./rules/dog { Dog }
+import ./rules/poll { breaths }
+import ./vector { xy }
+
+pub view Ballot() {
+  <footer>
+    <div class="candidates" role="radiogroup" aria-label="The dog that you back">
+      for dog in game.poll.election.parade.dogs { <Candidate dog={dog}/> }
+    </div>
+    <BleatButton/>
+  </footer>
+}
+
+view Candidate(dog: Dog) {
+  live votes = votes_for(game.votes, dog)
+  live quota = game.poll.election.venue.quota
+  live is_backed = game.backed == dog
+
+  <label class="candidate">
+    <input
+      type="radio"
+      name="backed"
+      aria-label="Back the {dog.title}"
+      checked={@is_backed}
+      disabled={not game.can_choose}
+      on.change={game.back(dog)}
+    />
+    <canvas aria-hidden="true" on.mount={show_portrait(element, dog)}></canvas>
+    <strong>{dog.title}</strong>
+    <span class="pledge">
+      if @is_backed { "★ Your dog" } else if game.can_choose { "☆ Back" }
+    </span>
+    <q>{dog.platform}</q>
+    <span class="tally">
+      <progress aria-label="Votes for the {dog.title}" value={@votes} max={@quota}></progress>
+      "{@votes}/{@quota}"
+    </span>
+  </label>
+}
+
+// A portrait is drawn 120 units wide, with the dog's feet 78 down.
+fn show_portrait(canvas: HTMLCanvasElement, dog: Dog) {
+  ResizeObserver(_ => {
+    scale = F64(max(1, canvas.client_width)) / 120.0
+    pen = fresh(canvas, xy(60.0, 78.0) * scale, scale) else return
+    pen.ink(1.0, width: 1.9)
+    draw_dog(pen, dog)
+  }).observe(canvas)
+}
+
+// While it can't be used it's only marked as disabled, so that it keeps the focus.
+view BleatButton() {
+  live left = breaths - game.poll.breaths_spent()
+
+  <button
+    id="bleat"
+    class="plain"
+    aria-label="Bleat"
+    aria-describedby="breaths"
+    aria-disabled={not game.can_bleat}
+    on.click={game.bleat()}
+  >
+    <strong>"Bleat"</strong>
+    <span id="breaths">
+      for n in 0..breaths { <i class.spent={n >= @left}></i> }
+      {@left.with_noun("breath")}
+    </span>
+    <small>"or Space, or tap the field"</small>
+  </button>
+}

@@ -1,0 +1,44 @@
+// What the clerk of the election says about it.
+import ./rules/bleat { Bleat, votes_for }
+import ./rules/dog { Dog }
+import ./rules/election { Election }
+import ./rules/poll { Poll }
+import ./rules/venue { Venue }
+
+// The drawing, in words.
+pub fn describe(election: Election) -> Text {
+  order = election.incumbent?.order else "no particular order"
+  "The {election.venue.title}: {election.venue.sheep} sheep in {order}."
+    + " The rock is {election.delay_in_seconds()} away."
+}
+
+pub fn commentary(poll: Poll, backed: Dog) -> Text {
+  if poll.flight is not none { return "The question is put…" }
+  last = poll.counted.last() else return briefing(poll.election.venue, backed)
+  venue = poll.election.venue
+  needed = venue.quota - votes_for(poll.votes(), backed)
+  "{review(last, venue, backed)} The {backed.title} needs {max(1, needed)} more."
+}
+
+fn briefing(venue: Venue, backed: Dog) -> Text {
+  lesson = match venue {
+    :paddock =>
+      "Bleat as your neighbors look up. Votes go to whoever is on the rock when the sound arrives."
+    :farmyard => "A barn has no vote, but it throws a cry back, a long way and a moment late."
+    :parish => "Some sheep now graze out of step, on principle. Bleat early in the wave."
+    :county =>
+      "Match the delay on the drawing to the seconds on the track. Later votes trail yours."
+    :senate => "The senators look up only briefly, and the dogs don't linger."
+    :parliament => "A cry that gets to the middle comes back off the dome to everyone, 1.5s later."
+  }
+
+  "Win the {backed.title} {venue.quota} votes. {lesson}"
+}
+
+// Says what went wrong with a bleat that didn't settle the election.
+fn review(bleat: Bleat, venue: Venue, backed: Dog) -> Text {
+  (cast, won) = (bleat.votes.size, votes_for(bleat.votes, backed))
+  if cast == 1 { return "Nobody seconded you: your neighbors were grazing." }
+  if cast < venue.quota { return "The cry died in the grass after {cast} sheep." }
+  "{cast} sheep cried, but {if won == 0 { "none" } else { "only {won}" }} found your dog on the rock."
+}

@@ -1,0 +1,20 @@
+// Helpers for the page tests.
+import test_tabs { BrowserTab, css, open_blank_tab, wait }
+import ./rules/dog { Dog }
+import ./rules/election { Election, grace, tick }
+
+pub fn open_game() -> BrowserTab {
+  tab = open_blank_tab()
+  tab.visit("/")
+  tab.set_frame_rate(10)
+  tab
+}
+
+// The middle of a dog's chance, counted from the opening of the polls.
+pub fn cue_for(election: Election, dog: Dog) -> Duration {
+  Duration.from_ms((election.cues[Int(dog)] + grace / 2) * tick + 50)
+}
+
+pub fn clerk_says(tab: BrowserTab) -> Text { tab.texts(css(".clerk")).join("") }
+pub fn tallies(tab: BrowserTab) -> List<Text> { tab.texts(css(".tally")) }
+pub fn breaths_left(tab: BrowserTab) -> Text { tab.texts(css("#breaths")).join("") }
