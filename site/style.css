@@ -88,3 +88,23 @@ h1 { white-space: nowrap }
   line-height: 1.25;
   text-align: center;
 }
+
+.ladder {
+  display: flex;
+  flex: 1;
+  justify-content: center;
+  gap: 1.1rem;
+  margin: 0;
+  padding: 0;
+  list-style: none;
+  color: var(--muted-foreground);
+  font-size: 0.72rem;
+  text-transform: uppercase;
+  white-space: nowrap;
+}
+
+.ladder li { display: flex; align-items: center; gap: 0.45rem; margin: 0 }
+.ladder li::before { content: ""; width: 0.55rem; height: 0.55rem; border: 1px solid; rotate: 45deg }
+.ladder .carried::before { background: #fff }
+.ladder [aria-current="true"] { color: #fff; font-weight: 700 }
+.ladder [aria-current="true"] span { border-bottom: 2px solid }

@@ -1,10 +1,10 @@
 // The Baas Have It: time one bleat, so that it swells through the flock and elects your sheepdog.
 import widgets/shortcuts { Command }
 import ./ballot { Ballot }
-import ./clerk
 import ./field { Field }
 import ./game
 import ./rules/dog { Dog }
+import ./rules/venue { Venue }
 
 type Key = bleat | back(Dog)
 
@@ -26,9 +26,25 @@ fn press(event: KeyEvent) {
 
 view Page() {
   <main class="dark" on.keydown={press(event)}>
-    <header><h1>"The Baas Have It"</h1></header>
+    <header>
+      <h1>"The Baas Have It"</h1>
+      <Ladder/>
+    </header>
     <Field/>
-    <p class="clerk" role="status">{clerk.commentary(game.poll, game.backed)}</p>
+    <p class="clerk" role="status">{game.commentary}</p>
     <Ballot/>
   </main>
+}
+
+view Ladder() {
+  <ol class="ladder" aria-label="The rise to parliament">
+    for venue in Venue.all {
+      <li
+        class.carried={Int(venue) < game.career.mandates.size}
+        aria-current={venue == game.poll.election.venue}
+      >
+        <span>{venue.title}</span>
+      </li>
+    }
+  </ol>
 }

@@ -1,5 +1,5 @@
 import test_tabs { css, wait }
-import ./playing { breaths_left, clerk_says, open_game, tallies }
+import ./playing { breaths_left, clerk_says, field, hear, open_game, tallies }
 
 with test_tabs
 
@@ -66,4 +66,58 @@ test "a hidden tab pauses the bleat in the air" {
   expect clerk_says(tab) == "The question is put…"
   wait(4s)
   expect tallies(tab) == ["0/14", "1/14", "0/14"]
+}
+
+test "one good bleat elects your dog, who herds the next venue into its formation" {
+  tab = open_game()
+  wait(6400ms)
+  tab.press("space")
+  hear(tab, "The baas have it! Your Collie has a mandate, with 26 votes.")
+  expect tallies(tab) == ["26/14", "0/14", "0/14"]
+  tab.press("space")
+  hear(tab, "The Collie takes office, and herds the Farmyard into concentric rings.")
+  tab.press("space")
+  hear(tab, "Win the Old Dog 20 votes.")
+  expect field(tab) == "The Farmyard: 36 sheep in concentric rings. The rock is 2.8s away."
+  expect tallies(tab) == ["0/20", "0/20", "0/20"] and breaths_left(tab) == "3 breaths"
+  expect tab.texts(css(".ladder .carried")) == ["Paddock"]
+  expect tab.texts(css(".ladder [aria-current=true]")) == ["Farmyard"]
+}
+
+test "the wrong dog still takes office, and you try again in its formation" {
+  tab = open_game()
+  wait(2900ms)
+  tab.press("space")
+  hear(tab, "You've elected the Puppy, with 26 votes.")
+  hear(tab, "Win the Collie 14 votes.")
+  expect field(tab).starts_with("The Paddock: 26 sheep in a spiral catastrophe.")
+  expect tab.count(css(".ladder .carried")) == 0
+}
+
+test "votes add up over your breaths, and the last one leaves a caretaker" {
+  tab = open_game()
+
+  // Nobody is listening at 1.2, 8.8 or 15.8 s. Your vote finds the old dog twice, then the collie.
+  for pause in [1200ms, 7600ms, 7s] {
+    wait(pause)
+    tab.press("space")
+  }
+
+  hear(tab, "The Old Dog scrapes in with 2 votes.")
+  expect tallies(tab) == ["1/14", "2/14", "0/14"] and breaths_left(tab) == "0 breaths"
+  hear(tab, "Win the Collie 14 votes.")
+  expect field(tab).starts_with("The Paddock: 26 sheep in huddles, with gaps.")
+}
+
+test "a tie is held again, with fresh breaths" {
+  tab = open_game()
+  for pause in [1200ms, 10800ms, 21800ms] {
+    wait(pause)
+    tab.press("space")
+  }
+
+  hear(tab, "Nobody came first")
+  expect tallies(tab) == ["1/14", "1/14", "1/14"]
+  hear(tab, "Win the Collie 14 votes.")
+  expect field(tab).contains("no particular order") and breaths_left(tab) == "3 breaths"
 }

@@ -4,6 +4,40 @@ import ./rules/dog { Dog }
 import ./rules/election { Election }
 import ./rules/poll { Poll }
 import ./rules/venue { Venue }
+import ./rules/verdict { Verdict }
+
+// The first two go on the stamp.
+pub data Declaration { heading: Text, small_print: Text, speech: Text }
+
+pub fn declare(verdict: Verdict, poll: Poll, backed: Dog) -> Declaration {
+  winner = verdict.winner() else return Declaration {
+    heading: "A hung flock",
+    small_print: "Revise and resubmit",
+    speech: "Nobody came first, so the election will be held again.",
+  }
+
+  votes = votes_for(poll.votes(), winner).with_noun("vote")
+  (heading, speech) = if verdict is :caretaker(_) {
+    (
+      "Caretaker only",
+      "The {winner.title} scrapes in with {votes}. That's no mandate, so the flock doesn't rise.",
+    )
+  } else if winner == backed {
+    ("The baas have it", "The baas have it! Your {winner.title} has a mandate, with {votes}.")
+  } else {
+    (
+      "Wrong dog",
+      "You've elected the {winner.title}, with {votes}. The flock only rises for the dog you back.",
+    )
+  }
+
+  Declaration { heading, small_print: "{winner.title} elected · {votes}", speech }
+}
+
+pub fn inaugurate(election: Election) -> Text {
+  dog = election.incumbent else return ""
+  "The {dog.title} takes office, and herds the {election.venue.title} into {dog.order}."
+}
 
 // The drawing, in words.
 pub fn describe(election: Election) -> Text {

@@ -2,7 +2,7 @@
 import browser
 import ./clerk
 import ./drawing/pen { fresh }
-import ./drawing/plan { draw_poll }
+import ./drawing/plan { draw_herding, draw_poll, draw_stamp }
 import ./drawing/sheet { Sheet }
 import ./game
 import ./vector { xy }
@@ -34,5 +34,15 @@ fn animate(canvas: HTMLCanvasElement) {
 fn draw(canvas: HTMLCanvasElement) {
   sheet = Sheet(xy(F64(canvas.client_width), F64(canvas.client_height)))
   pen = fresh(canvas, sheet.origin, sheet.scale) else return
-  draw_poll(pen, sheet, game.poll, game.backed)
+  match game.phase {
+    :polling => draw_poll(pen, sheet, game.poll, game.backed)
+    :declaring(result) => {
+      draw_poll(pen, sheet, game.poll, game.backed)
+      draw_stamp(pen, result.heading, result.small_print, game.phase_age)
+    }
+    :herding(before) => {
+      progress = F64(game.phase_age) / F64(game.herding_time)
+      draw_herding(pen, sheet, game.poll, game.backed, before, progress)
+    }
+  }
 }

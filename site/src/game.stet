@@ -1,21 +1,68 @@
 // The state of the game, and all that can change it.
+import ./clerk { Declaration }
+import ./rules/career { Career }
 import ./rules/dog { Dog }
 import ./rules/election { Election }
 import ./rules/poll { Poll }
+import ./rules/verdict { Verdict }
 
-pub var poll = Poll(Election(:paddock, none))
-pub var backed = Dog.collie
+pub const declaring_time = 3000
+pub const herding_time = 5000
+
+// During the herding, `poll` is already the next one, and the phase keeps the election before it.
+pub type Phase = polling | declaring(Declaration) | herding(Election)
+
+pub var career = Career {}
+pub var poll = next_poll(@career)
+pub var backed = @career.favorite()
+pub var phase = Phase.polling
+pub var phase_age = 0
 
 pub live votes = @poll.votes()
-pub live can_bleat = @poll.can_bleat()
+pub live can_bleat = @phase is :polling and @poll.can_bleat()
 
 // Your first bleat commits you, or you could simply back whoever was winning.
 pub live can_choose = @poll.breaths_spent() == 0
 
-pub fn bleat() { @poll.bleat() }
+pub live commentary = match @phase {
+  :polling => clerk.commentary(@poll, @backed)
+  :declaring(declaration) => declaration.speech
+  :herding(_) => clerk.inaugurate(@poll.election)
+}
+
+pub fn bleat() {
+  if @can_bleat { @poll.bleat() }
+}
 
 pub fn back(dog: Dog) {
   if @can_choose { @backed = dog }
 }
 
-pub fn advance(elapsed: Size) { @poll.advance(elapsed) }
+pub fn advance(elapsed: Size) {
+  @poll.advance(elapsed)
+  @phase_age += elapsed
+  match @phase {
+    :polling => if @poll.verdict() is some(verdict) { declare(verdict) }
+    :declaring(_) => if @phase_age >= declaring_time { hand_over() }
+    :herding(_) => if @phase_age >= herding_time { enter(:polling) }
+  }
+}
+
+fn declare(verdict: Verdict) {
+  // Parliament goes on sitting once the career is complete, but only for fun.
+  if not @career.is_complete() { @career.record(verdict, @backed, @poll.breaths_spent()) }
+  enter(:declaring(clerk.declare(verdict, @poll, @backed)))
+}
+
+fn hand_over() {
+  closed = replace(edit @poll, next_poll(@career))
+  if closed.verdict() == Verdict.mandate(@backed) { @backed = @career.favorite() }
+  enter(if closed.verdict() == Verdict.hung { :polling } else { :herding(closed.election) })
+}
+
+fn enter(phase: Phase) {
+  @phase = phase
+  @phase_age = 0
+}
+
+fn next_poll(so_far: Career) -> Poll { Poll(Election(so_far.venue(), so_far.incumbent)) }

@@ -18,3 +18,14 @@ pub fn cue_for(election: Election, dog: Dog) -> Duration {
 pub fn clerk_says(tab: BrowserTab) -> Text { tab.texts(css(".clerk")).join("") }
 pub fn tallies(tab: BrowserTab) -> List<Text> { tab.texts(css(".tally")) }
 pub fn breaths_left(tab: BrowserTab) -> Text { tab.texts(css("#breaths")).join("") }
+pub fn field(tab: BrowserTab) -> Text { tab.name_of(css("#field")) }
+
+// Waits for the clerk to say something that begins like this.
+pub fn hear(tab: BrowserTab, opening: Str) {
+  for _ in 0..300 {
+    if clerk_says(tab).starts_with(opening) { return }
+    wait(100ms)
+  }
+
+  panic("the clerk says \"{clerk_says(tab)}\", and not \"{opening}\"")
+}

@@ -40,7 +40,7 @@ pub fn draw_flock(pen: Pen, sheet: Sheet, poll: Poll) {
 }
 
 // Wool flashes as its sheep cries, and stays pale until the votes are in.
-fn pose_of(poll: Poll, i: Int) -> Pose {
+pub fn pose_of(poll: Poll, i: Int) -> Pose {
   var pose = match poll.election.voices[i].kind {
     :sheep(rhythm) => Pose { lift: head_lift(rhythm, poll.clock) }
     else => Pose { wash: 1.0 }

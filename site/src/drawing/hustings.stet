@@ -71,10 +71,13 @@ pub fn draw_track(pen: Pen, parade: Parade) {
   }
 }
 
-pub fn draw_parade(pen: Pen, parade: Parade, time: Int, backed: Dog) {
+// The dog that's `away` is out herding.
+pub fn draw_parade(pen: Pen, parade: Parade, time: Int, backed: Dog, away: Dog? = none) {
   var steps = List.filled_by(parade.dogs.size, i => (parade.dogs[i], step_of(parade, i, time)))
   steps.sort_by(((_, step)) => step.place.y)
-  for (dog, step) in steps { draw_candidate(pen, dog, step, time, dog == backed) }
+  for (dog, step) in steps {
+    if dog != away { draw_candidate(pen, dog, step, time, dog == backed) }
+  }
 }
 
 fn draw_candidate(pen: Pen, dog: Dog, step: Step, time: Int, is_backed: Bool) {

@@ -7,13 +7,15 @@ import ../vector { xy }
 import ./arcs { draw_construction, draw_sound }
 import ./buildings { draw_capitol, draw_echoes }
 import ./flock { draw_detail, draw_flock }
+import ./herding { draw_drove, draw_guide, draw_herder }
 import ./hustings { draw_parade, draw_rock, draw_track }
-import ./pen { Pen }
+import ./pen { Pen, ease }
 import ./sheet { Sheet }
 
 pub fn draw_poll(pen: Pen, sheet: Sheet, poll: Poll, backed: Dog) {
   draw_site(pen, sheet, poll)
   draw_delay(pen, sheet, poll.election)
+  draw_guide(pen, sheet, poll.election, 1.0)
   draw_construction(pen, sheet, poll)
   draw_flock(pen, sheet, poll)
   pen.at(sheet.rock(), scale: sheet.rock_scale(), () => {
@@ -21,6 +23,39 @@ pub fn draw_poll(pen: Pen, sheet: Sheet, poll: Poll, backed: Dog) {
   })
 
   draw_sound(pen, sheet, poll)
+}
+
+// `progress` runs from 0, with the flock as it stood `before`, to 1, when the new poll opens.
+pub fn draw_herding(
+  pen: Pen,
+  sheet: Sheet,
+  poll: Poll,
+  backed: Dog,
+  before: Election,
+  progress: F64,
+) {
+  election = poll.election
+  draw_site(pen, sheet, poll)
+  draw_guide(pen, sheet, election, progress)
+  draw_drove(pen, sheet, before, poll, progress)
+  pen.at(sheet.rock(), scale: sheet.rock_scale(), () => {
+    draw_parade(pen, election.parade, poll.clock, backed, away: election.incumbent)
+  })
+
+  draw_herder(pen, sheet, poll, progress)
+}
+
+// A rubber stamp comes down on the flock, `age` milliseconds after the verdict.
+pub fn draw_stamp(pen: Pen, heading: Str, small_print: Str, age: Int) {
+  landed = ease(F64(age), 0.0, 180.0)
+  pen.at(xy(0.0, 0.0), scale: 1.6 - 0.6 * landed, tilt: -0.11, () => {
+    pen.ink(landed, width: 5.0)
+    pen.solid("M-265 -66h530v132h-530Z")
+    pen.ink(landed, width: 1.5)
+    pen.sketch("M-255 -56h510v112h-510ZM-255 18h510")
+    pen.letter(heading.upper_ascii(), xy(0.0, -16.0), size: 46.0, weight: 700)
+    pen.letter(small_print.upper_ascii(), xy(0.0, 38.0), size: 20.0)
+  })
 }
 
 fn draw_site(pen: Pen, sheet: Sheet, poll: Poll) {

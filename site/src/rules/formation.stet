@@ -8,18 +8,33 @@ import ./venue { Venue, tempo }
 const radius: F64 = F64(flock_radius)
 const golden_angle = 2.399963
 
+// A step along a guide that's longer than this is a jump, as from one ring to the next.
+pub const longest_step = 30.0
+
 // Where each sheep stands under this dog, or under no government at all. Your place is the first.
-pub fn places(dog: Dog?, venue: Venue) -> List<Vector> {
+pub fn places(government: Dog?, venue: Venue) -> List<Vector> {
+  count = venue.sheep
+  dog = government else return with_you_near(xy(-230.0, 20.0), cluster(count, radius))
+  match dog {
+    :collie => [Vector {}] + along_guide(dog, venue, count - 1)
+    :old_dog => with_you_near(xy(-240.0, -40.0), huddles(count))
+    :puppy => with_you_near(xy(-150.0, 0.0), along_guide(dog, venue, count))
+    :dachshund => with_you_near(xy(-radius, 1.0), along_guide(dog, venue, count))
+    :poodle =>
+      with_you_near(xy(-radius, 0.0), cluster(3, 42.0) + along_guide(dog, venue, count - 3))
+  }
+}
+
+// The line that a dog runs as it herds, as `t` goes from 0 up to 1.
+pub fn guide(dog: Dog, venue: Venue, t: F64) -> Vector {
   // Lanes are a little less than earshot apart, so that a cry can cross between them.
   lane = F64(venue.earshot) * 0.92
-  count = venue.sheep
   match dog {
-    none => with_you_near(xy(-230.0, 20.0), cluster(count, radius))
-    some(:collie) => [Vector {}] + rings(count - 1, (radius / lane).ceil())
-    some(:old_dog) => with_you_near(xy(-240.0, -40.0), huddles(count))
-    some(:puppy) => with_you_near(xy(-150.0, 0.0), spiral(count, radius / lane))
-    some(:dachshund) => with_you_near(xy(-radius, 1.0), queues(count, lane))
-    some(:poodle) => with_you_near(xy(-radius, 0.0), flower(count))
+    :collie => on_rings(t, (radius / lane).ceil())
+    :old_dog => huddle_center((t * 4.0).floor()) + polar(104.0, t * 4.0 * tau)
+    :puppy => polar(25.0 + (radius - 20.0) * t, t * radius / lane * tau)
+    :dachshund => on_queues(t, lane)
+    :poodle => polar(186.0 + 88.0 * (6.0 * t * tau).cos(), t * tau)
   }
 }
 
@@ -55,45 +70,35 @@ fn cluster(count: Size, size: F64) -> List<Vector> {
 fn huddles(count: Size) -> List<Vector> {
   var flock = List.filled_by(3, i => polar(150.0, 0.2 + pi / 4.0 + F64(i) * pi / 2.0))
   for i in 0..4 {
-    center = polar(188.0, 0.2 + F64(i) * pi / 2.0)
+    center = huddle_center(F64(i))
     for place in cluster((count - flock.size) / (4 - i), 88.0) { flock.push(center + place) }
   }
 
   flock
 }
 
-fn rings(count: Size, ring_count: F64) -> List<Vector> {
-  along(
-    count,
-    t => polar(radius * ((t * ring_count).floor() + 1.0) / ring_count, t * ring_count * tau),
-  )
+fn huddle_center(number: F64) -> Vector { polar(188.0, 0.2 + number * pi / 2.0) }
+
+fn on_rings(t: F64, rings: F64) -> Vector {
+  polar(radius * ((t * rings).floor() + 1.0) / rings, t * rings * tau)
 }
 
-fn spiral(count: Size, turns: F64) -> List<Vector> {
-  along(count, t => polar(25.0 + (radius - 20.0) * t, t * turns * tau))
-}
-
-fn queues(count: Size, lane: F64) -> List<Vector> {
+// Every other row is run backward.
+fn on_queues(t: F64, lane: F64) -> Vector {
   rows = (1.85 * radius / lane).floor()
-  along(count, t => {
-    row = (t * rows).floor()
-    y = (row - (rows - 1.0) / 2.0) * lane
-    xy((2.0 * (t * rows - row) - 1.0) * (radius * radius - y * y).sqrt(), y)
-  })
+  row = (t * rows).floor()
+  y = (row - (rows - 1.0) / 2.0) * lane
+  across = (2.0 * (t * rows - row) - 1.0) * (1.0 - 2.0 * row.floor_mod(2.0))
+  xy(across * (radius * radius - y * y).sqrt(), y)
 }
 
-fn flower(count: Size) -> List<Vector> {
-  cluster(3, 42.0) + along(count - 3, t => polar(186.0 + 88.0 * (6.0 * t * tau).cos(), t * tau))
-}
-
-// Spaces sheep evenly along a curve, whose parameter runs from 0 up to 1. Where the curve jumps, as
-// from one ring to the next, the jump adds nothing to its length.
-fn along(count: Size, curve: fn(F64) -> Vector) -> List<Vector> {
-  samples = List.filled_by(2000, i => curve(F64(i) / 2000.0))
+// Spaces sheep evenly along a dog's guide, leaving out its jumps.
+fn along_guide(dog: Dog, venue: Venue, count: Size) -> List<Vector> {
+  samples = List.filled_by(2000, i => guide(dog, venue, F64(i) / 2000.0))
   var lengths: List<F64> = [0.0], total = 0.0
   for i in 1..samples.size {
     step = (samples[i] - samples[i - 1]).length()
-    if step < 20.0 { total += step }
+    if step < longest_step { total += step }
     lengths.push(total)
   }
 
