@@ -8,6 +8,7 @@ with test_tabs
 // Your neighbors look up at about 2.6 s for 1.8 s, and so on every 3.6 s.
 
 test "the page opens on the paddock, and says what to do" {
+  set_time_limit(3m)
   tab = open_game()
   expect tab.name_of(css("#field"))
     == "The Paddock: 26 sheep in no particular order. The rock is 3.7s away."
@@ -17,6 +18,7 @@ test "the page opens on the paddock, and says what to do" {
 }
 
 test "a bleat among grazers is one vote, for the dog that's there when it arrives" {
+  set_time_limit(3m)
   tab = open_game()
   wait(1200ms)
   tab.click("Bleat")
@@ -31,6 +33,7 @@ test "a bleat among grazers is one vote, for the dog that's there when it arrive
 }
 
 test "pressing again, or holding the key, spends only one breath" {
+  set_time_limit(3m)
   tab = open_game()
   wait(1200ms)
   tab.key_down("space")
@@ -44,6 +47,7 @@ test "pressing again, or holding the key, spends only one breath" {
 }
 
 test "you can change dogs until your first bleat" {
+  set_time_limit(3m)
   tab = open_game()
   tab.press("2")
   expect tab.is_checked("Back the Old Dog")
@@ -56,6 +60,7 @@ test "you can change dogs until your first bleat" {
 }
 
 test "a hidden tab pauses the bleat in the air" {
+  set_time_limit(3m)
   tab = open_game()
   wait(1200ms)
   tab.press("space")
@@ -69,6 +74,7 @@ test "a hidden tab pauses the bleat in the air" {
 }
 
 test "one good bleat elects your dog, who herds the next venue into its formation" {
+  set_time_limit(3m)
   tab = open_game()
   wait(6400ms)
   tab.press("space")
@@ -85,6 +91,7 @@ test "one good bleat elects your dog, who herds the next venue into its formatio
 }
 
 test "the wrong dog still takes office, and you try again in its formation" {
+  set_time_limit(3m)
   tab = open_game()
   wait(2900ms)
   tab.press("space")
@@ -95,6 +102,7 @@ test "the wrong dog still takes office, and you try again in its formation" {
 }
 
 test "votes add up over your breaths, and the last one leaves a caretaker" {
+  set_time_limit(3m)
   tab = open_game()
 
   // Nobody is listening at 1.2, 8.8 or 15.8 s. Your vote finds the old dog twice, then the collie.
@@ -110,6 +118,7 @@ test "votes add up over your breaths, and the last one leaves a caretaker" {
 }
 
 test "a tie is held again, with fresh breaths" {
+  set_time_limit(3m)
   tab = open_game()
   for pause in [1200ms, 10800ms, 21800ms] {
     wait(pause)

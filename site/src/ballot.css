@@ -64,8 +64,8 @@ progress {
   background: none;
 }
 
-progress::-webkit-progress-bar { background: none }
-progress::-webkit-progress-value { background: var(--hatching); border-radius: 0 }
+progress::-webkit-progress-bar { height: 100%; background: none }
+progress::-webkit-progress-value { height: 100%; background: var(--hatching); border-radius: 0 }
 progress::-moz-progress-bar { background: var(--hatching); border-radius: 0 }
 
 #bleat {

@@ -6,7 +6,7 @@ import ./rules/election { Election, grace, tick }
 pub fn open_game() -> BrowserTab {
   tab = open_blank_tab()
   tab.visit("/")
-  tab.set_frame_rate(10)
+  tab.set_frame_rate(5)
   tab
 }
 
@@ -22,9 +22,9 @@ pub fn field(tab: BrowserTab) -> Text { tab.name_of(css("#field")) }
 
 // Waits for the clerk to say something that begins like this.
 pub fn hear(tab: BrowserTab, opening: Str) {
-  for _ in 0..300 {
+  for _ in 0..60 {
     if clerk_says(tab).starts_with(opening) { return }
-    wait(100ms)
+    wait(500ms)
   }
 
   panic("the clerk says \"{clerk_says(tab)}\", and not \"{opening}\"")

@@ -72,17 +72,17 @@ fn draw_ring(pen: Pen, center: Vector, voice: Voice, age: Int) {
   pen.arc(center, radius)
 }
 
-// Each vote is a short arc, struck from its sheep toward the rock. The word swells with them.
+// Each vote is a short arc, on its way from its sheep to the rock. The word swells with them.
 fn draw_votes(pen: Pen, sheet: Sheet, voices: [Voice], bleat: Bleat, time: Int) {
-  target = sheet.rock() - xy(0.0, 35.0)
+  target = sheet.rock() - xy(0.0, 30.0)
   var total = Vector {}, weight = 0.0
   for vote in bleat.votes {
     share = progress(bleat, vote, time) else continue
     from = sheet.place(voices[vote.voter].place)
-    (radius, angle) = ((target - from).length() * share, (target - from).angle())
-    sweep = min(0.6, (46.0 - 22.0 * share) / radius)
+    (gone, angle) = ((target - from).length() * share, (target - from).angle())
+    radius = min(gone, 64.0)
     pen.ink(0.35 + 0.55 * share, width: if vote.voter == you { 2.5 } else { 1.4 })
-    pen.arc(from, radius, from: angle - sweep, to: angle + sweep)
+    pen.arc(from + polar(gone - radius, angle), radius, from: angle - 0.65, to: angle + 0.65)
 
     // Votes join and leave the word gradually, so that it doesn't jump about.
     part = ease(share, 0.0, 0.05) - ease(share, 0.8, 1.0)
@@ -94,7 +94,7 @@ fn draw_votes(pen: Pen, sheet: Sheet, voices: [Voice], bleat: Bleat, time: Int) 
   word = if weight < 4.0 { "baa" } else { "BAA" + "A".repeat((weight / 10.0).to_int_clamped(0, 5)) }
   size = 9.0 + 7.0 * weight.sqrt()
   pen.ink(weight)
-  pen.letter(word, total / weight - xy(0.0, 36.0), size: size, weight: 700)
+  pen.letter(word, total / weight - xy(0.0, 30.0 + size), size: size, weight: 700)
 }
 
 // How much of the way to the rock a vote has gone, if it's in the air.

@@ -46,7 +46,7 @@ pub fn step_of(parade: Parade, place: Int, time: Int) -> Step {
 
 fn jump(foot: Vector, time_from_foot: Int) -> Step {
   height = F64(time_from_foot) / F64(changeover)
-  Step { place: foot * (1.0 - height) - xy(0.0, 48.0 * (height * pi).sin()), height }
+  Step { place: foot * (1.0 - height) - xy(0.0, 44.0 * (height * height * pi).sin()), height }
 }
 
 pub fn draw_rock(pen: Pen) {
