@@ -108,3 +108,22 @@ h1 { white-space: nowrap }
 .ladder .carried::before { background: #fff }
 .ladder [aria-current="true"] { color: #fff; font-weight: 700 }
 .ladder [aria-current="true"] span { border-bottom: 2px solid }
+
+.tools { display: flex }
+
+dialog {
+  width: min(38rem, 100vw - 2rem);
+  max-width: none;
+  border: 2px solid #fff;
+  box-shadow: 0 0 0 3px var(--paper), 0 0 0 4px var(--rule);
+  color: #fff;
+  font-size: 0.9rem;
+}
+
+dialog::backdrop { background: rgb(8 32 78 / 0.6) }
+dialog footer { display: flex; justify-content: end; gap: 0.75rem }
+dialog button.primary { background: #fff; color: var(--paper) }
+
+.record { padding: 0; list-style: none }
+.record li { display: flex; justify-content: space-between; margin: 0; padding: 0.35rem 0 }
+.record li { border-bottom: 1px dashed var(--rule) }

@@ -1,6 +1,9 @@
 // The Baas Have It: time one bleat, so that it swells through the flock and elects your sheepdog.
+import icons { Icon }
 import widgets/shortcuts { Command }
+import widgets/tooltips { Tooltips }
 import ./ballot { Ballot }
+import ./dialogs { Dialogs }
 import ./field { Field }
 import ./game
 import ./rules/dog { Dog }
@@ -29,10 +32,13 @@ view Page() {
     <header>
       <h1>"The Baas Have It"</h1>
       <Ladder/>
+      <Tools/>
     </header>
     <Field/>
     <p class="clerk" role="status">{game.commentary}</p>
     <Ballot/>
+    <Dialogs/>
+    <Tooltips/>
   </main>
 }
 
@@ -47,4 +53,14 @@ view Ladder() {
       </li>
     }
   </ol>
+}
+
+view Tools() {
+  <div class="tools">
+    <Tool label="The record" on.click={game.show(:record)}><Icon name={icons.scroll_text}/></Tool>
+  </div>
+}
+
+view Tool(label: Str, children: view(), ...button) {
+  <button class="ghost icon" aria-label={label} data-tip={label} ...>children()</button>
 }

@@ -1,5 +1,6 @@
 // The state of the game, and all that can change it.
 import ./clerk { Declaration }
+import ./minutes
 import ./rules/career { Career }
 import ./rules/dog { Dog }
 import ./rules/election { Election }
@@ -12,14 +13,20 @@ pub const herding_time = 5000
 // During the herding, `poll` is already the next one, and the phase keeps the election before it.
 pub type Phase = polling | declaring(Declaration) | herding(Election)
 
-pub var career = Career {}
+pub type Overlay = record | dissolution
+
+pub var career = minutes.saved_career()
 pub var poll = next_poll(@career)
 pub var backed = @career.favorite()
 pub var phase = Phase.polling
 pub var phase_age = 0
+pub var overlay: Overlay? = none
+
+// The record is shown when the herding that follows the last mandate is over.
+var is_finale_due = false
 
 pub live votes = @poll.votes()
-pub live can_bleat = @phase is :polling and @poll.can_bleat()
+pub live can_bleat = @phase is :polling and @overlay is none and @poll.can_bleat()
 
 // Your first bleat commits you, or you could simply back whoever was winning.
 pub live can_choose = @poll.breaths_spent() == 0
@@ -38,19 +45,42 @@ pub fn back(dog: Dog) {
   if @can_choose { @backed = dog }
 }
 
+pub fn show(overlay: Overlay) { @overlay = overlay }
+
+pub fn resume() {
+  @overlay = none
+  Window.focus("bleat")
+}
+
+pub fn start_over() {
+  @career = Career {}
+  minutes.save(@career)
+  @poll = next_poll(@career)
+  @backed = @career.favorite()
+  @is_finale_due = false
+  enter(:polling)
+  resume()
+}
+
 pub fn advance(elapsed: Size) {
+  if @overlay is not none { return }
   @poll.advance(elapsed)
   @phase_age += elapsed
   match @phase {
     :polling => if @poll.verdict() is some(verdict) { declare(verdict) }
     :declaring(_) => if @phase_age >= declaring_time { hand_over() }
-    :herding(_) => if @phase_age >= herding_time { enter(:polling) }
+    :herding(_) => if @phase_age >= herding_time { finish_herding() }
   }
 }
 
 fn declare(verdict: Verdict) {
   // Parliament goes on sitting once the career is complete, but only for fun.
-  if not @career.is_complete() { @career.record(verdict, @backed, @poll.breaths_spent()) }
+  if not @career.is_complete() {
+    @career.record(verdict, @backed, @poll.breaths_spent())
+    minutes.save(@career)
+    @is_finale_due = @career.is_complete()
+  }
+
   enter(:declaring(clerk.declare(verdict, @poll, @backed)))
 }
 
@@ -58,6 +88,12 @@ fn hand_over() {
   closed = replace(edit @poll, next_poll(@career))
   if closed.verdict() == Verdict.mandate(@backed) { @backed = @career.favorite() }
   enter(if closed.verdict() == Verdict.hung { :polling } else { :herding(closed.election) })
+}
+
+fn finish_herding() {
+  enter(:polling)
+  if @is_finale_due { show(:record) }
+  @is_finale_due = false
 }
 
 fn enter(phase: Phase) {

@@ -3,16 +3,17 @@ import test_tabs { BrowserTab, css, open_blank_tab, wait }
 import ./rules/dog { Dog }
 import ./rules/election { Election, grace, tick }
 
-pub fn open_game() -> BrowserTab {
+pub fn open_game(saved: Str? = none) -> BrowserTab {
   tab = open_blank_tab()
+  tab.store(:local, "minutes", saved)
   tab.visit("/")
   tab.set_frame_rate(5)
   tab
 }
 
-// The middle of a dog's chance, counted from the opening of the polls.
+// The middle of a dog's chance, with half a frame more since the game's clock lags by that.
 pub fn cue_for(election: Election, dog: Dog) -> Duration {
-  Duration.from_ms((election.cues[Int(dog)] + grace / 2) * tick + 50)
+  Duration.from_ms((election.cues[Int(dog)] + grace / 2) * tick + 100)
 }
 
 pub fn clerk_says(tab: BrowserTab) -> Text { tab.texts(css(".clerk")).join("") }

@@ -1,0 +1,67 @@
+// The sheets that are laid over the drawing. The game waits while one is open.
+import widgets/dialog { Dialog }
+import ./game
+import ./minutes
+import ./rules/venue { Venue }
+
+pub view Dialogs() {
+  overlay = game.overlay else return
+  match overlay {
+    :record => <Record/>
+    :dissolution => <Dissolution/>
+  }
+}
+
+view Record() {
+  live total = game.career.total_breaths()
+
+  <Dialog aria-label="The record" on.close={game.resume()}>
+    <h2>if game.career.is_complete() { "The dome is up" } else { "The record so far" }</h2>
+    <ol class="record">
+      for i, venue in Venue.all key i {
+        <li>
+          <span>"{venue.title} "</span>
+          if game.career.mandates.get(i) is some(mandate) {
+            <span>"{mandate.dog.title}, {mandate.breaths.with_noun("breath")}"</span>
+          } else {
+            <span class="muted">"proposed"</span>
+          }
+        </li>
+      }
+    </ol>
+    <p class="total">
+      if game.career.is_complete() {
+        "You raised a parliament on {@total} breaths, and are appointed "
+        <strong>{honor(@total)}</strong> "."
+      } else {
+        "Finished elections have taken {@total.with_noun("breath")}."
+      }
+    </p>
+    <p class="best muted">
+      if minutes.best is some(best) { "Your best is {best}. " }
+      "It can be done in {Venue.all.size}."
+    </p>
+    <footer>
+      <button on.click={game.show(:dissolution)}>"Start over"</button>
+      <button class="primary" autofocus on.click={game.resume()}>"Keep bleating"</button>
+    </footer>
+  </Dialog>
+}
+
+table honor(breaths: Int) -> Str {
+  0..=6   => "Bellwether of the Realm"
+  7..=10  => "Keeper of the Woolsack"
+  11..=18 => "Leader of the Baackbench"
+  else    => "Minister for Persistence"
+}
+
+view Dissolution() {
+  <Dialog aria-label="Start over" on.close={game.resume()}>
+    <h2>"Dissolve the government?"</h2>
+    <p>"The flock goes back to the paddock. Your best score is kept."</p>
+    <footer>
+      <button autofocus on.click={game.resume()}>"Cancel"</button>
+      <button class="primary" on.click={game.start_over()}>"Dissolve"</button>
+    </footer>
+  </Dialog>
+}

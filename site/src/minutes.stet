@@ -1,0 +1,23 @@
+// What's kept in the browser between visits.
+import json { Json }
+import storage
+import ./rules/career { Career }
+
+// `best` is the fewest breaths that a whole career has taken.
+data Minutes { career: Career = Career {}, best: Int? = none }
+Minutes is Json
+
+live saved = storage.slot("minutes", Minutes {})
+
+pub live best = @saved.value.best
+
+pub fn saved_career() -> Career { @saved.value.career }
+
+pub fn save(career: Career) {
+  @saved.change(it => {
+    it.career = copy career
+    if career.is_complete() {
+      it.best = min(career.total_breaths(), it.best else career.total_breaths())
+    }
+  })
+}

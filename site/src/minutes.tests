@@ -1,0 +1,75 @@
+import test_tabs { css, wait }
+import ./playing { breaths_left, clerk_says, cue_for, field, hear, open_game, tallies }
+import ./rules/career { Mandate }
+import ./rules/dog { Dog }
+import ./rules/election { Election }
+
+with test_tabs
+
+// Five venues have taken 1, 2, 3, 4 and 5 breaths, and a lost election in parliament 2 more.
+fn nearly_done(best: Int) -> Text {
+  mandates = Dog.all.map(dog => Mandate { dog, breaths: Int(dog) + 1 })
+  career = Career { mandates, incumbent: Dog.poodle, breaths: 2, setbacks: 1 }
+  json.encode(Minutes { career, best })
+}
+
+test "a win is kept, even if you reload before the herding" {
+  set_time_limit(3m)
+  tab = open_game()
+  wait(6400ms)
+  tab.press("space")
+  hear(tab, "The baas have it!")
+  tab.reload()
+  expect field(tab).starts_with("The Farmyard: 36 sheep in concentric rings.")
+}
+
+test "carrying parliament shows the record, and starting over keeps only your best" {
+  set_time_limit(5m)
+  (earlier_best, new_best) = each((30, 18), (9, 9))
+  tab = open_game(saved: nearly_done(earlier_best))
+  wait(cue_for(Election(:parliament, Dog.poodle), :collie))
+  tab.press("space")
+  expect test_tabs.becomes_true(25s, () => tab.is_visible("The dome is up"))
+  expect tab.texts(css(".record li")) == [
+    "Paddock Collie, 1 breath",
+    "Farmyard Old Dog, 2 breaths",
+    "Parish Hall Puppy, 3 breaths",
+    "County Court Dachshund, 4 breaths",
+    "Senate Poodle, 5 breaths",
+    "Parliament Collie, 3 breaths",
+  ]
+  expect tab.texts(css(".total"))
+    == ["You raised a parliament on 18 breaths, and are appointed Leader of the Baackbench."]
+
+  tab.click("Start over")
+  tab.click("Dissolve")
+  expect field(tab).starts_with("The Paddock: 26 sheep in no particular order.")
+  tab.reload()
+  tab.click("The record")
+  expect tab.texts(css(".total")) == ["Finished elections have taken 0 breaths."]
+  expect tab.texts(css(".best")) == ["Your best is {new_best}. It can be done in 6."]
+}
+
+test "the game waits behind a dialog, and starting over drops a bleat that's in the air" {
+  set_time_limit(3m)
+  tab = open_game(saved: nearly_done(30))
+  tab.press("space")
+  tab.click("The record")
+  wait(9s)
+  tab.click("Start over")
+  tab.click("Cancel")
+  expect clerk_says(tab) == "The question is put…" and field(tab).starts_with("The Parliament")
+
+  for button in ["The record", "Start over", "Dissolve"] { tab.click(button) }
+  wait(6s)
+  expect tallies(tab) == ["0/14", "0/14", "0/14"] and breaths_left(tab) == "3 breaths"
+
+  // Space is for bleating again, and not for the button that opened the dialog.
+  tab.press("space")
+  expect breaths_left(tab) == "2 breaths" and tab.count(css("dialog")) == 0
+}
+
+test "minutes that can't be read give a new game" {
+  tab = open_game(saved: `{"career":{"incumbent":"wolf"}}`)
+  expect field(tab).starts_with("The Paddock")
+}
