@@ -127,3 +127,4 @@ dialog button.primary { background: #fff; color: var(--paper) }
 .record { padding: 0; list-style: none }
 .record li { display: flex; justify-content: space-between; margin: 0; padding: 0.35rem 0 }
 .record li { border-bottom: 1px dashed var(--rule) }
+.notes { display: grid; gap: 0.5rem; padding-left: 2rem }

@@ -9,9 +9,12 @@ import ./game
 import ./rules/dog { Dog }
 import ./rules/venue { Venue }
 
-type Key = bleat | back(Dog)
+type Key = bleat | notes | back(Dog)
 
-live commands = [Command { id: Key.bleat, label: "Bleat", keys: "space" }]
+live commands = [
+  Command { id: Key.bleat, label: "Bleat", keys: "space" },
+  Command { id: Key.notes, label: "How to play", keys: "?" },
+]
   + game.poll.election.parade.dogs.map(dog => {
     Command { id: Key.back(dog), label: "Back the {dog.title}", keys: "{Int(dog) + 1}" }
   })
@@ -22,6 +25,7 @@ fn press(event: KeyEvent) {
   match @listener.press(event, @commands) {
     // A key that's held down mustn't spend one breath after another.
     some(:bleat) if not event.repeat => game.bleat()
+    some(:notes) => game.show(:notes)
     some(:back(dog)) => game.back(dog)
     else => return
   }
@@ -58,6 +62,9 @@ view Ladder() {
 view Tools() {
   <div class="tools">
     <Tool label="The record" on.click={game.show(:record)}><Icon name={icons.scroll_text}/></Tool>
+    <Tool label="How to play" on.click={game.show(:notes)}>
+      <Icon name={icons.circle_question_mark}/>
+    </Tool>
   </div>
 }
 

@@ -130,3 +130,23 @@ test "a tie is held again, with fresh breaths" {
   hear(tab, "Win the Collie 14 votes.")
   expect field(tab).contains("no particular order") and breaths_left(tab) == "3 breaths"
 }
+
+test "bleating when the button says Now wins, for whichever dog you back" {
+  set_time_limit(3m)
+  tab = open_game()
+  name = each("Collie", "Old Dog", "Puppy")
+  tab.click("Back the {name}")
+  expect test_tabs.becomes_true(18s, () => tab.texts(css("#bleat strong")) == ["Now!"])
+  wait(200ms)
+  tab.click("Bleat")
+  expect tab.texts(css("#bleat strong")) == ["Bleat"]
+  hear(tab, "The baas have it! Your {name}")
+}
+
+test "the notes open from the keyboard, and closing them costs no breath" {
+  tab = open_game()
+  tab.press("?")
+  expect tab.is_visible("General notes")
+  tab.press("space")
+  expect tab.count(css("dialog")) == 0 and breaths_left(tab) == "3 breaths"
+}

@@ -81,6 +81,7 @@ progress::-moz-progress-bar { background: var(--hatching); border-radius: 0 }
 }
 
 #bleat[aria-disabled="true"] { background: none; color: #fff; opacity: 0.75 }
+#bleat.now { box-shadow: inset 0 0 0 4px #fff, inset 0 0 0 9px var(--paper) }
 #bleat strong { font-size: 2rem; line-height: 1; letter-spacing: 0.16em }
 #bleat small { color: inherit; font-size: 0.68rem }
 #breaths { display: flex; align-items: center; gap: 0.35rem; font-size: 0.85rem }

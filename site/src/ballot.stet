@@ -61,12 +61,15 @@ view BleatButton() {
   <button
     id="bleat"
     class="plain"
+    class.now={game.is_prompting}
     aria-label="Bleat"
     aria-describedby="breaths"
     aria-disabled={not game.can_bleat}
     on.click={game.bleat()}
   >
-    <strong>"Bleat"</strong>
+    <strong>
+      if game.is_prompting { "Now!" } else { "Bleat" }
+    </strong>
     <span id="breaths">
       for n in 0..breaths { <i class.spent={n >= @left}></i> }
       {@left.with_noun("breath")}

@@ -1,12 +1,15 @@
 // The sheets that are laid over the drawing. The game waits while one is open.
 import widgets/dialog { Dialog }
+import widgets/shortcuts { KeyCaps }
 import ./game
 import ./minutes
 import ./rules/venue { Venue }
 
 pub view Dialogs() {
   overlay = game.overlay else return
+
   match overlay {
+    :notes => <Notes/>
     :record => <Record/>
     :dissolution => <Dissolution/>
   }
@@ -16,7 +19,9 @@ view Record() {
   live total = game.career.total_breaths()
 
   <Dialog aria-label="The record" on.close={game.resume()}>
-    <h2>if game.career.is_complete() { "The dome is up" } else { "The record so far" }</h2>
+    <h2>
+      if game.career.is_complete() { "The dome is up" } else { "The record so far" }
+    </h2>
     <ol class="record">
       for i, venue in Venue.all key i {
         <li>
@@ -62,6 +67,35 @@ view Dissolution() {
     <footer>
       <button autofocus on.click={game.resume()}>"Cancel"</button>
       <button class="primary" on.click={game.start_over()}>"Dissolve"</button>
+    </footer>
+  </Dialog>
+}
+
+view Notes() {
+  <Dialog aria-label="How to play" on.close={game.resume()}>
+    <h2>"General notes"</h2>
+    <ol class="notes">
+      <li>
+        "You are the solid white sheep. You have three breaths an election, and one can be enough."
+      </li>
+      <li>
+        "A neighbor within the dotted circle passes your cry on if its head is up when the sound gets there. So do its neighbors. Grazers let it die."
+      </li>
+      <li>
+        "Every sheep that cries has one vote. It goes to the dog on the rock when the sound "
+        <em>"arrives"</em>
+        ", so aim ahead. The track is marked in seconds."
+      </li>
+      <li>
+        "The winner herds you into the next election. If it's the dog that you backed, and it reached the quota, the flock rises toward parliament."
+      </li>
+    </ol>
+    <p class="muted">
+      <KeyCaps keys="space"/>
+      " bleats. Before your first bleat, a dog's card or its number key backs it."
+    </p>
+    <footer>
+      <button class="primary" autofocus on.click={game.resume()}>"Understood"</button>
     </footer>
   </Dialog>
 }

@@ -2,7 +2,7 @@
 import browser
 import ./clerk
 import ./drawing/pen { fresh }
-import ./drawing/plan { draw_herding, draw_poll, draw_stamp }
+import ./drawing/plan { draw_help, draw_herding, draw_poll, draw_stamp }
 import ./drawing/sheet { Sheet }
 import ./game
 import ./vector { xy }
@@ -35,7 +35,13 @@ fn draw(canvas: HTMLCanvasElement) {
   sheet = Sheet(xy(F64(canvas.client_width), F64(canvas.client_height)))
   pen = fresh(canvas, sheet.origin, sheet.scale) else return
   match game.phase {
-    :polling => draw_poll(pen, sheet, game.poll, game.backed)
+    :polling => {
+      if game.help != :unaided {
+        draw_help(pen, sheet, game.poll.election, game.backed, game.is_prompting)
+      }
+
+      draw_poll(pen, sheet, game.poll, game.backed)
+    }
     :declaring(result) => {
       draw_poll(pen, sheet, game.poll, game.backed)
       draw_stamp(pen, result.heading, result.small_print, game.phase_age)

@@ -2,6 +2,7 @@
 import ./clerk { Declaration }
 import ./minutes
 import ./rules/career { Career }
+import ./rules/coaching { help_for, is_the_moment }
 import ./rules/dog { Dog }
 import ./rules/election { Election }
 import ./rules/poll { Poll }
@@ -13,7 +14,7 @@ pub const herding_time = 5000
 // During the herding, `poll` is already the next one, and the phase keeps the election before it.
 pub type Phase = polling | declaring(Declaration) | herding(Election)
 
-pub type Overlay = record | dissolution
+pub type Overlay = notes | record | dissolution
 
 pub var career = minutes.saved_career()
 pub var poll = next_poll(@career)
@@ -30,6 +31,9 @@ pub live can_bleat = @phase is :polling and @overlay is none and @poll.can_bleat
 
 // Your first bleat commits you, or you could simply back whoever was winning.
 pub live can_choose = @poll.breaths_spent() == 0
+
+pub live help = help_for(@career)
+pub live is_prompting = @help == :prompt and @can_bleat and is_the_moment(@poll, @backed)
 
 pub live commentary = match @phase {
   :polling => clerk.commentary(@poll, @backed)

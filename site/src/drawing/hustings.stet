@@ -71,6 +71,25 @@ pub fn draw_track(pen: Pen, parade: Parade) {
   }
 }
 
+// A band on the track, where a dog is due on the rock in between `least` and `most`.
+pub fn draw_marker(pen: Pen, parade: Parade, least: Int, most: Int) {
+  shares = List.filled_by(17, i => share_when_due_in(parade, least + (most - least) * i / 16))
+  pen.ink(0.85, width: 1.3)
+  for side in [-7.0, 7.0] {
+    pen.line(shares.map(share => on_track(share, outward: side)))
+  }
+
+  for share in shares {
+    pen.line([on_track(share, outward: -7.0), on_track(share, outward: 7.0)])
+  }
+
+  note = track_center - xy(15.0, 14.0)
+  pen.ink(0.9, width: 0.8)
+  pen.line([note + xy(0.0, 14.0), on_track(shares[8], outward: -7.0)])
+  pen.letter("IF HEADS ARE UP, BLEAT", note - xy(0.0, 20.0), size: 13.0)
+  pen.letter("AS YOUR DOG CROSSES HERE", note, size: 13.0)
+}
+
 // The dog that's `away` is out herding.
 pub fn draw_parade(pen: Pen, parade: Parade, time: Int, backed: Dog, away: Dog? = none) {
   var steps = List.filled_by(parade.dogs.size, i => (parade.dogs[i], step_of(parade, i, time)))

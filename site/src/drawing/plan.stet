@@ -1,14 +1,16 @@
 // The whole drawing, from the back to the front.
+import math { tau }
+import ../rules/coaching { marked_stretch }
 import ../rules/cry { you }
 import ../rules/dog { Dog }
 import ../rules/election { Election }
 import ../rules/poll { Poll }
-import ../vector { xy }
+import ../vector { polar, xy }
 import ./arcs { draw_construction, draw_sound }
 import ./buildings { draw_capitol, draw_echoes }
-import ./flock { draw_detail, draw_flock }
+import ./flock { draw_detail, draw_flock, sheep_scale }
 import ./herding { draw_drove, draw_guide, draw_herder }
-import ./hustings { draw_parade, draw_rock, draw_track }
+import ./hustings { draw_marker, draw_parade, draw_rock, draw_track }
 import ./pen { Pen, ease }
 import ./sheet { Sheet }
 
@@ -43,6 +45,26 @@ pub fn draw_herding(
   })
 
   draw_herder(pen, sheet, poll, progress)
+}
+
+// The help goes under everything else.
+pub fn draw_help(pen: Pen, sheet: Sheet, election: Election, backed: Dog, is_prompting: Bool) {
+  (least, most) = marked_stretch(election, backed)
+  pen.at(
+    sheet.rock(),
+    scale: sheet.rock_scale(),
+    () => draw_marker(pen, election.parade, least, most),
+  )
+  if not is_prompting { return }
+
+  // Rays burst from you while the button says "Now!".
+  pen.ink(1.0, width: 2.0)
+  pen.at(sheet.place(election.voices[you].place), scale: sheep_scale(election), () => {
+    for ray in 0..16 {
+      angle = F64(ray) * tau / 16.0
+      pen.line([polar(31.0, angle), polar(if ray % 2 == 0 { 44.0 } else { 38.0 }, angle)])
+    }
+  })
 }
 
 // A rubber stamp comes down on the flock, `age` milliseconds after the verdict.

@@ -16,7 +16,8 @@ pub const tick = 20
 // A chance is no use unless a person can hit it, so it has to last this many ticks, or 0.4 s.
 pub const grace = 20
 
-const most_drafts = 40
+// The page waits while these are tried, so a venue that needs more should be made easier.
+const most_drafts = 4
 
 // Even a loyal sheep may lift its head this late.
 const dawdling = 260

@@ -22,8 +22,8 @@ pub table tempo(venue: Venue) -> Tempo {
   :farmyard   => Tempo { turn: 2800, period: 3360, up_for: 1550, rebels: 10 }
   :parish     => Tempo { turn: 2800, period: 3200, up_for: 1400, rebels: 14 }
   :county     => Tempo { turn: 2520, period: 2800, up_for: 1200, rebels: 17 }
-  :senate     => Tempo { turn: 2430, period: 2700, up_for: 1100, rebels: 20 }
-  :parliament => Tempo { turn: 2340, period: 2600, up_for: 950, rebels: 22 }
+  :senate     => Tempo { turn: 2430, period: 2700, up_for: 1150, rebels: 20 }
+  :parliament => Tempo { turn: 2340, period: 2600, up_for: 1100, rebels: 22 }
 }
 
 pub fn Venue.parade(self) -> Parade { Parade { dogs: Dog.all[..@dogs], turn: tempo(self).turn } }
