@@ -8,12 +8,14 @@ import ./field { Field }
 import ./game
 import ./rules/dog { Dog }
 import ./rules/venue { Venue }
+import ./speaker
 
-type Key = bleat | notes | back(Dog)
+type Key = bleat | notes | mute | back(Dog)
 
 live commands = [
   Command { id: Key.bleat, label: "Bleat", keys: "space" },
   Command { id: Key.notes, label: "How to play", keys: "?" },
+  Command { id: Key.mute, label: "Mute", keys: "m" },
 ]
   + game.poll.election.parade.dogs.map(dog => {
     Command { id: Key.back(dog), label: "Back the {dog.title}", keys: "{Int(dog) + 1}" }
@@ -26,6 +28,7 @@ fn press(event: KeyEvent) {
     // A key that's held down mustn't spend one breath after another.
     some(:bleat) if not event.repeat => game.bleat()
     some(:notes) => game.show(:notes)
+    some(:mute) => speaker.toggle()
     some(:back(dog)) => game.back(dog)
     else => return
   }
@@ -61,6 +64,9 @@ view Ladder() {
 
 view Tools() {
   <div class="tools">
+    <Tool label={if speaker.is_muted { "Unmute" } else { "Mute" }} on.click={speaker.toggle()}>
+      <Icon name={if speaker.is_muted { icons.volume_x } else { icons.volume_2 }}/>
+    </Tool>
     <Tool label="The record" on.click={game.show(:record)}><Icon name={icons.scroll_text}/></Tool>
     <Tool label="How to play" on.click={game.show(:notes)}>
       <Icon name={icons.circle_question_mark}/>

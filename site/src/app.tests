@@ -150,3 +150,14 @@ test "the notes open from the keyboard, and closing them costs no breath" {
   tab.press("space")
   expect tab.count(css("dialog")) == 0 and breaths_left(tab) == "3 breaths"
 }
+
+test "muting is remembered, and Space still bleats afterward" {
+  tab = open_game()
+  tab.click("Mute")
+  tab.press("space")
+  expect breaths_left(tab) == "2 breaths" and tab.is_visible("Unmute")
+  tab.reload()
+  expect tab.is_visible("Unmute")
+  tab.press("m")
+  expect tab.is_visible("Mute")
+}

@@ -1,12 +1,14 @@
 // The state of the game, and all that can change it.
 import ./clerk { Declaration }
 import ./minutes
+import ./noises
 import ./rules/career { Career }
 import ./rules/coaching { help_for, is_the_moment }
 import ./rules/dog { Dog }
 import ./rules/election { Election }
 import ./rules/poll { Poll }
 import ./rules/verdict { Verdict }
+import ./speaker
 
 pub const declaring_time = 3000
 pub const herding_time = 5000
@@ -42,7 +44,9 @@ pub live commentary = match @phase {
 }
 
 pub fn bleat() {
-  if @can_bleat { @poll.bleat() }
+  if not @can_bleat { return }
+  @poll.bleat()
+  speaker.play(:your_baa)
 }
 
 pub fn back(dog: Dog) {
@@ -68,6 +72,7 @@ pub fn start_over() {
 
 pub fn advance(elapsed: Size) {
   if @overlay is not none { return }
+  for noise in noises.coming(@poll, elapsed) { speaker.play(noise) }
   @poll.advance(elapsed)
   @phase_age += elapsed
   match @phase {
@@ -85,13 +90,16 @@ fn declare(verdict: Verdict) {
     @is_finale_due = @career.is_complete()
   }
 
+  speaker.play(:stamp)
   enter(:declaring(clerk.declare(verdict, @poll, @backed)))
 }
 
 fn hand_over() {
   closed = replace(edit @poll, next_poll(@career))
   if closed.verdict() == Verdict.mandate(@backed) { @backed = @career.favorite() }
-  enter(if closed.verdict() == Verdict.hung { :polling } else { :herding(closed.election) })
+  winner = closed.verdict()?.winner() else return enter(:polling)
+  speaker.play(:bark(winner))
+  enter(:herding(closed.election))
 }
 
 fn finish_herding() {
