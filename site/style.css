@@ -128,3 +128,22 @@ dialog button.primary { background: #fff; color: var(--paper) }
 .record li { display: flex; justify-content: space-between; margin: 0; padding: 0.35rem 0 }
 .record li { border-bottom: 1px dashed var(--rule) }
 .notes { display: grid; gap: 0.5rem; padding-left: 2rem }
+
+@media (max-width: 1150px) {
+  .ladder { gap: 0.6rem }
+  .ladder li:not([aria-current="true"]) span { display: none }
+}
+
+@media (max-width: 820px), (max-height: 520px) {
+  body { padding: 0 }
+  main { height: 100dvh; border: 0; box-shadow: none }
+  main > header { gap: 0 0.5rem; padding: 0 0.25rem 0 0.75rem }
+  h1, h2 { font-size: 1rem; letter-spacing: 0.08em }
+  .clerk { height: 2.2rem; padding: 0 0.5rem; font-size: 0.75rem }
+}
+
+@media (max-width: 600px) {
+  main > header { flex-wrap: wrap; justify-content: space-between }
+  .ladder { flex-basis: 100%; order: 1; justify-content: start; padding-bottom: 0.3rem }
+  .clerk { height: 3.9rem }
+}

@@ -95,3 +95,33 @@ i {
 }
 
 i.spent { border-style: dotted; background: none }
+
+@media (max-width: 1150px), (max-height: 520px) {
+  .candidate {
+    grid-template: auto auto 1rem auto / minmax(0, 1fr);
+    justify-items: center;
+    gap: 0;
+    padding: 0.3rem;
+    font-size: 0.68rem;
+  }
+
+  canvas { grid-area: 1 / 1; width: 48px; height: 33px }
+  .candidate strong { grid-area: 2 / 1; letter-spacing: 0 }
+  .pledge { grid-area: 3 / 1; font-size: 0.62rem }
+  .tally { gap: 0.2rem; width: 100% }
+  q { display: none }
+  #bleat { height: auto }
+}
+
+@media (max-width: 600px) {
+  footer { flex-direction: column }
+  .candidate:last-child { border-right: 0 }
+  #bleat { width: 100%; height: 4.2rem; border-top: 1px solid var(--rule) }
+  #bleat strong { font-size: 1.5rem }
+  #bleat small { display: none }
+}
+
+@media (max-height: 520px) {
+  canvas, #bleat small { display: none }
+  #bleat strong { font-size: 1.3rem }
+}

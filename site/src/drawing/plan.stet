@@ -81,7 +81,7 @@ pub fn draw_stamp(pen: Pen, heading: Str, small_print: Str, age: Int) {
 }
 
 fn draw_site(pen: Pen, sheet: Sheet, poll: Poll) {
-  if not sheet.is_tall { draw_detail(pen, poll) }
+  if sheet.has_room_for_detail() { draw_detail(pen, poll) }
   draw_echoes(pen, sheet, poll)
   pen.at(sheet.rock(), scale: sheet.rock_scale(), () => {
     draw_capitol(pen, poll.election.venue)

@@ -24,6 +24,8 @@ pub fn Sheet.turned(self, plan: Vector) -> Vector {
 
 pub fn Sheet.place(self, point: Point) -> Vector { @turned(from_point(point)) }
 
+pub fn Sheet.has_room_for_detail(self) -> Bool { not @is_tall and @scale > 0.6 }
+
 // The top of the rock, and the scale of all that's drawn around it.
 pub fn Sheet.rock(self) -> Vector {
   if @is_tall { xy(0.0, -550.0) } else { from_point(ground.rock) }
