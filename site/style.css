@@ -125,8 +125,18 @@ dialog footer { display: flex; justify-content: end; gap: 0.75rem }
 dialog button.primary { background: #fff; color: var(--paper) }
 
 .record { padding: 0; list-style: none }
-.record li { display: flex; justify-content: space-between; margin: 0; padding: 0.35rem 0 }
-.record li { border-bottom: 1px dashed var(--rule) }
+
+.record li {
+  display: flex;
+  align-items: center;
+  gap: 0.75rem;
+  min-height: 2.7rem;
+  margin: 0;
+  border-bottom: 1px dashed var(--rule);
+}
+
+.record span:first-child { flex: 1 }
+.record .portrait { width: 54px; height: 37px }
 .notes { display: grid; gap: 0.5rem; padding-left: 2rem }
 
 @media (max-width: 1150px) {

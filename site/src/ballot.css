@@ -38,7 +38,7 @@ footer {
 }
 
 .candidate input:enabled { cursor: pointer }
-canvas { grid-area: 1 / 1 / 3; width: 60px; height: 41px }
+.candidate :global(.portrait) { grid-area: 1 / 1 / 3; width: 60px; height: 41px }
 strong { letter-spacing: 0.08em; text-transform: uppercase; white-space: nowrap }
 .candidate strong { grid-area: 1 / 2 }
 .pledge { grid-area: 2 / 2; white-space: nowrap }
@@ -105,7 +105,7 @@ i.spent { border-style: dotted; background: none }
     font-size: 0.68rem;
   }
 
-  canvas { grid-area: 1 / 1; width: 48px; height: 33px }
+  .candidate :global(.portrait) { grid-area: 1 / 1; width: 48px; height: 33px }
   .candidate strong { grid-area: 2 / 1; letter-spacing: 0 }
   .pledge { grid-area: 3 / 1; font-size: 0.62rem }
   .tally { gap: 0.2rem; width: 100% }
@@ -122,6 +122,6 @@ i.spent { border-style: dotted; background: none }
 }
 
 @media (max-height: 520px) {
-  canvas, #bleat small { display: none }
+  .candidate :global(.portrait), #bleat small { display: none }
   #bleat strong { font-size: 1.3rem }
 }

@@ -1,12 +1,9 @@
 // The strip along the bottom of the sheet: the candidates, their votes, and the one button.
-import browser
-import ./drawing/dogs { draw_dog }
-import ./drawing/pen { fresh }
 import ./game
+import ./portrait { Portrait }
 import ./rules/bleat { votes_for }
 import ./rules/dog { Dog }
 import ./rules/poll { breaths }
-import ./vector { xy }
 
 pub view Ballot() {
   <footer>
@@ -31,10 +28,10 @@ view Candidate(dog: Dog) {
       disabled={not game.can_choose}
       on.change={game.back(dog)}
     />
-    <canvas aria-hidden="true" on.mount={show_portrait(element, dog)}></canvas>
+    <Portrait dog={dog}/>
     <strong>{dog.title}</strong>
     <span class="pledge">
-      if @is_backed { "★ Your dog" } else if game.can_choose { "☆ Back" }
+      if @is_backed { "★ Your dog" } else if game.can_choose { "☆ Choose" }
     </span>
     <q>{dog.platform}</q>
     <span class="tally">
@@ -42,16 +39,6 @@ view Candidate(dog: Dog) {
       "{@votes}/{@quota}"
     </span>
   </label>
-}
-
-// A portrait is drawn 120 units wide, with the dog's feet 78 down.
-fn show_portrait(canvas: HTMLCanvasElement, dog: Dog) {
-  ResizeObserver(_ => {
-    scale = F64(max(1, canvas.client_width)) / 120.0
-    pen = fresh(canvas, xy(60.0, 78.0) * scale, scale) else return
-    pen.ink(1.0, width: 1.9)
-    draw_dog(pen, dog)
-  }).observe(canvas)
 }
 
 // While it can't be used it's only marked as disabled, so that it keeps the focus.

@@ -34,9 +34,10 @@ pub fn declare(verdict: Verdict, poll: Poll, backed: Dog) -> Declaration {
   Declaration { heading, small_print: "{winner.title} elected · {votes}", speech }
 }
 
-pub fn inaugurate(election: Election) -> Text {
+pub fn inaugurate(election: Election, backed: Dog) -> Text {
   dog = election.incumbent else return ""
   "The {dog.title} takes office, and herds the {election.venue.title} into {dog.order}."
+    + " Your next candidate is the {backed.title}."
 }
 
 // The drawing, in words.
@@ -50,8 +51,10 @@ pub fn commentary(poll: Poll, backed: Dog) -> Text {
   if poll.flight is not none { return "The question is put…" }
   last = poll.counted.last() else return briefing(poll.election.venue, backed)
   venue = poll.election.venue
-  needed = venue.quota - votes_for(poll.votes(), backed)
-  "{review(last, venue, backed)} The {backed.title} needs {max(1, needed)} more."
+  votes = poll.votes()
+  to_beat = Dog.all.filter(dog => dog != backed).map(dog => votes_for(votes, dog)).max() else 0
+  needed = max(venue.quota, to_beat + 1) - votes_for(votes, backed)
+  "{review(last, venue, backed)} The {backed.title} needs {needed} more."
 }
 
 fn briefing(venue: Venue, backed: Dog) -> Text {
@@ -59,7 +62,7 @@ fn briefing(venue: Venue, backed: Dog) -> Text {
     :paddock =>
       "Bleat as your neighbors look up. Votes go to whoever is on the rock when the sound arrives."
     :farmyard => "A barn has no vote, but it throws a cry back, a long way and a moment late."
-    :parish => "Some sheep now graze out of step, on principle. Bleat early in the wave."
+    :parish => "More sheep now graze out of step, on principle. Bleat early in the wave."
     :county =>
       "Match the delay on the drawing to the seconds on the track. Later votes trail yours."
     :senate => "The senators look up only briefly, and the dogs don't linger."

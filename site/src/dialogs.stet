@@ -3,6 +3,7 @@ import widgets/dialog { Dialog }
 import widgets/shortcuts { KeyCaps }
 import ./game
 import ./minutes
+import ./portrait { Portrait }
 import ./rules/venue { Venue }
 
 pub view Dialogs() {
@@ -28,6 +29,7 @@ view Record() {
           <span>"{venue.title} "</span>
           if game.career.mandates.get(i) is some(mandate) {
             <span>"{mandate.dog.title}, {mandate.breaths.with_noun("breath")}"</span>
+            <Portrait dog={mandate.dog}/>
           } else {
             <span class="muted">"proposed"</span>
           }

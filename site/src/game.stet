@@ -40,7 +40,7 @@ pub live is_prompting = @help == :prompt and @can_bleat and is_the_moment(@poll,
 pub live commentary = match @phase {
   :polling => clerk.commentary(@poll, @backed)
   :declaring(declaration) => declaration.speech
-  :herding(_) => clerk.inaugurate(@poll.election)
+  :herding(_) => clerk.inaugurate(@poll.election, @backed)
 }
 
 pub fn bleat() {

@@ -46,12 +46,12 @@ pub fn draw_sound(pen: Pen, sheet: Sheet, poll: Poll) {
   draw_score(pen, sheet, poll, bleat)
 }
 
-// A silent sheep has let the cry die once a neighbor's voice has got to it.
+// Whether a neighbor's voice has just got to a sheep that stays silent.
 fn has_missed(voices: [Voice], bleat: Bleat, listener: Voice, time: Int) -> Bool {
   voices.size.any_below(i => {
     bleat.cries[i] is some(cry)
       and is_in_earshot(voices[i], listener)
-      and arrival(voices[i], cry.heard_at, listener) <= time
+      and 0 <= time - arrival(voices[i], cry.heard_at, listener) < 1000
   })
 }
 

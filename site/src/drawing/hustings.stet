@@ -67,7 +67,7 @@ pub fn draw_track(pen: Pen, parade: Parade) {
   for seconds in 1..=5 {
     share = share_when_due_in(parade, seconds * 1000)
     pen.line([on_track(share, outward: -5.0), on_track(share, outward: 6.0)])
-    pen.letter("{seconds}s", on_track(share, outward: 21.0), size: 13.0)
+    pen.letter("{seconds}s", on_track(share, outward: 23.0), size: 13.0)
   }
 }
 
@@ -83,11 +83,7 @@ pub fn draw_marker(pen: Pen, parade: Parade, least: Int, most: Int) {
     pen.line([on_track(share, outward: -7.0), on_track(share, outward: 7.0)])
   }
 
-  note = track_center - xy(15.0, 14.0)
-  pen.ink(0.9, width: 0.8)
-  pen.line([note + xy(0.0, 14.0), on_track(shares[8], outward: -7.0)])
-  pen.letter("IF HEADS ARE UP, BLEAT", note - xy(0.0, 20.0), size: 13.0)
-  pen.letter("AS YOUR DOG CROSSES HERE", note, size: 13.0)
+  pen.letter("BLEAT IF HEADS RISE WHILE YOUR DOG IS ON THE BAND", xy(0.0, 284.0), size: 13.0)
 }
 
 // The dog that's `away` is out herding.

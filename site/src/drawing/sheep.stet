@@ -18,7 +18,7 @@ pub fn head_lift(rhythm: Rhythm, time: Int) -> F64 {
 }
 
 pub fn draw_sheep(pen: Pen, pose: Pose, weight: F64 = 1.2) {
-  pen.ink(0.42 + 0.58 * pose.lift, width: weight)
+  pen.ink(0.52 + 0.48 * pose.lift, width: weight)
   swing = 4.0 * pose.stride
   pen.sketch("M-10 8l{swing} 12h2M-5 8l{-swing} 12h2M5 8l{swing} 12h2M10 8l{-swing} 12h2")
   if pose.lift < 0.5 { pen.sketch("M25 21l-1 -4M28 21l1 -6M31 21l3 -4") }

@@ -26,6 +26,7 @@ pub table tempo(venue: Venue) -> Tempo {
   :parliament => Tempo { turn: 2340, period: 2600, up_for: 1100, rebels: 22 }
 }
 
+// The dogs parade in the order of their table, so `Int(dog)` is a dog's place.
 pub fn Venue.parade(self) -> Parade { Parade { dogs: Dog.all[..@dogs], turn: tempo(self).turn } }
 
 const barn_sites = [
