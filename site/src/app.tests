@@ -1,4 +1,4 @@
-import test_tabs { css, wait }
+import test_tabs { becomes_true, css, wait }
 import ./playing { breaths_left, clerk_says, field, hear, open_game, tallies }
 
 with test_tabs
@@ -136,7 +136,7 @@ test "bleating when the button says Now wins, for whichever dog you back" {
   tab = open_game()
   name = each("Collie", "Old Dog", "Puppy")
   tab.click("Back the {name}")
-  expect test_tabs.becomes_true(18s, () => tab.texts(css("#bleat strong")) == ["Now!"])
+  expect becomes_true(18s, () => tab.texts(css("#bleat strong")) == ["Now!"])
   wait(200ms)
   tab.click("Bleat")
   expect tab.texts(css("#bleat strong")) == ["Bleat"]
@@ -160,4 +160,11 @@ test "muting is remembered, and Space still bleats afterward" {
   expect tab.is_visible("Unmute")
   tab.press("m")
   expect tab.is_visible("Mute")
+}
+
+test "pressing things at random breaks nothing" {
+  set_time_limit(5m)
+  tab = open_game()
+  tab.run_random_steps(40)
+  expect tab.count(css("#field")) == 1
 }

@@ -27,3 +27,41 @@ test "the page fits a phone, either way up, and a tap on the field bleats" {
   tab.tap(css("#field"))
   expect playing.breaths_left(tab) == "2 breaths"
 }
+
+// In the paddock, this neighbor of yours faces left, and has its head up from 2.618 s for 1.8 s.
+const neighbor = xy(-151.0, 62.0)
+const raised_head = xy(-173.0, 48.0)
+const far_sheep = xy(248.0, 31.0)
+
+fn is_marked(tab: BrowserTab, sheep: Vector) -> Bool { whiteness(tab, sheep + xy(0.0, 9.0)) > 70 }
+
+test "a head is drawn raised only while the sheep is listening" {
+  tab = open_game()
+  for (pause, is_up) in [(2300ms, false), (700ms, true), (1200ms, true), (600ms, false)] {
+    wait(pause)
+    expect (whiteness(tab, raised_head) == 255) == is_up
+  }
+}
+
+test "only the sheep that have cried are marked" {
+  (start, is_heard) = each((1200ms, false), (6400ms, true))
+  tab = open_game()
+  wait(start)
+  tab.press("space")
+  wait(1200ms)
+  expect is_marked(tab, neighbor) == is_heard and not is_marked(tab, far_sheep)
+  wait(2200ms)
+  expect is_marked(tab, far_sheep) == is_heard
+}
+
+test "each dog is drawn on the rock in its turn" {
+  tab = open_game()
+
+  // These are in the collie's head, the old dog's low muzzle, and every dog's chest.
+  points = [xy(670.0, -60.0), xy(653.0, -40.0), xy(692.0, -26.0)]
+  for covered in [[true, false, true], [false, true, true], [false, false, true]] {
+    wait(1400ms)
+    expect points.map(point => whiteness(tab, point) > 240) == covered
+    wait(1600ms)
+  }
+}

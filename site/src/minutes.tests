@@ -1,8 +1,9 @@
-import test_tabs { css, wait }
+import test_tabs { becomes_true, css, wait }
 import ./playing { breaths_left, clerk_says, cue_for, field, hear, open_game, tallies }
 import ./rules/career { Mandate }
 import ./rules/dog { Dog }
-import ./rules/election { Election }
+import ./rules/election { Election, cycle }
+import ./rules/venue { Venue }
 
 with test_tabs
 
@@ -29,7 +30,7 @@ test "carrying parliament shows the record, and starting over keeps only your be
   tab = open_game(saved: nearly_done(earlier_best))
   wait(cue_for(Election(:parliament, Dog.poodle), :collie))
   tab.press("space")
-  expect test_tabs.becomes_true(25s, () => tab.is_visible("The dome is up"))
+  expect becomes_true(25s, () => tab.is_visible("The dome is up"))
   expect tab.texts(css(".record li")) == [
     "Paddock Collie, 1 breath",
     "Farmyard Old Dog, 2 breaths",
@@ -72,4 +73,35 @@ test "the game waits behind a dialog, and starting over drops a bleat that's in 
 test "minutes that can't be read give a new game" {
   tab = open_game(saved: `{"career":{"incumbent":"wolf"}}`)
   expect field(tab).starts_with("The Paddock")
+}
+
+test "it can be done in 6, as the record says" {
+  set_time_limit(10m)
+  tab = open_game()
+  tab.resize(700, 480)
+  var incumbent: Dog? = none
+  for i, venue in Venue.all {
+    (election, dog) = (Election(venue, incumbent), Dog.all[i % 5])
+    cue = cue_for(election, dog)
+
+    // A cue that passes during the herding comes round again.
+    wait(if i > 0 and cue < 5400ms { cue + Duration.from_ms(cycle(election.parade)) } else { cue })
+    tab.press("space")
+    expect becomes_true(20s, () => clerk_says(tab).starts_with("The {dog.title} takes office"))
+    incumbent = dog
+  }
+
+  wait(6s)
+  expect tab.texts(css(".total"))
+    == ["You raised a parliament on 6 breaths, and are appointed Bellwether of the Realm."]
+
+  // Parliament goes on sitting, and the record stands.
+  tab.click("Keep bleating")
+  for _ in 0..3 {
+    tab.press("space")
+    wait(10s)
+  }
+
+  tab.click("The record")
+  expect tab.has_text(css(".total"), "on 6 breaths")
 }
