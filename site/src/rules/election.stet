@@ -52,6 +52,14 @@ pub fn outcome(voices: [Voice], parade: Parade, quota: Int, n: Int) -> Verdict {
 
 pub fn Election.bleat_at(self, time: Int) -> Bleat { Bleat(@voices, @parade, time / tick * tick) }
 
+pub proof fn every_candidate_can_win(election: Election, place: Size, time: Int) {
+  require place < election.parade.dogs.size
+  require election.cues[place] * tick <= time < election.cues[place] * tick + 400
+
+  claim judge(election.bleat_at(time).votes, election.venue.quota)
+    == :mandate(election.parade.dogs[place])
+}
+
 // How long your own voice takes to get to the rock.
 pub fn Election.delay(self) -> Int { travel_time(@voices[you].place, rock) }
 

@@ -53,6 +53,13 @@ pub fn Poll.bleat(edit self) {
 pub fn Poll.advance(edit self, elapsed: Size) {
   claim @breaths_spent() == old @breaths_spent()
 
+  // A bleat is never lost, changed or counted twice.
+  claim if old @flight is some(bleat) and @flight is none {
+    @counted == old @counted + [bleat]
+  } else {
+    @counted == old @counted and @flight == old @flight
+  }
+
   @clock += elapsed
   if @flight is some(bleat) {
     if bleat.votes.any(vote => vote.lands_at + settling > @clock) { return }
