@@ -121,6 +121,7 @@ dialog {
 }
 
 dialog::backdrop { background: rgb(8 32 78 / 0.6) }
+dialog h2 { margin-bottom: 0.75rem }
 dialog footer { display: flex; justify-content: end; gap: 0.75rem }
 dialog button.primary { background: #fff; color: var(--paper) }
 

@@ -55,12 +55,13 @@ pub fn pose_of(poll: Poll, i: Int) -> Pose {
   pose
 }
 
-// The sheep at the top and the right of the flock have room for a dimension line.
+// The sheep at the top and the right of the flock have room for a dimension line, except that on a
+// tall sheet the track is in the way of the top one.
 fn measure_wool(pen: Pen, sheet: Sheet, election: Election) {
   scale = sheep_scale(election)
   places = election.voices[1..election.venue.sheep].map(sheep => sheet.place(sheep.place))
   pen.ink(0.75, width: 0.8)
-  if places.min_by(place => place.y) is some(top) {
+  if not sheet.is_tall and places.min_by(place => place.y) is some(top) {
     pen.dimension(top + xy(-18.0, -26.0) * scale, top + xy(18.0, -26.0) * scale, "WOOL 914 TYP.")
   }
 
