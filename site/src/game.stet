@@ -18,7 +18,7 @@ pub type Phase = polling | declaring(Declaration) | herding(Election)
 
 pub type Overlay = notes | record | dissolution
 
-pub var career = minutes.saved_career()
+pub var career = minutes.saved_career
 pub var poll = next_poll(@career)
 pub var backed = @career.favorite()
 pub var phase = Phase.polling
@@ -61,13 +61,24 @@ pub fn resume() {
 }
 
 pub fn start_over() {
-  @career = Career {}
+  take_up(Career {})
   minutes.save(@career)
+  resume()
+}
+
+// Without this, a tab that had been left open would save its old career over a newer one.
+task follow_other_tabs {
+  restart on minutes.saved_career
+
+  if minutes.saved_career != @career { take_up(minutes.saved_career) }
+}
+
+fn take_up(career: Career) {
+  @career = career
   @poll = next_poll(@career)
   @backed = @career.favorite()
   @is_finale_due = false
   enter(:polling)
-  resume()
 }
 
 pub fn advance(elapsed: Size) {

@@ -10,8 +10,7 @@ Minutes is Json
 live saved = storage.slot("minutes", Minutes {})
 
 pub live best = @saved.value.best
-
-pub fn saved_career() -> Career { @saved.value.career }
+pub live saved_career = @saved.value.career
 
 pub fn save(career: Career) {
   @saved.change(it => {

@@ -105,3 +105,28 @@ test "it can be done in 6, as the record says" {
   tab.click("The record")
   expect tab.has_text(css(".total"), "on 6 breaths")
 }
+
+test "a second tab follows the first, even in the middle of its own bleat" {
+  set_time_limit(3m)
+  (first, second) = (open_game(), open_game())
+  wait(6400ms)
+  first.press("space")
+  wait(3400ms)
+  second.press("space")
+  hear(first, "The baas have it!")
+  wait(6s)
+  for tab in [first, second] {
+    expect field(tab).starts_with("The Farmyard: 36 sheep in concentric rings.")
+    expect breaths_left(tab) == "3 breaths"
+  }
+}
+
+test "the flock still rises when nothing can be saved" {
+  set_time_limit(3m)
+  tab = open_game()
+  tab.set_storage_full(true)
+  wait(6400ms)
+  tab.press("space")
+  hear(tab, "Win the Old Dog 20 votes.")
+  expect field(tab).starts_with("The Farmyard")
+}
