@@ -94,13 +94,10 @@ pub fn advance(elapsed: Size) {
 }
 
 fn declare(verdict: Verdict) {
-  // Parliament goes on sitting once the career is complete, but only for fun.
-  if not @career.is_complete() {
-    @career.record(verdict, @backed, @poll.breaths_spent())
-    minutes.save(@career)
-    @is_finale_due = @career.is_complete()
-  }
-
+  was_complete = @career.is_complete()
+  @career.record(verdict, @backed, @poll.breaths_spent())
+  minutes.save(@career)
+  @is_finale_due = @career.is_complete() and not was_complete
   speaker.play(:stamp)
   enter(:declaring(clerk.declare(verdict, @poll, @backed)))
 }

@@ -23,13 +23,15 @@ pub fn Career.venue(self) -> Venue { Venue.all.get(@mandates.size) else :parliam
 pub fn Career.total_breaths(self) -> Int { @mandates.sum(mandate => mandate.breaths) + @breaths }
 
 // Whoever wins takes office, but the flock only rises on a mandate for the dog that you backed.
+// Parliament goes on sitting once the career is complete, and that doesn't change the score.
 pub fn Career.record(edit self, verdict: Verdict, backed: Dog, breaths: Size) {
-  require not @is_complete()
+  spec rises = verdict == :mandate(backed) and not old @is_complete()
   claim @incumbent == if verdict == :hung { old @incumbent } else { verdict.winner() }
-  claim @mandates.size == old @mandates.size + (if verdict == :mandate(backed) { 1 } else { 0 })
-  claim @total_breaths() == old @total_breaths() + breaths
+  claim @mandates.size == old @mandates.size + (if rises { 1 } else { 0 })
+  claim @total_breaths() == old @total_breaths() + (if old @is_complete() { 0 } else { breaths })
 
   if verdict.winner() is some(winner) { @incumbent = winner }
+  if @is_complete() { return }
   @breaths += breaths
   if verdict == :mandate(backed) {
     @mandates.push(Mandate { dog: backed, breaths: @breaths })

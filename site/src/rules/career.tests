@@ -19,4 +19,8 @@ test "following the favorites elects every dog on the way to parliament" {
 
   expect career.mandates.map(mandate => mandate.dog) == Dog.all[..] + [Dog.collie]
   expect career.total_breaths() == 6 and career.venue() == :parliament
+
+  // Later winners still take office, and the score stands.
+  career.record(:mandate(:puppy), :puppy, 2)
+  expect career.incumbent == Dog.puppy and career.total_breaths() == 6
 }
