@@ -65,3 +65,23 @@ test "each dog is drawn on the rock in its turn" {
     wait(1600ms)
   }
 }
+
+test "the plaque covers the rock's shading only once a vote has landed" {
+  tab = open_game()
+  wait(6400ms)
+  tab.press("space")
+  wait(3400ms)
+  expect whiteness(tab, xy(653.0, 21.0)) > 30
+  wait(600ms)
+  expect whiteness(tab, xy(653.0, 21.0)) == 20
+}
+
+test "the band is where the collie is at 6.2 s, which is a winning time" {
+  tab = open_game()
+  wait(400ms)
+
+  // Each of these looks across the place where the band's outer edge would be.
+  for (x, y, is_band) in [(785.0, 242.0, true), (615.0, 242.0, false), (900.0, 214.0, false)] {
+    expect [-1.0, 0.0, 1.0].any(step => whiteness(tab, xy(x, y + step)) > 80) == is_band
+  }
+}
