@@ -10,11 +10,14 @@ pub data Vote { voter: Size, lands_at: Int, dog: Dog? }
 
 pub data Bleat { start: Int, cries: List<Cry?>, votes: List<Vote> }
 
+// The claims don't call `is_sheep`, since a slip in that would give a building a vote in both.
+spec fn is_building(voice: Voice) -> Bool { voice.kind is :barn | :dome }
+
 // The voter is a sheep whom the cry reached, and the vote goes to whoever is on the rock when that
 // sheep's own voice gets there.
 spec fn is_honest(vote: Vote, voices: [Voice], parade: Parade, cries: [Cry?]) -> Bool {
   vote.voter < voices.size
-    and voices[vote.voter].is_sheep()
+    and not is_building(voices[vote.voter])
     and (vote.voter == you or really_reached(voices, cries, vote.voter))
     and cries[vote.voter] is some(own)
     and vote.lands_at == own.heard_at + travel_time(voices[vote.voter].place, rock)
@@ -34,7 +37,7 @@ pub fn Bleat.new(voices: [Voice], parade: Parade, start: Int) -> Bleat {
 
   // No sheep that cried loses its vote.
   claim every i in 0..voices.size {
-    if voices[i].is_sheep() and result.cries[i] is not none {
+    if not is_building(voices[i]) and result.cries[i] is not none {
       any vote in result.votes { vote.voter == i }
     }
   }

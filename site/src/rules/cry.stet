@@ -19,6 +19,26 @@ pub fn arrival(speaker: Voice, heard_at: Int, listener: Voice) -> Int {
   heard_at + pause(speaker.kind) + travel_time(speaker.place, listener.place)
 }
 
+// The claims below call the two functions above. So these lemmas say what those have to give, in
+// figures that the code doesn't share.
+pub proof fn earshot_is_the_speakers_reach(speaker: Voice, listener: Voice) {
+  spec across = speaker.place.x - listener.place.x
+  spec down = speaker.place.y - listener.place.y
+  spec range = speaker.reach + (if listener.kind is :barn { 50 } else { 0 })
+  claim is_in_earshot(speaker, listener) == (across * across + down * down <= range * range)
+}
+
+pub proof fn only_buildings_hold_a_cry(speaker: Voice, heard_at: Int, listener: Voice) {
+  spec held = match speaker.kind {
+    :you | :sheep(_) => 0
+    :barn => 350
+    :dome => 1500
+  }
+
+  claim arrival(speaker, heard_at, listener)
+    == heard_at + held + travel_time(speaker.place, listener.place)
+}
+
 // The listener had this cry from a neighbor who cried earlier, and was listening when it came.
 // Each link goes back in time, so following them always ends at you.
 pub spec fn really_reached(voices: [Voice], cries: [Cry?], listener: Int) -> Bool {

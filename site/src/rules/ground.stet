@@ -27,6 +27,17 @@ pub fn travel_time(from: Point, to: Point) -> Int {
   max(1, squared_distance(from, to).isqrt() * ms_per_unit)
 }
 
+// Sound takes 4 ms for each whole unit. This spells out its own sums and figures, so that a slip in
+// the code above can't change it too.
+pub proof fn sound_goes_straight_at_one_speed(from: Point, to: Point, units: Size) {
+  spec across = from.x - to.x
+  spec down = from.y - to.y
+
+  require units * units <= across * across + down * down < (units + 1) * (units + 1)
+
+  claim travel_time(from, to) == max(1, 4 * units)
+}
+
 expect travel_time(Point { x: -10, y: 5 }, Point { x: 20, y: 45 }) == 200
 expect travel_time(middle, rock) == 2800
 expect is_within(middle, Point { x: 30, y: -40 }, 50)

@@ -16,7 +16,22 @@ pub fn Parade.since_turn(self, place: Int, time: Int) -> Int {
 pub fn Parade.standing(self, time: Int) -> Dog? {
   claim if result is some(dog) { @dogs.has(dog) }
 
+  // The dogs stand in their order, lap after lap, and each leaves 0.4 s before its turn ends.
+  spec into_lap = time.floor_mod(@turn * @dogs.size)
+  claim every place, dog in @dogs {
+    into_turn = into_lap - place * @turn
+    if 0 <= into_turn < @turn {
+      if into_turn < @turn - 400 { result == dog } else { result is none }
+    }
+  }
+
   for place, dog in @dogs {
+    invariant every passed in 0..place { not (0 <= into_lap - passed * @turn < @turn - 400) }
+
+    spec into_turn = into_lap - place * @turn
+    prove 0 <= place * @turn <= @turn * @dogs.size - @turn
+    prove (time - place * @turn).floor_mod(@turn * @dogs.size)
+      == into_turn + (if into_turn < 0 { @turn * @dogs.size } else { 0 })
     if @since_turn(place, time) < @turn - changeover { return dog }
   }
 

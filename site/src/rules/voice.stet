@@ -20,6 +20,18 @@ pub fn Voice.is_listening(self, time: Int) -> Bool {
   }
 }
 
+// Only the other sheep graze, and each has its head up for just the first part of every period.
+pub proof fn heads_keep_their_rhythm(voice: Voice, time: Int, periods: Int) {
+  claim if voice.kind is :sheep(rhythm) {
+    rose = rhythm.rises_at + periods * rhythm.period
+    if rose <= time < rose + rhythm.period {
+      voice.is_listening(time) == (time < rose + rhythm.up_for)
+    }
+  } else {
+    voice.is_listening(time)
+  }
+}
+
 pub fn Voice.is_sheep(self) -> Bool { @kind is :you | :sheep(_) }
 
 // The time between hearing a cry and passing it on.
