@@ -1,3 +1,6 @@
+import ./rules/election { tick }
+import ./rules/ground { middle, travel_time }
+
 fn after_a_bleat_at(time: Size, backed: Dog) -> Text {
   var poll = Poll(Election(:paddock, none))
   poll.advance(time)
@@ -15,3 +18,26 @@ expect after_a_bleat_at(13_800, :collie)
 
 expect after_a_bleat_at(13_800, :old_dog)
   == "26 sheep cried, but none found your dog on the rock. The Old Dog needs 14 more."
+
+test "the dome does what the clerk promises, in every formation" {
+  election = Election(:parliament, Dog.all.get(each(0..=Dog.all.size)))
+  expect commentary(Poll(election), :collie).ends_with("off the dome to everyone, 1.5s later.")
+
+  dome = election.voices.find_where(voice => voice.kind == :dome) else panic("it has no dome")
+  var stirred = 0
+  for time in 0..2600 by 5 * tick {
+    cries = election.bleat_at(time).cries
+    rung_at = cries[dome]?.heard_at else continue
+    for i, sheep in election.voices[..election.venue.sheep] {
+      echo_at = rung_at + 1500 + travel_time(middle, sheep.place)
+      if sheep.is_listening(echo_at) { expect cries[i] is some(cry) and cry.heard_at <= echo_at }
+      if cries[i] is some(cry) and cry.from == dome {
+        expect cry.heard_at == echo_at
+        stirred += 1
+      }
+    }
+  }
+
+  // The old dog's gap in the middle is too wide for any cry to get there.
+  expect (stirred == 0) == (election.incumbent == Dog.old_dog)
+}

@@ -1,4 +1,5 @@
 import ./ground { Point }
+import ./model { slow_times }
 import ./voice { Kind, Rhythm }
 
 fn at(x: Int, kind: Kind, y: Int = 0, reach: Int = 100) -> Voice {
@@ -37,32 +38,25 @@ test "a barn hears at its wall, waits, and throws the cry across a gap" {
   expect times(yard, 0) == [0, 600, 1750]
 }
 
-// Lets time pass a millisecond at a time, and looks at every sound that's in the air.
-fn slow_times(voices: [Voice]) -> List<Int?> {
-  var heard: List<Int?> = List.filled(voices.size, none)
-  var in_the_air: List<(Int, Int)> = [(0, you)], now = 0
-  while not in_the_air.is_empty() {
-    for (due, i) in copy in_the_air {
-      if due != now or heard[i] is not none or not voices[i].is_listening(now) { continue }
-      heard[i] = now
-      for j, other in voices {
-        if is_in_earshot(voices[i], other) { in_the_air.push((arrival(voices[i], now, other), j)) }
-      }
-    }
-
-    in_the_air.retain(((due, _)) => due > now)
-    now += 1
-  }
-
-  heard
+test "the dome hears only at its middle, and gives a grazer a second chance 1.5 s later" {
+  chamber = [at(0, :you), at(100, :dome, reach: 200), at(-50, up_between(2000, 3000))]
+  expect times(chamber, 0) == [0, 400, 2500]
+  expect times([at(0, :you), at(101, :dome, reach: 200)], 0) == [0, none]
 }
 
-test "it agrees with letting the clock run" (others: [(u8, u8, u8); 9]) {
+test "sheep on the same spot can't stir each other up" {
+  expect times([at(0, :you), at(0, alert), at(500, alert), at(500, alert)], 0) == [0, 1, none, none]
+}
+
+test "it agrees with letting the clock run" (others: [(u8, u8, u8); 9], start: u16) {
   var voices: List<Voice> = [at(60, :you, y: 60)]
   for (x, y, phase) in others {
-    rhythm = Rhythm { period: 256, rises_at: phase, up_for: 150 }
-    voices.push(at(x, if phase % 8 == 7 { :barn } else { :sheep(rhythm) }, y: y))
+    voices.push(match phase % 8 {
+      6 => at(x, :dome, y: y, reach: phase)
+      7 => at(x, :barn, y: y, reach: phase)
+      else => at(x, :sheep(Rhythm { period: 256, rises_at: phase, up_for: 150 }), y: y)
+    })
   }
 
-  expect times(voices, 0) == slow_times(voices)
+  expect times(voices, start) == slow_times(voices, start)
 }

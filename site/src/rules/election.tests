@@ -1,4 +1,5 @@
 import ./bleat { votes_for }
+import ./model { slow_votes }
 
 fn wins(election: Election, dog: Dog, time: Int) -> Bool {
   votes_for(election.bleat_at(time).votes, dog) >= election.venue.quota
@@ -23,6 +24,16 @@ test "all 36 elections can be drafted, and are worth playing" {
   // The buildings are near enough to take part.
   echoes = election.cues.flat_map(cue => election.bleat_at(cue * tick).cries[venue.sheep..].list())
   expect venue == :paddock or echoes.any(cry => cry is not none)
+}
+
+test "in all 36 elections, winning and mistimed bleats cast the plain model's votes" {
+  set_time_limit(2m)
+  election = Election(Venue.all[each(0..Venue.all.size)], Dog.all.get(each(0..=Dog.all.size)))
+  for cue in election.cues {
+    for time in [cue * tick, cue * tick + 1200] {
+      expect election.bleat_at(time).votes == slow_votes(election.voices, election.parade, time)
+    }
+  }
 }
 
 test "the heads repeat with the cycle, so nothing jumps when the clock wraps" (venue: Venue) {
