@@ -55,8 +55,17 @@ pub fn Bleat.new(voices: [Voice], parade: Parade, start: Int) -> Bleat {
 }
 
 pub fn Bleat.landed_by(self, time: Int) -> List<Vote> {
+  claim every dog: Dog? {
+    result.count(vote => vote.dog == dog)
+      == @votes.count(vote => vote.dog == dog and vote.lands_at <= time)
+  }
+
   @votes.filter(vote => vote.lands_at <= time)
 }
 
 // Pass none to count the spoiled votes.
-pub fn votes_for(votes: [Vote], dog: Dog?) -> Size { votes.count(vote => vote.dog == dog) }
+pub fn votes_for(votes: [Vote], dog: Dog?) -> Size {
+  claim result == votes.filter(vote => vote.dog == dog).size
+
+  votes.count(vote => vote.dog == dog)
+}

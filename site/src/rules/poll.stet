@@ -1,5 +1,6 @@
 // An election while it's being held: the clock, your breaths, and the votes so far.
 import ./bleat { Bleat, Vote }
+import ./dog { Dog }
 import ./election { Election, cycle }
 import ./verdict { Verdict, judge }
 
@@ -14,17 +15,55 @@ pub type Poll {
   pub readonly flight: Bleat? = none,
   pub readonly counted: List<Bleat> = [],
 }
-  claim @counted.size + (if @flight is none { 0 } else { 1 }) <= breaths
+  claim @counted.size + (if @flight is none { 0 } else { 1 }) <= 3
+  // Every vote comes from a real bleat in this election, so what's proved of a bleat holds of it.
+  claim every bleat in @counted { bleat == @election.bleat_at(bleat.start) }
+  claim if @flight is some(bleat) { bleat == @election.bleat_at(bleat.start) }
 
-pub fn Poll.new(take election: Election) -> Poll { Poll { election } }
+pub fn Poll.new(take election: Election) -> Poll {
+  claim result.election == election and result.clock == 0
+  claim result.flight is none and result.counted.is_empty()
+
+  Poll { election }
+}
 
 pub fn Poll.breaths_spent(self) -> Int {
   @counted.size + (if @flight is none { 0 } else { 1 })
 }
 
+// A dog's votes from each finished bleat, and those of the bleat in the air that have landed.
+pub spec fn Poll.tally(self, dog: Dog?) -> Int {
+  finished = @counted.sum(bleat => bleat.votes.count(vote => vote.dog == dog))
+  in_the_air = @flight else return finished
+  finished + in_the_air.votes.count(vote => vote.dog == dog and vote.lands_at <= @clock)
+}
+
+pub spec fn Poll.is_led_by(self, dog: Dog) -> Bool {
+  every rival: Dog { rival == dog or @tally(rival) < @tally(dog) }
+}
+
+pub spec fn Poll.has_mandate_for(self, dog: Dog) -> Bool {
+  @is_led_by(dog) and @tally(dog) >= @election.venue.quota
+}
+
+pub spec fn Poll.is_closed(self) -> Bool {
+  @flight is none and (@counted.size == 3 or any dog: Dog { @has_mandate_for(dog) })
+}
+
 // The votes that have got to the rock. They add up from one bleat to the next.
 pub fn Poll.votes(self) -> List<Vote> {
-  @counted.flat_map(bleat => bleat.votes) + (@flight?.landed_by(@clock) else [])
+  claim every dog: Dog? { result.count(vote => vote.dog == dog) == @tally(dog) }
+
+  all_votes(@counted) + (@flight?.landed_by(@clock) else [])
+}
+
+fn all_votes(bleats: [Bleat]) -> List<Vote> {
+  claim every dog: Dog? {
+    result.count(vote => vote.dog == dog)
+      == bleats.sum(bleat => bleat.votes.count(vote => vote.dog == dog))
+  }
+
+  bleats.flat_map(bleat => bleat.votes)
 }
 
 // A mandate closes the poll early. Otherwise it stays open while you have breath.
@@ -33,14 +72,28 @@ pub fn Poll.verdict(self) -> Verdict? {
     @flight is none and verdict == judge(@votes(), @election.venue.quota)
   }
 
+  claim (result is not none) == @is_closed()
+  claim if result is some(verdict) {
+    match verdict {
+      :mandate(dog) => @has_mandate_for(dog)
+      :caretaker(dog) => @is_led_by(dog) and not @has_mandate_for(dog)
+      :hung => every dog: Dog { not @is_led_by(dog) }
+    }
+  }
+
   if @flight is not none { return none }
   so_far = judge(@votes(), @election.venue.quota)
   if so_far is :mandate(_) or @breaths_spent() == breaths { so_far } else { none }
 }
 
-pub fn Poll.can_bleat(self) -> Bool { @flight is none and @verdict() is none }
+pub fn Poll.can_bleat(self) -> Bool {
+  claim result == (@flight is none and not @is_closed())
+
+  @flight is none and @verdict() is none
+}
 
 pub fn Poll.bleat(edit self) {
+  claim @election == old @election and @clock == old @clock and @counted == old @counted
   claim if old @can_bleat() {
     @flight == @election.bleat_at(@clock) and @breaths_spent() == old @breaths_spent() + 1
   } else {
@@ -51,7 +104,7 @@ pub fn Poll.bleat(edit self) {
 }
 
 pub fn Poll.advance(edit self, elapsed: Size) {
-  claim @breaths_spent() == old @breaths_spent()
+  claim @election == old @election and @breaths_spent() == old @breaths_spent()
 
   // A bleat is never lost, changed or counted twice.
   claim if old @flight is some(bleat) and @flight is none {
@@ -59,6 +112,16 @@ pub fn Poll.advance(edit self, elapsed: Size) {
   } else {
     @counted == old @counted and @flight == old @flight
   }
+
+  // It's counted 0.4 s after its last vote has landed, and neither sooner nor later.
+  spec now = old @clock + elapsed
+  claim if old @flight is some(bleat) {
+    (@flight is none) == every vote in bleat.votes { vote.lands_at + 400 <= now }
+  }
+
+  // No dog ever sees its tally go down, and a result never changes once it's in.
+  claim every dog: Dog? { @tally(dog) >= old @tally(dog) }
+  claim if old @is_closed() { @verdict() == old @verdict() }
 
   @clock += elapsed
   if @flight is some(bleat) {

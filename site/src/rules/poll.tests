@@ -1,5 +1,5 @@
-import ./dog { Dog }
 import ./election { tick }
+import ./model { slow_votes }
 
 test "every dog can win with one breath, however long you've waited" {
   var poll = Poll(Election(:parish, Dog.puppy))
@@ -35,5 +35,50 @@ test "a vote that has been counted stays counted" (waits: [u8; 30]) {
     after = poll.votes()
     expect before.all(vote => after.has(vote))
     expect after.size <= 26 * poll.breaths_spent()
+  }
+}
+
+test "a mandate waits for the last vote, though the quota was reached before it" {
+  var poll = Poll(Election(:paddock, none))
+  poll.advance(6400)
+  poll.bleat()
+  last = poll.flight?.votes.map(vote => vote.lands_at).max() else panic("nobody voted")
+  poll.advance(last - 1 - poll.clock)
+  expect poll.votes().size == 25 and poll.verdict() is none
+  poll.advance(400)
+  expect poll.votes().size == 26 and poll.verdict() is none
+  poll.advance(1)
+  expect poll.votes().size == 26 and poll.verdict() == Verdict.mandate(:collie)
+}
+
+// The paddock's quota is 14.
+fn plain_verdict(votes: [Vote], bleats: Int) -> Verdict? {
+  ranking = Dog.all.map(dog => (votes.count(vote => vote.dog == dog), dog)).sorted_by(row => -row.0)
+  ((most, dog), (runner_up, _)) = (ranking[0], ranking[1])
+  if most > runner_up and most >= 14 { return Verdict.mandate(dog) }
+  if bleats < 3 { return none }
+  if most > runner_up { Verdict.caretaker(dog) } else { Verdict.hung }
+}
+
+test "it agrees with a plain count, whose clock never goes round" (
+  incumbent: Dog?,
+  waits: [u16; 4],
+) {
+  election = Election(:paddock, incumbent)
+  var poll = Poll(election), votes = List<Vote>(), bleats = 0, now = 0
+  for wait in waits {
+    poll.advance(wait)
+    poll.bleat()
+    now += wait
+    if plain_verdict(votes, bleats) is none {
+      votes += slow_votes(election.voices, election.parade, now - now % 20)
+      bleats += 1
+    }
+
+    poll.advance(20_000)
+    now += 20_000
+    expect poll.votes().map(vote => (vote.voter, vote.dog))
+      == votes.map(vote => (vote.voter, vote.dog))
+    expect poll.verdict() == plain_verdict(votes, bleats)
   }
 }

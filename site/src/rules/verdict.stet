@@ -6,6 +6,10 @@ import ./dog { Dog }
 pub type Verdict = mandate(Dog) | caretaker(Dog) | hung
 
 pub fn Verdict.winner(self) -> Dog? {
+  claim every dog: Dog {
+    (result == dog) == (self == :mandate(dog) or self == :caretaker(dog))
+  }
+
   match self {
     :mandate(dog) | :caretaker(dog) => dog
     :hung => none
