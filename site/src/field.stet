@@ -10,6 +10,9 @@ import ./vector { xy }
 // A hidden tab gets no frames, so a longer gap than this counts as a pause.
 const longest_frame = 250
 
+// However slow the frames are, none of them jumps right over a dog's chance of 0.4 s.
+claim longest_frame <= 400
+
 pub view Field() {
   <div class="stage" role="presentation" on.click={game.bleat()}>
     <canvas

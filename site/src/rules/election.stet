@@ -30,6 +30,8 @@ pub type Election {
   pub readonly cues: List<Int>,
 }
   claim @voices.size > 0 and @cues.size == @parade.dogs.size
+  // None of the venue's candidates is left off the ballot.
+  claim @parade == @venue.parade()
   // Every candidate can win, with the right timing.
   claim every i in 0..@cues.size {
     is_cue(@voices, @parade, @venue.quota, @parade.dogs[i], @cues[i])

@@ -1,7 +1,7 @@
 // An election while it's being held: the clock, your breaths, and the votes so far.
 import ./bleat { Bleat, Vote }
 import ./dog { Dog }
-import ./election { Election, cycle }
+import ./election { Election, cycle, every_candidate_can_win, tick }
 import ./verdict { Verdict, judge }
 
 pub const breaths = 3
@@ -19,6 +19,7 @@ pub type Poll {
   // Every vote comes from a real bleat in this election, so what's proved of a bleat holds of it.
   claim every bleat in @counted { bleat == @election.bleat_at(bleat.start) }
   claim if @flight is some(bleat) { bleat == @election.bleat_at(bleat.start) }
+  claim @clock >= 0 and (@flight is not none or @clock < cycle(@election.parade))
 
 pub fn Poll.new(take election: Election) -> Poll {
   claim result.election == election and result.clock == 0
@@ -119,6 +120,8 @@ pub fn Poll.advance(edit self, elapsed: Size) {
     (@flight is none) == every vote in bleat.votes { vote.lands_at + 400 <= now }
   }
 
+  claim @clock == if @flight is none { now % cycle(@election.parade) } else { now }
+
   // No dog ever sees its tally go down, and a result never changes once it's in.
   claim every dog: Dog? { @tally(dog) >= old @tally(dog) }
   claim if old @is_closed() { @verdict() == old @verdict() }
@@ -132,4 +135,46 @@ pub fn Poll.advance(edit self, elapsed: Size) {
 
   // The clock goes round, so a cue that you've missed always comes again.
   @clock = @clock.floor_mod(cycle(@election.parade))
+}
+
+// This is a proof, and the page never calls it. Whatever the clock says, a candidate who isn't
+// behind has a chance within one cycle, and before your first bleat that's all of them. The chance
+// lasts 0.4 s, and a bleat in it wins a mandate as soon as it's counted.
+pub fn a_missed_chance_comes_round(
+  take poll: Poll,
+  place: Size,
+  late: Size,
+  count_for: Size,
+) -> Bool {
+  proved require poll.can_bleat() and place < poll.election.parade.dogs.size and late < 400
+  proved require every rival: Dog {
+    poll.tally(rival) <= poll.tally(poll.election.parade.dogs[place])
+  }
+
+  claim result
+
+  election = copy poll.election
+  (dog, cue) = (election.parade.dogs[place], election.cues[place] * tick)
+  wait = cue - poll.clock + (if cue < poll.clock { cycle(election.parade) } else { 0 })
+  if not (0 <= wait < cycle(election.parade)) { return false }
+  spec before = poll
+  poll.advance(wait + late)
+  prove poll.clock == cue + late
+  prove every rival: Dog { poll.tally(rival) == before.tally(rival) }
+  prove not poll.is_closed()
+  proof every_candidate_can_win(election, place, cue + late)
+  poll.bleat()
+  bleat = copy poll.flight else return false
+  prove bleat == election.bleat_at(cue + late)
+  prove judge(bleat.votes, election.venue.quota) == :mandate(dog)
+  prove bleat.votes.count(vote => vote.dog == dog) >= election.venue.quota
+  poll.advance(count_for)
+  if poll.flight is not none { return true }
+  prove poll.counted == before.counted + [bleat]
+  prove every rival: Dog {
+    poll.tally(rival) == before.tally(rival) + bleat.votes.count(vote => vote.dog == rival)
+  }
+
+  prove poll.has_mandate_for(dog)
+  poll.verdict() == Verdict.mandate(dog)
 }

@@ -1,16 +1,27 @@
-import ./election { tick }
 import ./model { slow_votes }
+import ./venue { Venue }
 
-test "every dog can win with one breath, however long you've waited" {
-  var poll = Poll(Election(:parish, Dog.puppy))
-  place = each(0..4)
-  poll.advance(each(0, 7) * cycle(poll.election.parade) + poll.election.cues[place] * tick)
-  poll.bleat()
-  expect poll.votes().is_empty() and poll.verdict() is none
-  poll.advance(20_000)
-  expect poll.verdict() == Verdict.mandate(Dog.all[place])
-  expect poll.breaths_spent() == 1 and not poll.can_bleat()
+test "in all 36 elections, every dog can win with one breath, however long you've waited" {
+  set_time_limit(2m)
+  election = Election(Venue.all[each(0..Venue.all.size)], Dog.all.get(each(0..=Dog.all.size)))
+  for place, cue in election.cues {
+    for (cycles, frame) in [(0, 16), (1, 16), (2, 250), (7, 1_000_000)] {
+      time = cycles * cycle(election.parade) + cue * tick
+      var poll = Poll(election)
+      for gone in 0..time by frame { poll.advance(min(frame, time - gone)) }
+      poll.bleat()
+      expect poll.votes().is_empty() and poll.verdict() is none
+      poll.advance(20_000)
+      expect poll.verdict() == Verdict.mandate(Dog.all[place])
+      expect poll.breaths_spent() == 1 and not poll.can_bleat()
+
+      // The heads and the dogs are where they'd be if the clock hadn't gone round.
+      expect choices(poll.votes()) == choices(election.bleat_at(time).votes)
+    }
+  }
 }
+
+fn choices(votes: [Vote]) -> List<(Size, Dog?)> { votes.map(vote => (vote.voter, vote.dog)) }
 
 test "three bleats that nobody takes up are three votes, and close the poll" {
   var poll = Poll(Election(:paddock, none))
@@ -77,8 +88,7 @@ test "it agrees with a plain count, whose clock never goes round" (
 
     poll.advance(20_000)
     now += 20_000
-    expect poll.votes().map(vote => (vote.voter, vote.dog))
-      == votes.map(vote => (vote.voter, vote.dog))
+    expect choices(poll.votes()) == choices(votes)
     expect poll.verdict() == plain_verdict(votes, bleats)
   }
 }
