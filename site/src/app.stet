@@ -6,9 +6,16 @@ import ./ballot { Ballot }
 import ./dialogs { Dialogs }
 import ./field { Field }
 import ./game
+import ./rules/career { Career }
 import ./rules/dog { Dog }
+import ./rules/sitting { Sitting }
 import ./rules/venue { Venue }
 import ./speaker
+
+// Only the sitting records a result, and only starting over or another tab can cut one short.
+claim never uses Career.record except [Sitting.advance]
+claim never uses Sitting.new except [game.sitting, game.take_up]
+claim never uses game.take_up except [game.start_over, game.follow_other_tabs]
 
 type Key = bleat | notes | mute | back(Dog)
 

@@ -6,7 +6,7 @@ import ./rules/career { Career }
 import ./rules/coaching { help_for, is_the_moment }
 import ./rules/dog { Dog }
 import ./rules/election { Election }
-import ./rules/poll { Poll }
+import ./rules/sitting { Sitting }
 import ./rules/verdict { Verdict }
 import ./speaker
 
@@ -18,9 +18,7 @@ pub type Phase = polling | declaring(Declaration) | herding(Election)
 
 pub type Overlay = notes | record | dissolution
 
-pub var career = minutes.saved_career
-pub var poll = next_poll(@career)
-pub var backed = @career.favorite()
+var sitting = Sitting(minutes.saved_career)
 pub var phase = Phase.polling
 pub var phase_age = 0
 pub var overlay: Overlay? = none
@@ -28,11 +26,16 @@ pub var overlay: Overlay? = none
 // The record is shown when the herding that follows the last mandate is over.
 var is_finale_due = false
 
+pub live career = @sitting.career
+pub live poll = @sitting.poll
+pub live backed = @sitting.backed
+
+// A poll that has closed is always declared, and is never left up once the stamp has gone.
+tested claim (@phase is :declaring(_)) == (@sitting.poll.verdict() is not none)
+
 pub live votes = @poll.votes()
 pub live can_bleat = @phase is :polling and @overlay is none and @poll.can_bleat()
-
-// Your first bleat commits you, or you could simply back whoever was winning.
-pub live can_choose = @poll.breaths_spent() == 0
+pub live can_choose = @sitting.can_choose()
 
 pub live help = help_for(@career)
 pub live is_prompting = @help == :prompt and @can_bleat and is_the_moment(@poll, @backed)
@@ -45,13 +48,11 @@ pub live commentary = match @phase {
 
 pub fn bleat() {
   if not @can_bleat { return }
-  @poll.bleat()
+  @sitting.bleat()
   speaker.play(:your_baa)
 }
 
-pub fn back(dog: Dog) {
-  if @can_choose { @backed = dog }
-}
+pub fn back(dog: Dog) { @sitting.back(dog) }
 
 pub fn show(overlay: Overlay) { @overlay = overlay }
 
@@ -74,9 +75,7 @@ task follow_other_tabs {
 }
 
 fn take_up(career: Career) {
-  @career = career
-  @poll = next_poll(@career)
-  @backed = @career.favorite()
+  @sitting = Sitting(career)
   @is_finale_due = false
   enter(:polling)
 }
@@ -84,7 +83,7 @@ fn take_up(career: Career) {
 pub fn advance(elapsed: Size) {
   if @overlay is not none { return }
   for noise in noises.coming(@poll, elapsed) { speaker.play(noise) }
-  @poll.advance(elapsed)
+  @sitting.advance(elapsed)
   @phase_age += elapsed
   match @phase {
     :polling => if @poll.verdict() is some(verdict) { declare(verdict) }
@@ -94,17 +93,15 @@ pub fn advance(elapsed: Size) {
 }
 
 fn declare(verdict: Verdict) {
-  was_complete = @career.is_complete()
-  @career.record(verdict, @backed, @poll.breaths_spent())
   minutes.save(@career)
-  @is_finale_due = @career.is_complete() and not was_complete
+  @is_finale_due = @career.is_complete() and not @sitting.opening.is_complete()
   speaker.play(:stamp)
   enter(:declaring(clerk.declare(verdict, @poll, @backed)))
 }
 
 fn hand_over() {
-  closed = replace(edit @poll, next_poll(@career))
-  if closed.verdict() == Verdict.mandate(@backed) { @backed = @career.favorite() }
+  closed = @poll
+  @sitting.hand_over()
   winner = closed.verdict()?.winner() else return enter(:polling)
   speaker.play(:bark(winner))
   enter(:herding(closed.election))
@@ -120,5 +117,3 @@ fn enter(phase: Phase) {
   @phase = phase
   @phase_age = 0
 }
-
-fn next_poll(so_far: Career) -> Poll { Poll(Election(so_far.venue(), so_far.incumbent)) }

@@ -18,8 +18,18 @@ pub data Career {
 
 pub Career is Json
 
-pub fn Career.is_complete(self) -> Bool { @mandates.size == Venue.all.size }
-pub fn Career.venue(self) -> Venue { Venue.all.get(@mandates.size) else :parliament }
+pub fn Career.is_complete(self) -> Bool {
+  claim result == (@mandates.size == 6)
+
+  @mandates.size == Venue.all.size
+}
+
+pub fn Career.venue(self) -> Venue {
+  claim Int(result) == min(@mandates.size, 5)
+
+  Venue.all.get(@mandates.size) else :parliament
+}
+
 pub fn Career.total_breaths(self) -> Int { @mandates.sum(mandate => mandate.breaths) + @breaths }
 
 // Whoever wins takes office, but the flock only rises on a mandate for the dog that you backed.
@@ -28,6 +38,8 @@ pub fn Career.record(edit self, verdict: Verdict, backed: Dog, breaths: Size) {
   spec rises = verdict == :mandate(backed) and not old @is_complete()
   claim @incumbent == if verdict == :hung { old @incumbent } else { verdict.winner() }
   claim @mandates.size == old @mandates.size + (if rises { 1 } else { 0 })
+  claim @mandates[..old @mandates.size] == old @mandates
+  claim if rises { @mandates.last()?.dog == backed }
   claim @total_breaths() == old @total_breaths() + (if old @is_complete() { 0 } else { breaths })
 
   if verdict.winner() is some(winner) { @incumbent = winner }
@@ -41,8 +53,15 @@ pub fn Career.record(edit self, verdict: Verdict, backed: Dog, breaths: Size) {
   }
 }
 
+pub fn Career.after(take self, verdict: Verdict, backed: Dog, breaths: Size) -> Career {
+  @record(verdict, backed, breaths)
+  self
+}
+
 // Unless you choose, you back the candidate with the fewest mandates, so that each has its day.
 pub fn Career.favorite(self) -> Dog {
+  claim @venue().parade().dogs.has(result)
+
   @venue().parade().dogs.min_by(dog => @mandates.count(mandate => mandate.dog == dog))
     else panic("a parade has dogs")
 }

@@ -137,6 +137,17 @@ pub fn Poll.advance(edit self, elapsed: Size) {
   @clock = @clock.floor_mod(cycle(@election.parade))
 }
 
+// A claim can't call a function that edits, so it calls one of these two.
+pub fn Poll.after_bleat(take self) -> Poll {
+  @bleat()
+  self
+}
+
+pub fn Poll.after(take self, elapsed: Size) -> Poll {
+  @advance(elapsed)
+  self
+}
+
 // This is a proof, and the page never calls it. Whatever the clock says, a candidate who isn't
 // behind has a chance within one cycle, and before your first bleat that's all of them. The chance
 // lasts 0.4 s, and a bleat in it wins a mandate as soon as it's counted.

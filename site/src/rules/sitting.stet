@@ -1,0 +1,83 @@
+// One election of your career: its poll, the dog that you back, and what its result does for you.
+import ./career { Career }
+import ./dog { Dog }
+import ./election { Election }
+import ./poll { Poll }
+
+// `opening` is the career as it stood when this poll opened.
+pub type Sitting {
+  pub readonly opening: Career,
+  pub readonly career: Career,
+  pub readonly poll: Poll,
+  pub readonly backed: Dog,
+}
+  // It's held at the venue that you've reached, in the formation of the last winner.
+  claim @poll.election.venue == @opening.venue() and @poll.election.incumbent == @opening.incumbent
+  claim @poll.election.parade.dogs.has(@backed)
+  // The election isn't recorded while it's open, and is recorded exactly once when it has closed.
+  claim @career == match @poll.verdict() {
+    some(verdict) => @opening.after(verdict, @backed, @poll.counted.size)
+    none => @opening
+  }
+  // So the flock rises by one venue at most, and only on votes that your dog really got.
+  claim @career.mandates.size
+    == @opening.mandates.size
+      + Int(@poll.is_closed() and @poll.has_mandate_for(@backed) and @opening.mandates.size < 6)
+
+pub fn Sitting.new(career: Career) -> Sitting {
+  claim result.career == career and result.backed == career.favorite()
+  claim result.poll.breaths_spent() == 0
+
+  open(career, career.favorite())
+}
+
+fn open(take career: Career, backed: Dog) -> Sitting {
+  proved require career.venue().parade().dogs.has(backed)
+
+  Sitting {
+    opening: career,
+    career,
+    poll: Poll(Election(career.venue(), career.incumbent)),
+    backed,
+  }
+}
+
+// Your first bleat commits you, or you could simply back whoever was winning.
+pub fn Sitting.can_choose(self) -> Bool { @poll.breaths_spent() == 0 }
+
+pub fn Sitting.back(edit self, dog: Dog) {
+  spec is_free = old @poll.flight is none and old @poll.counted.is_empty()
+  claim @backed == if is_free and @poll.election.parade.dogs.has(dog) { dog } else { old @backed }
+  claim @poll == old @poll and @opening == old @opening
+
+  if @can_choose() and @poll.election.parade.dogs.has(dog) { @backed = dog }
+}
+
+pub fn Sitting.bleat(edit self) {
+  claim @backed == old @backed and @opening == old @opening
+  claim @poll == (old @poll).after_bleat()
+
+  @poll.bleat()
+}
+
+pub fn Sitting.advance(edit self, elapsed: Size) {
+  claim @backed == old @backed and @opening == old @opening
+  claim @poll == (old @poll).after(elapsed)
+
+  was_counting = @poll.flight is not none
+  @poll.advance(elapsed)
+  if was_counting and @poll.verdict() is some(verdict) {
+    @career.record(verdict, @backed, @poll.breaths_spent())
+  }
+}
+
+// Opens the next election. You stay with your dog until you've won it a mandate.
+pub fn Sitting.hand_over(edit self) {
+  claim @career == old @career
+
+  // You can't walk out on a poll that's going badly.
+  claim if old @poll.is_closed() { @poll.breaths_spent() == 0 } else { identical(self, old self) }
+
+  verdict = @poll.verdict() else return
+  self = open(@career, if verdict == :mandate(@backed) { @career.favorite() } else { @backed })
+}

@@ -1,0 +1,67 @@
+import ./career { Mandate }
+import ./election { tick }
+
+test "you can't switch to the dog that's winning, or to one that isn't standing" {
+  var sitting = Sitting(Career {})
+  sitting.back(:poodle)
+  expect sitting.backed == :collie
+  sitting.back(:old_dog)
+
+  // This bleat is the puppy's. It's in the air, then half counted, and then declared.
+  sitting.advance(2900)
+  sitting.bleat()
+  for wait in [0, 3800, 5000] {
+    sitting.advance(wait)
+    sitting.back(:puppy)
+    expect sitting.backed == :old_dog and not sitting.can_choose()
+  }
+
+  expect sitting.career == Career { incumbent: Dog.puppy, breaths: 1, setbacks: 1 }
+  sitting.hand_over()
+  expect sitting.backed == :old_dog and sitting.can_choose()
+}
+
+test "a mandate is recorded once, however long the stamp stays up" {
+  var sitting = Sitting(Career {})
+  sitting.advance(6400)
+  sitting.bleat()
+  for _ in 0..5 { sitting.advance(9000) }
+  sitting.hand_over()
+  sitting.hand_over()
+  expect sitting.career.mandates == [Mandate { dog: :collie, breaths: 1 }]
+  expect sitting.poll.election.venue == :farmyard and sitting.backed == :old_dog
+}
+
+type Step = back(Dog) | bleat | wait(u16) | play_out(u16) | hand_over
+
+test "a career is the sum of the polls that closed, whatever is pressed" (steps: [Step; 24]) {
+  set_time_limit(2m)
+  var sitting = Sitting(Career {}), pledged = Dog.collie
+  var breaths = 0, carried = List<Dog>(), incumbent: Dog? = none
+  for step in steps {
+    was_open = sitting.poll.verdict() is none
+    if sitting.poll.breaths_spent() == 0 { pledged = sitting.backed }
+    match step {
+      :back(dog) => sitting.back(dog)
+      :bleat => sitting.bleat()
+      :wait(time) => sitting.advance(time)
+      :play_out(ticks) => {
+        sitting.advance(Int(ticks) * tick)
+        sitting.bleat()
+        sitting.advance(20_000)
+      }
+      :hand_over => sitting.hand_over()
+    }
+
+    if was_open and sitting.poll.verdict() is some(verdict) {
+      if verdict is :mandate(dog) | :caretaker(dog) { incumbent = dog }
+      if carried.size < 6 {
+        breaths += sitting.poll.counted.size
+        if verdict == :mandate(pledged) { carried.push(pledged) }
+      }
+    }
+
+    expect sitting.career.mandates.map(mandate => mandate.dog) == carried
+    expect sitting.career.total_breaths() == breaths and sitting.career.incumbent == incumbent
+  }
+}
