@@ -121,6 +121,38 @@ test "a second tab follows the first, even in the middle of its own bleat" {
   }
 }
 
+test "two tabs that close a poll together agree on one result, and count it once" {
+  set_time_limit(3m)
+  (first, second) = (open_game(), open_game())
+
+  // Both elect the collie, which is a setback for a tab that backs the puppy.
+  second.click(each("Back the Collie", "Back the Puppy"))
+  wait(6400ms)
+  for tab in [first, second] { tab.press("space") }
+  wait(15s)
+  expect field(first) == field(second) and field(first).contains("concentric rings")
+  for tab in [first, second] {
+    expect breaths_left(tab) == "3 breaths"
+    tab.click("The record")
+    expect tab.texts(css(".total")) == ["Finished elections have taken 1 breath."]
+  }
+}
+
+test "a result is counted once, through a dialog and a reload under its stamp" {
+  set_time_limit(3m)
+  tab = open_game()
+  wait(2900ms)
+  tab.press("space")
+  hear(tab, "You've elected the Puppy")
+  tab.press("3")
+  for button in ["The record", "Keep bleating"] { tab.click(button) }
+  if each(false, true) { tab.reload() } else { wait(9s) }
+  expect field(tab).starts_with("The Paddock: 26 sheep in a spiral catastrophe.")
+  expect tab.is_checked("Back the Collie")
+  tab.click("The record")
+  expect tab.texts(css(".total")) == ["Finished elections have taken 1 breath."]
+}
+
 test "the flock still rises when nothing can be saved" {
   set_time_limit(3m)
   tab = open_game()
