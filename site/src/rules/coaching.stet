@@ -1,10 +1,11 @@
 // The help that a player gets at first, and again after losing.
+import ./bleat { Bleat, votes_for }
 import ./career { Career }
 import ./dog { Dog }
-import ./election { Election, tick }
+import ./election { Election, cycle, tick }
 import ./parade { changeover }
 import ./poll { Poll }
-import ./verdict { judge }
+import ./verdict { Verdict, judge, leads }
 
 // A marker on the track shows where your dog should be. A prompt also says when to press.
 pub type Help = unaided | marker | prompt
@@ -24,10 +25,75 @@ pub fn marked_stretch(election: Election, dog: Dog) -> (Int, Int) {
 
 const reaction_time = 300
 
-// Whether a bleat would win both now and by the time that a person can react.
+// Whether a bleat would win on every tick from now until a person can react. The two ends alone
+// won't do, since a run of winning ticks can have a gap in it.
 pub fn is_the_moment(poll: Poll, backed: Dog) -> Bool {
-  [0, reaction_time].all(late => {
-    votes = poll.votes() + poll.election.bleat_at(poll.clock + late).votes
-    judge(votes, poll.election.venue.quota) == :mandate(backed)
-  })
+  claim result == every ticks in 0..=15 { would_win(poll, backed, bleat_after(poll, ticks)) }
+
+  for ticks in 0..=reaction_time / tick {
+    if not would_win(poll, backed, bleat_after(poll, ticks)) { return false }
+  }
+
+  true
+}
+
+fn bleat_after(poll: Poll, ticks: Int) -> Bleat {
+  poll.election.bleat_at((poll.clock + ticks * tick) % cycle(poll.election.parade))
+}
+
+fn would_win(poll: Poll, backed: Dog, bleat: Bleat) -> Bool {
+  claim result
+    == (tally_with(poll, bleat, backed) >= poll.election.venue.quota and every rival: Dog {
+      rival == backed or tally_with(poll, bleat, rival) < tally_with(poll, bleat, backed)
+    })
+
+  votes = poll.votes() + bleat.votes
+  prove every dog: Dog {
+    votes.count(vote => vote.dog == dog) == tally_with(poll, bleat, dog)
+  }
+
+  prove every dog: Dog { votes_for(votes, dog) == tally_with(poll, bleat, dog) }
+  prove leads(votes, backed) == every rival: Dog {
+    rival == backed or tally_with(poll, bleat, rival) < tally_with(poll, bleat, backed)
+  }
+
+  judge(votes, poll.election.venue.quota) == :mandate(backed)
+}
+
+spec fn tally_with(poll: Poll, bleat: Bleat, dog: Dog) -> Int {
+  poll.tally(dog) + bleat.votes.count(vote => vote.dog == dog)
+}
+
+// This is a proof, and the page never calls it. A bleat within 0.3 s of any "Now!" wins your dog a
+// mandate as soon as it's counted.
+pub fn the_prompt_never_misleads(
+  take poll: Poll,
+  backed: Dog,
+  late: Size,
+  count_for: Size,
+) -> Bool {
+  proved require poll.can_bleat() and late <= 300
+  claim result
+
+  if not is_the_moment(poll, backed) { return true }
+  spec before = poll
+  spec length = cycle(poll.election.parade)
+  spec ticks = (poll.clock + late) / tick - poll.clock / tick
+  prove length % tick == 0 and length > 400 by { cases poll.election.venue }
+  prove 0 <= ticks <= 15
+  prove would_win(before, backed, bleat_after(before, ticks))
+  poll.advance(late)
+  prove poll.clock / tick == (before.clock + ticks * tick) % length / tick
+  prove every rival: Dog { poll.tally(rival) == before.tally(rival) }
+  prove not poll.is_closed()
+  poll.bleat()
+  bleat = copy poll.flight else return false
+  prove bleat == bleat_after(before, ticks)
+  poll.advance(count_for)
+  if poll.flight is not none { return true }
+  prove poll.counted == before.counted + [bleat]
+  prove every rival: Dog { poll.tally(rival) == tally_with(before, bleat, rival) }
+
+  prove poll.has_mandate_for(backed)
+  poll.verdict() == Verdict.mandate(backed)
 }

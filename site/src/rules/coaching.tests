@@ -1,5 +1,4 @@
 import ./career { Mandate }
-import ./election { cycle, tick }
 import ./venue { Venue }
 
 test "in every election, each dog can be elected by following the marker, or the prompt" {
@@ -22,6 +21,49 @@ test "in every election, each dog can be elected by following the marker, or the
     poll.advance(election.cues[i] * tick)
     expect parade.dogs.filter(other => is_the_moment(poll, other)) == [dog]
   }
+}
+
+test "the prompt stays dark when there's a losing gap within a person's reaction time" {
+  poll = Poll(Election(:paddock, Dog.puppy))
+  wins = [3840, 4080, 4140].map(time => {
+    poll.after(time).after_bleat().after(20_000).verdict() == Verdict.mandate(:puppy)
+  })
+
+  expect wins == [true, false, true]
+  expect [3719, 3720, 3840].map(time => is_the_moment(poll.after(time), :puppy))
+    == [true, false, false]
+}
+
+test "in all 36 elections, the prompt lights just where the next 0.3 s all win" {
+  set_time_limit(10m)
+  election = Election(Venue.all[each(0..Venue.all.size)], Dog.all.get(each(0..=Dog.all.size)))
+  ticks = cycle(election.parade) / tick
+  verdicts =
+    List.filled_by(ticks + 16, n => judge(election.bleat_at(n * tick).votes, election.venue.quota))
+  var poll = Poll(election)
+  for n in 0..ticks {
+    // Where no dog wins, the candidates take turns to be asked about.
+    dog = if verdicts[n] is :mandate(winner) { winner } else { Dog.all[n % election.venue.dogs] }
+    expect is_the_moment(poll, dog) == verdicts[n..n + 16].all(verdict => verdict == :mandate(dog))
+    poll.advance(tick)
+  }
+}
+
+test "the prompt allows for the votes that are already in" {
+  fresh = Poll(Election(:paddock, none))
+
+  // This bleat straddles a changeover and settles nothing. The clock then goes round to 0.
+  split = fresh.after(13_800).after_bleat().after(22_200)
+  var extra_chances = 0
+  for time in 0..18_000 by tick {
+    poll = split.after(time)
+    for dog in Dog.all.filter(dog => is_the_moment(poll, dog)) {
+      expect poll.after(time % 301).after_bleat().after(20_000).verdict() == Verdict.mandate(dog)
+      if not is_the_moment(fresh.after(time), dog) { extra_chances += 1 }
+    }
+  }
+
+  expect extra_chances > 0
 }
 
 test "help fades as you rise, and comes back after setbacks" {
