@@ -5,7 +5,7 @@ import ./dog { Dog }
 import ./election { Election, cycle, tick }
 import ./parade { changeover }
 import ./poll { Poll }
-import ./verdict { Verdict, judge, leads }
+import ./verdict { Verdict, judge }
 
 // A marker on the track shows where your dog should be. A prompt also says when to press.
 pub type Help = unaided | marker | prompt
@@ -48,15 +48,7 @@ fn would_win(poll: Poll, backed: Dog, bleat: Bleat) -> Bool {
     })
 
   votes = poll.votes() + bleat.votes
-  prove every dog: Dog {
-    votes.count(vote => vote.dog == dog) == tally_with(poll, bleat, dog)
-  }
-
   prove every dog: Dog { votes_for(votes, dog) == tally_with(poll, bleat, dog) }
-  prove leads(votes, backed) == every rival: Dog {
-    rival == backed or tally_with(poll, bleat, rival) < tally_with(poll, bleat, backed)
-  }
-
   judge(votes, poll.election.venue.quota) == :mandate(backed)
 }
 
@@ -77,6 +69,8 @@ pub fn the_prompt_never_misleads(
 
   if not is_the_moment(poll, backed) { return true }
   spec before = poll
+
+  // The late bleat starts on one of the ticks that were tried, even if the clock goes round first.
   spec length = cycle(poll.election.parade)
   spec ticks = (poll.clock + late) / tick - poll.clock / tick
   prove length % tick == 0 and length > 400 by { cases poll.election.venue }
@@ -89,11 +83,12 @@ pub fn the_prompt_never_misleads(
   poll.bleat()
   bleat = copy poll.flight else return false
   prove bleat == bleat_after(before, ticks)
+
+  // Counting it gives the tallies that the prompt foresaw.
   poll.advance(count_for)
   if poll.flight is not none { return true }
   prove poll.counted == before.counted + [bleat]
   prove every rival: Dog { poll.tally(rival) == tally_with(before, bleat, rival) }
-
   prove poll.has_mandate_for(backed)
   poll.verdict() == Verdict.mandate(backed)
 }

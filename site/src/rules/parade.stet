@@ -26,10 +26,7 @@ pub fn Parade.standing(self, time: Int) -> Dog? {
   }
 
   for place, dog in @dogs {
-    invariant every passed in 0..place { not (0 <= into_lap - passed * @turn < @turn - 400) }
-
     spec into_turn = into_lap - place * @turn
-    prove 0 <= place * @turn <= @turn * @dogs.size - @turn
     prove (time - place * @turn).floor_mod(@turn * @dogs.size)
       == into_turn + (if into_turn < 0 { @turn * @dogs.size } else { 0 })
     if @since_turn(place, time) < @turn - changeover { return dog }

@@ -172,11 +172,9 @@ pub fn a_missed_chance_comes_round(
   poll.advance(wait + late)
   prove poll.clock == cue + late
   prove every rival: Dog { poll.tally(rival) == before.tally(rival) }
-  prove not poll.is_closed()
   proof every_candidate_can_win(election, place, cue + late)
   poll.bleat()
   bleat = copy poll.flight else return false
-  prove bleat == election.bleat_at(cue + late)
   prove judge(bleat.votes, election.venue.quota) == :mandate(dog)
   prove bleat.votes.count(vote => vote.dog == dog) >= election.venue.quota
   poll.advance(count_for)
