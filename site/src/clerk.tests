@@ -19,6 +19,14 @@ expect after_a_bleat_at(13_800, :collie)
 expect after_a_bleat_at(13_800, :old_dog)
   == "26 sheep cried, but none found your dog on the rock. The Old Dog needs 14 more."
 
+test "a tie above the quota keeps the poll open, and your dog has to beat it" {
+  rings = Poll(Election(:paddock, Dog.collie))
+  poll = rings.after_bleat().after(20_620).after_bleat().after(10_000)
+  expect Dog.all[..3].map(dog => votes_for(poll.votes(), dog)) == [0, 16, 16] and poll.can_bleat()
+  expect commentary(poll, :puppy).ends_with("The Puppy needs 1 more.")
+  expect commentary(poll, :collie).ends_with("The Collie needs 17 more.")
+}
+
 test "the dome does what the clerk promises, in every formation" {
   election = Election(:parliament, Dog.all.get(each(0..=Dog.all.size)))
   expect commentary(Poll(election), :collie).ends_with("off the dome to everyone, 1.5s later.")

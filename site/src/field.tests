@@ -1,5 +1,5 @@
 import test_tabs { BrowserTab, css, wait }
-import ./playing { open_game }
+import ./playing { open_county_court, open_game }
 import ./vector { Vector }
 
 with test_tabs
@@ -84,4 +84,19 @@ test "the band is where the collie is at 6.2 s, which is a winning time" {
   for (x, y, is_band) in [(785.0, 242.0, true), (615.0, 242.0, false), (900.0, 214.0, false)] {
     expect [-1.0, 0.0, 1.0].any(step => whiteness(tab, xy(x, y + step)) > 80) == is_band
   }
+}
+
+test "past the parish, the band takes one setback and Now takes two" {
+  set_time_limit(3m)
+  setbacks = each(0..3)
+  tab = open_county_court(setbacks)
+  wait(1400ms)
+  expect [-1.0, 0.0, 1.0].any(step => whiteness(tab, xy(938.0 + step, 186.0)) > 80)
+    == (setbacks > 0)
+  wait(3400ms)
+  expect tab.texts(css("#bleat strong")) == [if setbacks == 2 { "Now!" } else { "Bleat" }]
+
+  // Nobody is urged to bleat from behind a dialog.
+  tab.press("?")
+  expect tab.texts(css("#bleat strong")) == ["Bleat"]
 }

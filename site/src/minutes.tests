@@ -70,6 +70,19 @@ test "the game waits behind a dialog, and starting over drops a bleat that's in 
   expect breaths_left(tab) == "2 breaths" and tab.count(css("dialog")) == 0
 }
 
+test "starting over under the last mandate's stamp leaves nothing of it but the best score" {
+  set_time_limit(5m)
+  tab = open_game(saved: nearly_done(30))
+  wait(cue_for(Election(:parliament, Dog.poodle), :collie))
+  tab.press("space")
+  hear(tab, "The baas have it!")
+  for button in ["The record", "Start over", "Dissolve"] { tab.click(button) }
+  expect clerk_says(tab).starts_with("Win the Collie 14 votes.")
+  tab.click("The record")
+  expect tab.texts(css(".total")) == ["Finished elections have taken 0 breaths."]
+  expect tab.texts(css(".best")) == ["Your best is 18. It can be done in 6."]
+}
+
 test "minutes that can't be read give a new game" {
   tab = open_game(saved: `{"career":{"incumbent":"wolf"}}`)
   expect field(tab).starts_with("The Paddock")

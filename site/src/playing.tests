@@ -1,5 +1,7 @@
 // Helpers for the page tests.
+import json
 import test_tabs { BrowserTab, css, open_blank_tab, wait }
+import ./rules/career { Career, Mandate }
 import ./rules/dog { Dog }
 import ./rules/election { Election, grace, tick }
 
@@ -9,6 +11,12 @@ pub fn open_game(saved: Str? = none) -> BrowserTab {
   tab.visit("/")
   tab.set_frame_rate(5)
   tab
+}
+
+// Three venues are carried, so help comes only with setbacks. The dachshund's chance is at 4.4 s.
+pub fn open_county_court(setbacks: Size) -> BrowserTab {
+  mandates = Dog.all[..3].map(dog => Mandate { dog, breaths: 1 })
+  open_game(saved: `{"career":` + json.encode(Career { mandates, setbacks }) + "}")
 }
 
 // The middle of a dog's chance, with half a frame more since the game's clock lags by that.

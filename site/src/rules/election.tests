@@ -12,6 +12,12 @@ test "all 36 elections can be drafted, and are worth playing" {
   expect election.voices.find_last_where(voice => voice.kind == :you) == 0
   expect election.parade.dogs.size == venue.dogs
 
+  // The flock stands as the winner herded it, and each cry carries as far as your dotted circle.
+  for i, place in formation.places(election.incumbent, venue) {
+    expect election.voices[i].place == place.to_point()
+      and election.voices[i].reach == venue.earshot
+  }
+
   for i, dog in election.parade.dogs {
     // A bleat at any time in the 0.4 s after the cue wins.
     for late in 0..400 by 19 { expect wins(election, dog, election.cues[i] * tick + late) }
