@@ -21,7 +21,8 @@ and a grazer lets it die. The dogs' track is marked in seconds, for judging the 
 - A dog that leads and reaches the quota has a mandate, which ends the election. If it's your dog,
   the flock rises a venue. There are six, from the paddock to parliament.
 - If your breaths run out, the leader takes office as a caretaker. A tie is held again.
-- Barns echo a cry, and so does parliament's dome. Neither has a vote.
+- Barns echo a cry, and so does parliament's dome. Neither has a vote. The dome hears only at the
+  middle of the field, so the Old Dog's gap there leaves it silent.
 - At first a band on the track and a "Now!" on the button show when to bleat. They go as you rise,
   and come back if you lose.
 - Your score is the breaths that the whole rise took. Six is perfect.
@@ -31,34 +32,69 @@ present election afresh.
 
 ## The rules that it keeps
 
-These are proved, for every call that returns:
+### Proved
 
-- Each sheep votes at most once per bleat.
+These hold for every call that returns. No proof here rules out a panic.
+
+A bleat:
+
+- Each sheep votes at most once per bleat, and a building never does.
 - A sheep votes only if the cry really reached it: it was listening when the sound came from a
   neighbor or a building that had cried earlier, and so on back to you.
 - A sheep that's listening when a neighbor's cry comes has cried by then, and gets its vote.
 - A vote goes to whoever is on the rock when that sheep's voice gets there.
-- An election takes at most three breaths, and no bleat is lost or counted twice.
-- The winner of a count has more votes than every other dog.
-- The winner takes office, and the flock rises only on a mandate for the dog that you backed.
+- A cry carries as far as its speaker's reach, and a barn hears it 50 units sooner, at its wall.
+  Sound takes 4 ms a unit. A barn holds a cry for 0.35 s, and the dome for 1.5 s.
+- A head is up for just the first part of each of its periods. The dogs stand in order, with the
+  rock bare for 0.4 s between them.
 
-Those proofs share small helpers with the code, which are only tested: who is in earshot, how long
-sound takes, when a head is up, and which dog is standing.
+A poll:
+
+- A dog's tally is its votes that have landed, from each of your bleats once. It never goes down.
+- A bleat is finished once its last vote has been on the rock for 0.4 s, and no sooner.
+- The poll closes exactly when a finished bleat leaves a dog with a mandate, or was your third.
+  Until then you can bleat whenever no bleat is in the air, and afterward the result never changes.
+- The winner has more votes than every other dog, and a dog that does is the winner.
+- A bleat within 0.3 s of any moment that the rules give for "Now!" wins your dog a mandate.
+
+A career:
+
+- You can back any dog in the parade until your first bleat, and can't switch until the next election.
+- An election is recorded exactly once, as its poll closes. The next can't open before that, unless
+  you reload, start over, or another tab saves a different career.
+- The winner takes office. The flock rises one venue just when the dog that you backed has a
+  mandate, until all six are carried.
+
+### Checked as it runs
 
 **Every candidate can win every election.** That's checked each time an election is made, by playing
-out bleats. It's proved that the check can't be skipped, and that it leaves each candidate at least
-0.4 seconds in which a first bleat wins it a mandate. The search for such an election could give up,
-so a test makes all 36 that there are. That a missed chance comes round again is tested.
+out bleats. It's proved that the check can't be skipped, and that it leaves each of the venue's
+candidates at least 0.4 seconds in which a first bleat wins it a mandate. It's also proved that the
+chance comes round again within two laps of the parade, and that a later bleat in it wins too if the
+dog isn't behind. The search for such an election could give up, so a test makes all 36 that there
+are.
 
-Also only tested are the formations, the coaching, the running tally, the controls, saving, and the
-page's words. Tests read back pixels for the heads, the sheep that have cried, the dog on the rock,
-the band and the plaque. The rest of the drawing, including its lettering, was checked by eye. A test
-checks which noises are made, but nobody has listened to them.
+### Only tested
+
+The proofs start from an election's flock and end at the state of the game. On either side of them,
+these are only tested:
+
+- What goes into an election: the formations, the heads' rhythms, each voice's reach, the buildings
+  and the quotas. So is that no head jumps when the clock goes round.
+- What the page does with the rules: the controls, passing on the time, declaring a closed poll,
+  showing the tallies, and its words. That includes when help is offered, and the band on the track.
+- Saving, the best score, and keeping two tabs on one career.
+
+Bleats in all 36 elections are also compared with a slow model that calls none of the rules' code.
+Tests read back pixels for the heads, the sheep that have cried, the dog on the rock, the band and
+the plaque. The rest of the drawing, including its lettering, was checked by eye. A test checks which
+noises are made, but nobody has listened to them.
 
 ## The code
 
-In site/src, rules/ has the proved rules, which are best read from cry.stet to bleat, election, poll
-and career. drawing/ draws them, game.stet holds the state, and app.stet is the page.
+In site/src, rules/ has the proved rules, which are best read from cry.stet to bleat, election, poll,
+career and sitting. drawing/ draws them, game.stet holds the state, and app.stet is the page. Where a
+claim or model.tests repeats a figure from the code, that's so that one slip can't change both.
 
 It uses Stet's look, icons, dialogs, tooltips and shortcuts. It leaves out extra/data_table, since
 the record is a list of six fixed lines with nothing to sort, and toasts, since results belong on
