@@ -175,3 +175,16 @@ test "the flock still rises when nothing can be saved" {
   hear(tab, "Win the Old Dog 20 votes.")
   expect field(tab).starts_with("The Farmyard")
 }
+
+test "a tab that slept in the paddock doesn't erase five mandates" {
+  set_time_limit(3m)
+  tab = open_game()
+
+  // A tab that's frozen, or in the back/forward cache, doesn't hear what the others save.
+  tab.store(:local, "minutes", nearly_done(30), is_heard: false)
+  wait(2900ms)
+  tab.press("space")
+  wait(7s)
+  expect tab.stored(:local, "minutes") == nearly_done(30)
+  expect field(tab).starts_with("The Parliament")
+}
