@@ -188,3 +188,47 @@ test "a tab that slept in the paddock doesn't erase five mandates" {
   expect tab.stored(:local, "minutes") == nearly_done(30)
   expect field(tab).starts_with("The Parliament")
 }
+
+// The paddock's first election has been tied once, so its timings are the same.
+const tied = Career { breaths: 3, setbacks: 1 }
+
+test "a result is saved just when the saved career is the one that its poll opened on" {
+  set_time_limit(5m)
+  tab = open_game(saved: json.encode(Minutes { career: tied }))
+  (start, winner) = each((2900ms, Dog.puppy), (6400ms, Dog.collie))
+  wait(start)
+  tab.press("space")
+
+  // Meanwhile another tab wins, loses, starts over, or changes only the best score.
+  theirs = each(
+    tied.after(:mandate(:old_dog), :old_dog, 2),
+    tied.after(:hung, :collie, 3),
+    Career {},
+    tied,
+  )
+  tab.store(:local, "minutes", json.encode(Minutes { career: theirs, best: 9 }), is_heard: false)
+  wait(7s)
+
+  career = if theirs == tied { tied.after(:mandate(winner), :collie, 1) } else { theirs }
+  expect tab.stored(:local, "minutes") == json.encode(Minutes { career, best: 9 })
+  tab.click("The record")
+  expect tab.texts(css(".total"))
+    == ["Finished elections have taken {career.total_breaths()} breaths."]
+}
+
+test "a result that couldn't be saved is saved with the next" {
+  set_time_limit(3m)
+  tab = open_game(saved: json.encode(Minutes { career: tied }))
+  tab.set_storage_full(true)
+  wait(2900ms)
+  tab.press("space")
+  hear(tab, "The Puppy takes office")
+  tab.set_storage_full(false)
+  tab.hide()
+  tab.show()
+  expect becomes_true(25s, () => tab.texts(css("#bleat strong")) == ["Now!"])
+  tab.press("space")
+  hear(tab, "The baas have it!")
+  career = Career { mandates: [Mandate { dog: :collie, breaths: 5 }], incumbent: Dog.collie }
+  expect tab.stored(:local, "minutes") == json.encode(Minutes { career })
+}
