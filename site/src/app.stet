@@ -6,6 +6,7 @@ import ./ballot { Ballot }
 import ./dialogs { Dialogs }
 import ./field { Field }
 import ./game
+import ./minutes
 import ./rules/career { Career }
 import ./rules/dog { Dog }
 import ./rules/sitting { Sitting }
@@ -16,6 +17,7 @@ import ./speaker
 claim never uses Career.record except [Sitting.advance]
 claim never uses Sitting.new except [game.sitting, game.take_up]
 claim never uses game.take_up except [game.start_over, game.follow_other_tabs]
+claim never uses minutes.dissolve except [game.start_over]
 
 type Key = bleat | notes | mute | back(Dog)
 

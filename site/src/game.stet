@@ -63,11 +63,11 @@ pub fn resume() {
 
 pub fn start_over() {
   take_up(Career {})
-  minutes.save(@career)
+  minutes.dissolve()
   resume()
 }
 
-// Without this, a tab that had been left open would save its old career over a newer one.
+// A tab takes up the saved career as soon as it learns that another tab has changed it.
 task follow_other_tabs {
   restart on minutes.saved_career
 
@@ -93,7 +93,7 @@ pub fn advance(elapsed: Size) {
 }
 
 fn declare(verdict: Verdict) {
-  minutes.save(@career)
+  minutes.save_result(@sitting.opening, @career)
   @is_finale_due = @career.is_complete() and not @sitting.opening.is_complete()
   speaker.play(:stamp)
   enter(:declaring(clerk.declare(verdict, @poll, @backed)))

@@ -12,11 +12,15 @@ live saved = storage.slot("minutes", Minutes {})
 pub live best = @saved.value.best
 pub live saved_career = @saved.value.career
 
-pub fn save(career: Career) {
+// A tab that was frozen may not have heard of a newer career, so a result replaces only the one
+// that its poll opened on.
+pub fn save_result(opening: Career, career: Career) {
   @saved.change(it => {
-    it.career = copy career
+    if it.career == opening { it.career = copy career }
     if career.is_complete() {
       it.best = min(career.total_breaths(), it.best else career.total_breaths())
     }
   })
 }
+
+pub fn dissolve() { @saved.change(it => it.career = Career {}) }
