@@ -12,8 +12,15 @@ live saved = storage.slot("minutes", Minutes {})
 pub live best = @saved.value.best
 pub live saved_career = @saved.value.career
 
-// A tab that was frozen may not have heard of a newer career, so a result replaces only the one
-// that its poll opened on.
+// A tab that's frozen, or in the back/forward cache, doesn't hear what the others save.
+task catch_up {
+  loop {
+    await Window.wait_for(["visibilitychange"])
+    @saved.read_again()
+  }
+}
+
+// A result replaces only the career that its poll opened on, and never another tab's newer one.
 pub fn save_result(opening: Career, career: Career) {
   @saved.change(it => {
     if it.career == opening { it.career = copy career }

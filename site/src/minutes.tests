@@ -232,3 +232,11 @@ test "a result that couldn't be saved is saved with the next" {
   career = Career { mandates: [Mandate { dog: :collie, breaths: 5 }], incumbent: Dog.collie }
   expect tab.stored(:local, "minutes") == json.encode(Minutes { career })
 }
+
+test "a tab catches up as it wakes, before you can play an election that won't count" {
+  tab = open_game()
+  tab.hide()
+  tab.store(:local, "minutes", nearly_done(30), is_heard: false)
+  tab.show()
+  expect field(tab).starts_with("The Parliament")
+}
