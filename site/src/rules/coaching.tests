@@ -76,3 +76,20 @@ test "help fades as you rise, and comes back after setbacks" {
 
   expect helps == [:prompt, :marker, :marker, :unaided, :marker, :prompt]
 }
+
+fn is_on_the_band(poll: Poll, dog: Dog) -> Bool {
+  (least, most) = marked_stretch(poll.election, dog)
+  parade = poll.election.parade
+  least < parade.lap() - parade.since_turn(Int(dog), poll.clock) <= most
+}
+
+// At each of these times, most of your neighbors have just looked up.
+test "the band doesn't ask for a bleat that loses, or that elects a rival" {
+  (venue, incumbent, time, result) = each<(Venue, Dog, Int, Verdict?)>(
+    (Venue.senate, Dog.puppy, 10_000, some(Verdict.mandate(:collie))),
+    (Venue.farmyard, Dog.old_dog, 9400, none),
+  )
+  poll = Poll(Election(venue, incumbent)).after(time)
+  expect poll.after_bleat().after(20_000).verdict() == result
+  expect not is_on_the_band(poll, :old_dog)
+}
