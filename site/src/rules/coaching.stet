@@ -23,6 +23,22 @@ pub fn marked_stretch(election: Election, dog: Dog) -> (Int, Int) {
   (max(changeover, most - 1000), most)
 }
 
+// A first bleat wins whenever your dog is on the band, as it is for at least 0.4 s of each cycle.
+pub proof fn the_band_never_misleads(election: Election, dog: Dog, time: Int) {
+  require election.parade.dogs.has(dog) and 0 <= time < cycle(election.parade)
+
+  claim if is_marked(election, dog, time) {
+    judge(election.bleat_at(time).votes, election.venue.quota) == :mandate(dog)
+  }
+
+  claim if 0 <= time - election.cues[Int(dog)] * tick < 400 { is_marked(election, dog, time) }
+}
+
+spec fn is_marked(election: Election, dog: Dog, time: Int) -> Bool {
+  (least, most) = marked_stretch(election, dog)
+  least < election.parade.lap() - election.parade.since_turn(Int(dog), time) <= most
+}
+
 const reaction_time = 300
 
 // Whether a bleat would win on every tick from now until a person can react. The two ends alone
