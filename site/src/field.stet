@@ -40,7 +40,7 @@ fn draw(canvas: HTMLCanvasElement) {
   match game.phase {
     :polling => {
       if game.help != :unaided {
-        draw_help(pen, sheet, game.poll.election, game.backed, game.is_prompting)
+        draw_help(pen, sheet, game.poll, game.backed, game.is_prompting)
       }
 
       draw_poll(pen, sheet, game.poll, game.backed)

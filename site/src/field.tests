@@ -77,12 +77,19 @@ test "the plaque covers the rock's shading only once a vote has landed" {
 }
 
 test "the band is where the collie is at 6.2 s, which is a winning time" {
+  set_time_limit(3m)
   tab = open_game()
   wait(400ms)
 
   // Each of these looks across the place where the band's outer edge would be.
   for (x, y, is_band) in [(785.0, 242.0, true), (615.0, 242.0, false), (900.0, 214.0, false)] {
     expect [-1.0, 0.0, 1.0].any(step => whiteness(tab, xy(x, y + step)) > 80) == is_band
+  }
+
+  // On the next lap your neighbors are grazing as the collie passes, so the band sits that one out.
+  for is_band in [false, true] {
+    wait(9s)
+    expect [-1.0, 0.0, 1.0].any(step => whiteness(tab, xy(785.0, 242.0 + step)) > 80) == is_band
   }
 }
 

@@ -72,9 +72,20 @@ pub fn draw_track(pen: Pen, parade: Parade) {
 }
 
 // A band on the track, where a dog is due on the rock in between `least` and `most`.
-pub fn draw_marker(pen: Pen, parade: Parade, least: Int, most: Int) {
-  shares = List.filled_by(17, i => share_when_due_in(parade, least + (most - least) * i / 16))
+pub fn draw_marker(pen: Pen, parade: Parade, stretch: (Int, Int)?) {
   pen.ink(0.85, width: 1.3)
+  advice = if stretch is none {
+    "THE BAND COMES NEXT LAP"
+  } else {
+    "BLEAT WITH YOUR DOG ON THE BAND"
+  }
+
+  pen.letter(advice, xy(0.0, 284.0), size: 13.0)
+
+  (least, most) = stretch else return
+  rungs = (most - least) / 60
+  shares =
+    List.filled_by(rungs + 1, i => share_when_due_in(parade, least + (most - least) * i / rungs))
   for side in [-7.0, 7.0] {
     pen.line(shares.map(share => on_track(share, outward: side)))
   }
@@ -82,8 +93,6 @@ pub fn draw_marker(pen: Pen, parade: Parade, least: Int, most: Int) {
   for share in shares {
     pen.line([on_track(share, outward: -7.0), on_track(share, outward: 7.0)])
   }
-
-  pen.letter("BLEAT IF HEADS RISE WHILE YOUR DOG IS ON THE BAND", xy(0.0, 284.0), size: 13.0)
 }
 
 // The dog that's `away` is out herding.

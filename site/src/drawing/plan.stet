@@ -48,13 +48,10 @@ pub fn draw_herding(
 }
 
 // The help goes under everything else.
-pub fn draw_help(pen: Pen, sheet: Sheet, election: Election, backed: Dog, is_prompting: Bool) {
-  (least, most) = marked_stretch(election, backed)
-  pen.at(
-    sheet.rock(),
-    scale: sheet.rock_scale(),
-    () => draw_marker(pen, election.parade, least, most),
-  )
+pub fn draw_help(pen: Pen, sheet: Sheet, poll: Poll, backed: Dog, is_prompting: Bool) {
+  election = poll.election
+  stretch = marked_stretch(election, backed, poll.clock)
+  pen.at(sheet.rock(), scale: sheet.rock_scale(), () => draw_marker(pen, election.parade, stretch))
   if not is_prompting { return }
 
   // Rays burst from you while the button says "Now!".

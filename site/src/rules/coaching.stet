@@ -2,8 +2,7 @@
 import ./bleat { Bleat, votes_for }
 import ./career { Career }
 import ./dog { Dog }
-import ./election { Election, cycle, tick }
-import ./parade { changeover }
+import ./election { Election, cycle, outcome, tick }
 import ./poll { Poll }
 import ./verdict { Verdict, judge }
 
@@ -15,28 +14,47 @@ pub fn help_for(career: Career) -> Help {
   if career.venue() is :farmyard | :parish or career.setbacks == 1 { :marker } else { :unaided }
 }
 
-// The least and the most time before a dog's turn at which it's worth bleating. That's the second
-// that follows its cue, since echoes can make a rule of thumb wrong.
-pub fn marked_stretch(election: Election, dog: Dog) -> (Int, Int) {
+// The least and the most time before a dog's next turn at which it's worth bleating. A cue comes
+// only every other lap, since the heads differ between the two, so on the other lap this is none.
+pub fn marked_stretch(election: Election, dog: Dog, time: Int) -> (Int, Int)? {
   (parade, place) = (election.parade, Int(dog))
-  most = parade.lap() - parade.since_turn(place, election.cues[place] * tick)
-  (max(changeover, most - 1000), most)
+  cue = election.cues[place] * tick
+  most = parade.until_turn(place, cue)
+  next_turn = time + parade.until_turn(place, time)
+  if (next_turn - (cue + most)) % cycle(parade) != 0 { return none }
+  (most - election.spans[place] * tick, most)
 }
 
-// A first bleat wins whenever your dog is on the band, as it is for at least 0.4 s of each cycle.
+// A first bleat wins whenever your dog is on the band.
 pub proof fn the_band_never_misleads(election: Election, dog: Dog, time: Int) {
   require election.parade.dogs.has(dog) and 0 <= time < cycle(election.parade)
 
-  claim if is_marked(election, dog, time) {
-    judge(election.bleat_at(time).votes, election.venue.quota) == :mandate(dog)
+  claim if election.bleat_at(time) returns bleat {
+    if is_marked(election, dog, time) { judge(bleat.votes, election.venue.quota) == :mandate(dog) }
   }
 
-  claim if 0 <= time - election.cues[Int(dog)] * tick < 400 { is_marked(election, dog, time) }
+  // An empty band won't do.
+  claim if time == election.cues[Int(dog)] * tick { is_marked(election, dog, time) }
+
+  // The band covers just the ticks of the dog's span, as far as its next turn.
+  (parade, place) = (election.parade, Int(dog))
+  prove place < parade.dogs.size and parade.dogs[place] == dog by { cases election.venue }
+  (cue, span) = (election.cues[place], election.spans[place])
+  prove cue >= 0 and span >= 20 and (cue + span) * tick <= cycle(parade)
+  prove is_marked(election, dog, time)
+      == (cue * tick <= time < (cue + span) * tick
+        and time - cue * tick < parade.until_turn(place, cue * tick)) by {
+    cases election.venue
+  }
+
+  prove if is_marked(election, dog, time) {
+    outcome(election.voices, parade, election.venue.quota, time / tick) == :mandate(dog)
+  }
 }
 
 spec fn is_marked(election: Election, dog: Dog, time: Int) -> Bool {
-  (least, most) = marked_stretch(election, dog)
-  least < election.parade.lap() - election.parade.since_turn(Int(dog), time) <= most
+  (least, most) = marked_stretch(election, dog, time) else return false
+  least < election.parade.until_turn(Int(dog), time) <= most
 }
 
 const reaction_time = 300

@@ -6,13 +6,15 @@ test "in every election, each dog can be elected by following the marker, or the
   election = Election(Venue.all[each(0..Venue.all.size)], Dog.all.get(each(0..=Dog.all.size)))
   parade = election.parade
   for i, dog in parade.dogs {
-    (least, most) = marked_stretch(election, dog)
-    expect most <= parade.lap() - parade.turn
     var winning_ticks = 0
     for time in 0..cycle(parade) by tick {
-      if not (least <= parade.lap() - parade.since_turn(i, time) <= most) { continue }
-      verdict = judge(election.bleat_at(time).votes, election.venue.quota)
-      if verdict == :mandate(dog) { winning_ticks += 1 }
+      (least, most) = marked_stretch(election, dog, time) else continue
+
+      // The band is all on the track, and not where a dog is jumping or standing.
+      expect 400 <= least and most <= parade.lap() - parade.turn
+      if not (least < parade.lap() - parade.since_turn(i, time) <= most) { continue }
+      expect judge(election.bleat_at(time).votes, election.venue.quota) == :mandate(dog)
+      winning_ticks += 1
     }
 
     expect winning_ticks * tick >= 400
@@ -78,7 +80,7 @@ test "help fades as you rise, and comes back after setbacks" {
 }
 
 fn is_on_the_band(poll: Poll, dog: Dog) -> Bool {
-  (least, most) = marked_stretch(poll.election, dog)
+  (least, most) = marked_stretch(poll.election, dog, poll.clock) else return false
   parade = poll.election.parade
   least < parade.lap() - parade.since_turn(Int(dog), poll.clock) <= most
 }

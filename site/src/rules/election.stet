@@ -16,32 +16,45 @@ pub const tick = 20
 // A chance is no use unless a person can hit it, so it has to last this many ticks, or 0.4 s.
 pub const grace = 20
 
+// A chance is measured only up to this many ticks, or 1 s, which is as long as the band need be.
+const longest_span = 50
+
 // The page waits while these are tried, so a venue that needs more should be made easier.
 const most_drafts = 4
 
 // Even a loyal sheep may lift its head this late.
 const dawdling = 260
 
+// Each dog has a cue, and a span, which is how many ticks from its cue are known to win.
 pub type Election {
   pub readonly venue: Venue,
   pub readonly incumbent: Dog?,
   pub readonly voices: List<Voice>,
   pub readonly parade: Parade,
   pub readonly cues: List<Int>,
+  pub readonly spans: List<Int>,
 }
-  claim @voices.size > 0 and @cues.size == @parade.dogs.size
+  claim @voices.size > 0 and @cues.size == @parade.dogs.size and @spans.size == @cues.size
   // None of the venue's candidates is left off the ballot.
   claim @parade == @venue.parade()
   // Every candidate can win, with the right timing.
   claim every i in 0..@cues.size {
-    is_cue(@voices, @parade, @venue.quota, @parade.dogs[i], @cues[i])
+    is_cue(@voices, @parade, @venue.quota, @parade.dogs[i], @cues[i], @spans[i])
   }
 
 // The cue starts a run of ticks within the cycle, on any of which a single bleat wins a mandate.
-pub spec fn is_cue(voices: [Voice], parade: Parade, quota: Int, dog: Dog, cue: Int) -> Bool {
+pub spec fn is_cue(
+  voices: [Voice],
+  parade: Parade,
+  quota: Int,
+  dog: Dog,
+  cue: Int,
+  span: Int,
+) -> Bool {
   cue >= 0
-    and (cue + grace) * tick <= cycle(parade)
-    and every n in cue..cue + grace { outcome(voices, parade, quota, n) == :mandate(dog) }
+    and span >= grace
+    and (cue + span) * tick <= cycle(parade)
+    and every n in cue..cue + span { outcome(voices, parade, quota, n) == :mandate(dog) }
 }
 
 // After two laps of the parade, the dogs and the heads are all back where they began.
@@ -75,8 +88,8 @@ pub fn Election.new(venue: Venue, incumbent: Dog?) -> Election {
   parade = venue.parade()
   for seed in 0..most_drafts {
     voices = draft_flock(venue, incumbent, seed) + venue.buildings()
-    cues = find_cues(voices, parade, venue.quota) else continue
-    return Election { venue, incumbent, voices, parade, cues }
+    (cues, spans) = find_cues(voices, parade, venue.quota) else continue
+    return Election { venue, incumbent, voices, parade, cues, spans }
   }
 
   panic("no draft gave every dog a chance")
@@ -104,18 +117,23 @@ fn draft_flock(venue: Venue, incumbent: Dog?, seed: Int) -> List<Voice> {
   flock
 }
 
-// Each dog's cue in the parade's order, or none if some dog hasn't got one.
-fn find_cues(voices: [Voice], parade: Parade, quota: Int) -> List<Int>? {
+// Each dog's cue and span in the parade's order, or none if some dog hasn't got one.
+fn find_cues(voices: [Voice], parade: Parade, quota: Int) -> (List<Int>, List<Int>)? {
   require voices.size > 0
 
-  var cues = List<Int>()
-  for dog in parade.dogs { cues.push(try find_cue(voices, parade, quota, dog)) }
-  cues
+  var cues = List<Int>(), spans = List<Int>()
+  for dog in parade.dogs {
+    cue = try find_cue(voices, parade, quota, dog)
+    cues.push(cue)
+    spans.push(find_span(voices, parade, quota, dog, cue))
+  }
+
+  (cues, spans)
 }
 
 // Each run is tried from its far end, since a miss there rules out every run that includes it.
 fn find_cue(voices: [Voice], parade: Parade, quota: Int, dog: Dog) -> Int? {
-  claim if result is some(cue) { is_cue(voices, parade, quota, dog, cue) }
+  claim if result is some(cue) { is_cue(voices, parade, quota, dog, cue, grace) }
 
   var first = 0, untried = grace
   while (first + grace) * tick <= cycle(parade) {
@@ -134,4 +152,19 @@ fn find_cue(voices: [Voice], parade: Parade, quota: Int, dog: Dog) -> Int? {
   }
 
   none
+}
+
+fn find_span(voices: [Voice], parade: Parade, quota: Int, dog: Dog, cue: Int) -> Int {
+  proved require is_cue(voices, parade, quota, dog, cue, grace)
+  claim is_cue(voices, parade, quota, dog, cue, result)
+
+  var span = grace
+  while span < longest_span and (cue + span + 1) * tick <= cycle(parade) {
+    invariant is_cue(voices, parade, quota, dog, cue, span)
+
+    if outcome(voices, parade, quota, cue + span) != :mandate(dog) { break }
+    span += 1
+  }
+
+  span
 }

@@ -13,6 +13,8 @@ pub fn Parade.since_turn(self, place: Int, time: Int) -> Int {
   (time - place * @turn).floor_mod(@lap())
 }
 
+pub fn Parade.until_turn(self, place: Int, time: Int) -> Int { @lap() - @since_turn(place, time) }
+
 pub fn Parade.standing(self, time: Int) -> Dog? {
   claim if result is some(dog) { @dogs.has(dog) }
 
