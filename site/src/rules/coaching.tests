@@ -79,6 +79,17 @@ test "help fades as you rise, and comes back after setbacks" {
   expect helps == [:prompt, :marker, :marker, :unaided, :marker, :prompt]
 }
 
+test "help still comes back, and goes again, once parliament is carried" {
+  var career = Career { mandates: List.filled(6, Mandate { dog: :puppy, breaths: 1 }) }
+  var helps = List<Help>()
+  for verdict in [Verdict.hung, :mandate(:puppy), :mandate(:collie)] {
+    career.record(verdict, :collie, 3)
+    helps.push(help_for(career))
+  }
+
+  expect helps == [:marker, :prompt, :unaided] and career.total_breaths() == 6
+}
+
 fn is_on_the_band(poll: Poll, dog: Dog) -> Bool {
   (least, most) = marked_stretch(poll.election, dog, poll.clock) else return false
   parade = poll.election.parade
