@@ -42,6 +42,9 @@ pub fn Career.record(edit self, verdict: Verdict, backed: Dog, breaths: Size) {
   claim if rises { @mandates.last()?.dog == backed }
   claim @total_breaths() == old @total_breaths() + (if old @is_complete() { 0 } else { breaths })
 
+  // Every loss brings help nearer, until you next win.
+  claim @setbacks == if verdict == :mandate(backed) { 0 } else { old @setbacks + 1 }
+
   if verdict.winner() is some(winner) { @incumbent = winner }
   if @is_complete() { return }
   @breaths += breaths
