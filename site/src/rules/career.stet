@@ -8,7 +8,8 @@ import ./verdict { Verdict }
 pub data Mandate { dog: Dog, breaths: Size }
 pub Mandate is Json
 
-// `breaths` and `setbacks` are those of the elections that you've lost at the present venue.
+// `setbacks` counts the elections lost since your last win, and `breaths` is what they add to the
+// score.
 pub data Career {
   mandates: List<Mandate> = [],
   incumbent: Dog? = none,
@@ -46,13 +47,12 @@ pub fn Career.record(edit self, verdict: Verdict, backed: Dog, breaths: Size) {
   claim @setbacks == if verdict == :mandate(backed) { 0 } else { old @setbacks + 1 }
 
   if verdict.winner() is some(winner) { @incumbent = winner }
+  @setbacks = if verdict == :mandate(backed) { 0 } else { @setbacks + 1 }
   if @is_complete() { return }
   @breaths += breaths
   if verdict == :mandate(backed) {
     @mandates.push(Mandate { dog: backed, breaths: @breaths })
-    (@breaths, @setbacks) = (0, 0)
-  } else {
-    @setbacks += 1
+    @breaths = 0
   }
 }
 
