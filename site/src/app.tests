@@ -162,6 +162,14 @@ test "muting is remembered, and Space still bleats afterward" {
   expect tab.is_visible("Mute")
 }
 
+test "holding M mutes, and doesn't unmute again" {
+  tab = open_game()
+  tab.key_down("m")
+  tab.key_repeat("m")
+  tab.key_up("m")
+  expect tab.is_visible("Unmute")
+}
+
 test "pressing things at random breaks nothing" {
   set_time_limit(5m)
   tab = open_game()
