@@ -170,6 +170,20 @@ test "holding M mutes, and doesn't unmute again" {
   expect tab.is_visible("Unmute")
 }
 
+test "a key that's held does no more than its first press did" {
+  set_time_limit(5m)
+  key = each("space", "enter", "m", "2")
+  tab = open_game()
+  tab.focus("Bleat")
+  wait(1200ms)
+  tab.key_down(key)
+  wait(6s)
+  (said, left, is_muted) = (clerk_says(tab), breaths_left(tab), tab.is_visible("Unmute"))
+  tab.key_repeat(key)
+  tab.key_up(key)
+  expect (clerk_says(tab), breaths_left(tab), tab.is_visible("Unmute")) == (said, left, is_muted)
+}
+
 test "pressing things at random breaks nothing" {
   set_time_limit(5m)
   tab = open_game()
