@@ -33,13 +33,15 @@ live commands = [
 var listener = shortcuts.Listener()
 
 fn press(event: KeyEvent) {
-  match @listener.press(event, @commands) {
-    // A key that's held down mustn't spend one breath after another.
-    some(:bleat) if not event.repeat => game.bleat()
-    some(:notes) => game.show(:notes)
-    some(:mute) => speaker.toggle()
-    some(:back(dog)) => game.back(dog)
-    else => return
+  command = @listener.press(event, @commands) else return
+
+  // A key that's held down mustn't spend one breath after another, or turn the sound on and off.
+  if event.repeat { return }
+  match command {
+    :bleat => game.bleat()
+    :notes => game.show(:notes)
+    :mute => speaker.toggle()
+    :back(dog) => game.back(dog)
   }
 }
 
