@@ -35,8 +35,9 @@ pub type Election {
   pub readonly spans: List<Int>,
 }
   claim @voices.size > 0 and @cues.size == @parade.dogs.size and @spans.size == @cues.size
-  // None of the venue's candidates is left off the ballot.
   claim @parade == @venue.parade()
+  // None of the venue's candidates is left off the ballot.
+  claim every dog: Dog { @parade.dogs.has(dog) == (Int(dog) < @venue.dogs) }
   // Every candidate can win, with the right timing.
   claim every i in 0..@cues.size {
     is_cue(@voices, @parade, @venue.quota, @parade.dogs[i], @cues[i], @spans[i])
@@ -58,7 +59,12 @@ pub spec fn is_cue(
 }
 
 // After two laps of the parade, the dogs and the heads are all back where they began.
-pub fn cycle(parade: Parade) -> Int { 2 * parade.lap() }
+pub fn cycle(parade: Parade) -> Int {
+  // The claims about a missed chance use this as their bound, so it has to be two laps.
+  claim result == 2 * parade.turn * parade.dogs.size
+
+  2 * parade.lap()
+}
 
 // What a single bleat on tick number `n` would decide.
 pub fn outcome(voices: [Voice], parade: Parade, quota: Int, n: Int) -> Verdict {

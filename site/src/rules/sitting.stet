@@ -78,6 +78,9 @@ pub fn Sitting.hand_over(edit self) {
   // You can't walk out on a poll that's going badly.
   claim if old @poll.is_closed() { @poll.breaths_spent() == 0 } else { identical(self, old self) }
 
+  spec has_won = old @poll.is_closed() and old @poll.has_mandate_for(@backed)
+  claim @backed == if has_won { @career.favorite() } else { old @backed }
+
   verdict = @poll.verdict() else return
   self = open(@career, if verdict == :mandate(@backed) { @career.favorite() } else { @backed })
 }
