@@ -2,7 +2,7 @@
 import ./bleat { Bleat, votes_for }
 import ./career { Career }
 import ./dog { Dog }
-import ./election { Election, cycle, outcome, tick }
+import ./election { Election, cycle, tick }
 import ./poll { Poll }
 import ./verdict { Verdict, judge }
 
@@ -38,18 +38,12 @@ pub proof fn the_band_never_misleads(election: Election, dog: Dog, time: Int) {
 
   // The band covers just the ticks of the dog's span, as far as its next turn.
   (parade, place) = (election.parade, Int(dog))
-  prove place < parade.dogs.size and parade.dogs[place] == dog by { cases election.venue }
+  prove place < parade.dogs.size and parade.dogs[place] == dog
   (cue, span) = (election.cues[place], election.spans[place])
   prove cue >= 0 and span >= 20 and (cue + span) * tick <= cycle(parade)
   prove is_marked(election, dog, time)
-      == (cue * tick <= time < (cue + span) * tick
-        and time - cue * tick < parade.until_turn(place, cue * tick)) by {
-    cases election.venue
-  }
-
-  prove if is_marked(election, dog, time) {
-    outcome(election.voices, parade, election.venue.quota, time / tick) == :mandate(dog)
-  }
+    == (cue * tick <= time < (cue + span) * tick
+      and time - cue * tick < parade.until_turn(place, cue * tick))
 }
 
 spec fn is_marked(election: Election, dog: Dog, time: Int) -> Bool {

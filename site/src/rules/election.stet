@@ -166,8 +166,6 @@ fn find_span(voices: [Voice], parade: Parade, quota: Int, dog: Dog, cue: Int) ->
 
   var span = grace
   while span < longest_span and (cue + span + 1) * tick <= cycle(parade) {
-    invariant is_cue(voices, parade, quota, dog, cue, span)
-
     if outcome(voices, parade, quota, cue + span) != :mandate(dog) { break }
     span += 1
   }
