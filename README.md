@@ -10,6 +10,21 @@ order, and that's the next election. It's all drafted in white on blueprint blue
 
 It's written in Stet, whose pages are experimental. It has been tried only in Chromium.
 
+## Questions for the owner
+
+SPEC.md doesn't settle these.
+
+1. **Should a reload cost breaths?** It gives three fresh ones and a fresh choice of dog, so anyone
+   who reloads before each bad result can score a perfect six. Saving the open poll would stop
+   that, but two tabs would then have to share it.
+2. **Should every building echo under the Old Dog?** Its gaps put the dome, two of parliament's barns
+   and one of the senate's out of earshot, though the clerk still recommends the dome. They could
+   hear from further off, which would change the timing of those elections.
+3. **Should a poll close once your dog can't win it?** Two bad bleats can leave it too far behind for
+   the third. That's rare, and likeliest in parliament. You still have to spend that breath.
+4. **Should a click or a tap bleat as it goes down?** Space does, but they wait for the release, so a
+   slow press uses up some of the 0.3 s that "Now!" allows. The press couldn't then be taken back.
+
 ## Playing
 
 Press **Space**, click **Bleat** or tap the field. A neighbor whose head is up passes the cry on,
@@ -22,13 +37,14 @@ and a grazer lets it die. The dogs' track is marked in seconds, for judging the 
   the flock rises a venue. There are six, from the paddock to parliament.
 - If your breaths run out, the leader takes office as a caretaker. A tie is held again.
 - Barns echo a cry, and so does parliament's dome. Neither has a vote. The dome hears only at the
-  middle of the field, so the Old Dog's gap there leaves it silent.
+  middle of the field.
 - At first a band on the track and a "Now!" on the button show when to bleat. They go as you rise,
-  and come back if you lose.
-- Your score is the breaths that the whole rise took. Six is perfect.
+  and come back if you lose. The band is there on every other lap, when the heads are right for it.
+- Your score is the breaths of all the elections that you finished on the rise. Six is perfect.
 
 **M** mutes, and **?** opens the notes. Each result is saved in the browser, and a reload starts the
-present election afresh.
+present election afresh. So does a different career saved by another tab, which this one then
+takes up and never writes over, unless you start over or both save within a few milliseconds.
 
 ## The rules that it keeps
 
@@ -43,8 +59,8 @@ A bleat:
   neighbor or a building that had cried earlier, and so on back to you.
 - A sheep that's listening when a neighbor's cry comes has cried by then, and gets its vote.
 - A vote goes to whoever is on the rock when that sheep's voice gets there.
-- A cry carries as far as its speaker's reach, and a barn hears it 50 units sooner, at its wall.
-  Sound takes 4 ms a unit. A barn holds a cry for 0.35 s, and the dome for 1.5 s.
+- A cry carries as far as its speaker's reach, or 50 units further to a barn. Sound takes 4 ms a
+  unit, from middle to middle. A barn holds a cry for 0.35 s, and the dome for 1.5 s.
 - A head is up for just the first part of each of its periods. The dogs stand in order, with the
   rock bare for 0.4 s between them.
 
@@ -56,14 +72,17 @@ A poll:
   Until then you can bleat whenever no bleat is in the air, and afterward the result never changes.
 - The winner has more votes than every other dog, and a dog that does is the winner.
 - A bleat within 0.3 s of any moment that the rules give for "Now!" wins your dog a mandate.
+- So does a first bleat whenever your dog is on the stretch that the rules give for the band.
 
 A career:
 
-- You can back any dog in the parade until your first bleat, and can't switch until the next election.
+- You can back any dog in the parade until your first bleat, and can't switch until another poll
+  opens. In the next election you're given the same dog, unless you've just won it a mandate.
 - An election is recorded exactly once, as its poll closes. The next can't open before that, unless
   you reload, start over, or another tab saves a different career.
 - The winner takes office. The flock rises one venue just when the dog that you backed has a
   mandate, until all six are carried.
+- Your setbacks, which bring help back, are the elections that you've lost since you last won.
 
 ### Checked as it runs
 
@@ -82,7 +101,8 @@ these are only tested:
 - What goes into an election: the formations, the heads' rhythms, each voice's reach, the buildings
   and the quotas. So is that no head jumps when the clock goes round.
 - What the page does with the rules: the controls, passing on the time, declaring a closed poll,
-  showing the tallies, and its words. That includes when help is offered, and the band on the track.
+  showing the tallies, and its words. That includes when help is offered, where the band is drawn,
+  and that it lasts at least 0.4 s.
 - Saving, the best score, and keeping two tabs on one career.
 
 Bleats in all 36 elections are also compared with a slow model that calls none of the rules' code.
