@@ -10,21 +10,6 @@ order, and that's the next election. It's all drafted in white on blueprint blue
 
 It's written in Stet, whose pages are experimental. It has been tried only in Chromium.
 
-## Questions for the owner
-
-SPEC.md doesn't settle these.
-
-1. **Should a reload cost breaths?** It gives three fresh ones and a fresh choice of dog, so anyone
-   who reloads before each bad result can score a perfect six. Saving the open poll would stop
-   that, but two tabs would then have to share it.
-2. **Should every building echo under the Old Dog?** Its gaps put the dome, two of parliament's barns
-   and one of the senate's out of earshot, though the clerk still recommends the dome. They could
-   hear from further off, which would change the timing of those elections.
-3. **Should a poll close once your dog can't win it?** Two bad bleats can leave it too far behind for
-   the third. That's rare, and likeliest in parliament. You still have to spend that breath.
-4. **Should a click or a tap bleat as it goes down?** Space does, but they wait for the release, so a
-   slow press uses up some of the 0.3 s that "Now!" allows. The press couldn't then be taken back.
-
 ## Playing
 
 Press **Space**, click **Bleat** or tap the field. A neighbor whose head is up passes the cry on,
@@ -36,11 +21,14 @@ and a grazer lets it die. The dogs' track is marked in seconds, for judging the 
 - A dog that leads and reaches the quota has a mandate, which ends the election. If it's your dog,
   the flock rises a venue. There are six, from the paddock to parliament.
 - If your breaths run out, the leader takes office as a caretaker. A tie is held again.
+- A later bleat is sure of a chance to win only if your dog isn't behind. The poll stays open even
+  when your dog can no longer win it, since your last breath can still decide who herds next.
 - Barns echo a cry, and so does parliament's dome. Neither has a vote. The dome hears only at the
   middle of the field.
 - At first a band on the track and a "Now!" on the button show when to bleat. They go as you rise,
   and come back if you lose. The band is there on every other lap, when the heads are right for it.
 - Your score is the breaths of all the elections that you finished on the rise. Six is perfect.
+- A reload gives fresh breaths and a fresh choice of dog. The score is your own, and is on trust.
 
 **M** mutes, and **?** opens the notes. Each result is saved in the browser, and a reload starts the
 present election afresh. So does a different career saved by another tab, which this one then
