@@ -49,3 +49,34 @@ test "the heads repeat with the cycle, so nothing jumps when the clock wraps" (v
 test "a quota is more than half of the flock" (venue: Venue) {
   expect 2 * venue.quota > venue.sheep
 }
+
+// Every vote of every bleat that can be made at a venue, in all six formations, as one number.
+fn fingerprint(venue: Venue) -> Int {
+  var mixed = 0
+  for place in 0..=Dog.all.size {
+    election = Election(venue, Dog.all.get(place))
+    for time in 0..cycle(election.parade) by tick {
+      for vote in election.bleat_at(time).votes {
+        for part in [time, vote.voter, vote.lands_at, vote.dog.map(dog => Int(dog)) else 9] {
+          mixed = (mixed * 1_000_003 + part) % 1_000_000_007
+        }
+      }
+    }
+  }
+
+  mixed
+}
+
+// Players learn the timings, so these figures should change only when a ticket changes an election.
+test "in all 36 elections, a bleat at any moment gets the votes that it always has" {
+  set_time_limit(5m)
+  (venue, expected) = each(
+    (Venue.paddock, 27_885_419),
+    (Venue.farmyard, 503_976_214),
+    (Venue.parish, 332_555_174),
+    (Venue.county, 458_049_903),
+    (Venue.senate, 856_610_738),
+    (Venue.parliament, 102_808_716),
+  )
+  expect fingerprint(venue) == expected
+}
