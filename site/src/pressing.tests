@@ -1,4 +1,4 @@
-import test_tabs { css, wait }
+import test_tabs { BrowserTab, css, wait }
 import ./playing { breaths_left, hear, open_game, tallies }
 
 with test_tabs
@@ -18,4 +18,107 @@ test "the mouse bleats as it goes down, and not half a second later when it come
   expect breaths_left(tab) == "2 breaths"
   tab.pointer_up()
   hear(tab, "The baas have it! Your Collie has a mandate, with 24 votes.")
+}
+
+test "a finger bleats as it goes down, and sliding off doesn't take that back" {
+  set_time_limit(3m)
+  tab = open_game()
+  wait(6400ms)
+  tab.finger_down(css("#field"), 300.0, 100.0)
+  tab.finger_move(css("#field"), 300.0, -25.0)
+  wait(2s)
+  tab.finger_up()
+  hear(tab, "The baas have it! Your Collie has a mandate, with 26 votes.")
+  expect breaths_left(tab) == "2 breaths"
+}
+
+test "a right click doesn't bleat, and Enter on the button does" {
+  set_time_limit(3m)
+  tab = open_game()
+  wait(1s)
+  for target in [css("#field"), css("#bleat")] { tab.right_click(target) }
+  expect breaths_left(tab) == "3 breaths"
+  wait(5400ms)
+  tab.press_in("Bleat", "enter")
+  hear(tab, "The baas have it! Your Collie has a mandate, with 26 votes.")
+  expect breaths_left(tab) == "2 breaths"
+}
+
+test "a click with no press, as a screen reader sends, bleats even after a press that slid off" {
+  set_time_limit(3m)
+  target = css(each("#bleat", "#field"))
+  tab = open_game()
+  wait(1s)
+  hold(tab, :mouse(target))
+  tab.point_at(css("h1"), 5.0, 5.0)
+  tab.pointer_up()
+  wait(5s)
+  expect breaths_left(tab) == "2 breaths"
+  tab.fire_event(target, "click")
+  expect breaths_left(tab) == "1 breath"
+}
+
+// The mouse or a finger on a target, or keys on the Bleat button.
+type Press = mouse(Text) | finger(Text) | keys(List<Text>)
+
+fn hold(tab: BrowserTab, press: Press) {
+  match press {
+    :mouse(target) => {
+      tab.hover(target)
+      tab.pointer_down()
+    }
+    :finger(target) => tab.finger_down(target, 50.0, 50.0)
+    :keys(keys) => {
+      tab.focus("Bleat")
+      for key in keys { tab.key_down(key) }
+    }
+  }
+}
+
+fn let_go(tab: BrowserTab, press: Press) {
+  match press {
+    :mouse(_) => tab.pointer_up()
+    :finger(_) => tab.finger_up()
+    :keys(keys) => for key in reverse keys { tab.key_up(key) }
+  }
+}
+
+fn ways_to_bleat() -> List<Press> {
+  (button, field) = (css("#bleat"), css("#field"))
+  [
+    :mouse(button),
+    :mouse(field),
+    :finger(button),
+    :finger(field),
+    :keys(["space"]),
+    :keys(["enter"]),
+  ]
+}
+
+test "every way to bleat spends one breath as it goes down, however long it's held" {
+  set_time_limit(5m)
+  press = ways_to_bleat()[each(0..ways_to_bleat().size)]
+  tab = open_game()
+  wait(1s)
+  hold(tab, press)
+  expect breaths_left(tab) == "2 breaths"
+
+  // That bleat is finished by 6.4 s, when another would elect the collie.
+  wait(5400ms)
+  let_go(tab, press)
+  wait(4s)
+  expect tallies(tab) == ["0/14", "1/14", "0/14"] and breaths_left(tab) == "2 breaths"
+}
+
+test "letting go never bleats, even if the press came when you couldn't" {
+  set_time_limit(5m)
+  presses = ways_to_bleat() + [Press.keys(["shift", "space"])]
+  press = presses[each(0..presses.size)]
+  tab = open_game()
+  wait(1s)
+  tab.press("space")
+  hold(tab, press)
+  hear(tab, "Nobody seconded you")
+  let_go(tab, press)
+  expect breaths_left(tab) == "2 breaths"
 }
