@@ -15,6 +15,9 @@ It's written in Stet, whose pages are experimental. It has been tried only in Ch
 Press **Space**, click **Bleat** or tap the field. A neighbor whose head is up passes the cry on,
 and a grazer lets it die. The dogs' track is marked in seconds, for judging the delay.
 
+- A key, a finger, a pen or the mouse's main button bleats as it goes down, and spends one breath at
+  most, however long it's held. Letting go never bleats, and sliding off takes nothing back. Enter on
+  the button and a screen reader's click bleat too.
 - You're given a dog to back. Until your first bleat, a card or a number key picks another.
 - You have three breaths an election, and their votes add up. Votes that find the rock bare, between
   two dogs, are spoiled.

@@ -7,6 +7,7 @@ import ./dialogs { Dialogs }
 import ./field { Field }
 import ./game
 import ./minutes
+import ./pressing
 import ./rules/career { Career }
 import ./rules/dog { Dog }
 import ./rules/sitting { Sitting }
@@ -46,7 +47,7 @@ fn press(event: KeyEvent) {
 }
 
 view Page() {
-  <main class="dark" on.keydown={press(event)}>
+  <main class="dark" on.keydown={press(event)} on.pointerup={pressing.pointer_up(event)}>
     <header>
       <h1>"The Baas Have It"</h1>
       <Ladder/>

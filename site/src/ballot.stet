@@ -1,6 +1,7 @@
 // The strip along the bottom of the sheet: the candidates, their votes, and the one button.
 import ./game
 import ./portrait { Portrait }
+import ./pressing
 import ./rules/bleat { votes_for }
 import ./rules/dog { Dog }
 import ./rules/poll { breaths }
@@ -52,7 +53,9 @@ view BleatButton() {
     aria-label="Bleat"
     aria-describedby="breaths"
     aria-disabled={not game.can_bleat}
-    on.click={game.bleat()}
+    on.pointerdown={pressing.pointer_down(event)}
+    on.click={pressing.click(event)}
+    on.keyup={pressing.key_up(event)}
   >
     <strong>
       if game.is_prompting { "Now!" } else { "Bleat" }

@@ -5,6 +5,7 @@ import ./drawing/pen { fresh }
 import ./drawing/plan { draw_help, draw_herding, draw_poll, draw_stamp }
 import ./drawing/sheet { Sheet }
 import ./game
+import ./pressing
 import ./vector { xy }
 
 // A hidden tab gets no frames, so a longer gap than this counts as a pause.
@@ -14,7 +15,12 @@ const longest_frame = 250
 claim longest_frame <= 400
 
 pub view Field() {
-  <div class="stage" role="presentation" on.click={game.bleat()}>
+  <div
+    class="stage"
+    role="presentation"
+    on.pointerdown={pressing.pointer_down(event)}
+    on.click={pressing.click(event)}
+  >
     <canvas
       id="field"
       role="img"
