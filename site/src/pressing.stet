@@ -1,6 +1,7 @@
 // How the Bleat button and the field answer a press. Timing is the game, so a press bleats as it
 // goes down, and letting go never does.
 import ./game
+import ./speaker
 
 // A finger and a pen's tip count as the main button.
 const main_button = 0
@@ -15,7 +16,10 @@ pub fn pointer_down(event: PointerEvent) {
 }
 
 // The whole page listens for this, since a phone may give a near miss's click to the button.
-pub fn pointer_up(event: PointerEvent) { @let_go_at = event.time_stamp }
+pub fn pointer_up(event: PointerEvent) {
+  @let_go_at = event.time_stamp
+  speaker.wake()
+}
 
 // Enter and a screen reader can click without a pointer. Enter's click has no count, but a screen
 // reader's may have one, and then differs from a pointer's only in that nothing has just come up.

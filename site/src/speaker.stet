@@ -19,6 +19,9 @@ pub fn toggle() { @muting.set(not @is_muted) }
 pub fn play(noise: Noise) {
   if @is_muted { return }
   ready = set_up() else return
+
+  // Until sound is allowed only your own baa waits, or they'd all come out together.
+  if ready.context.state != :running and noise != :your_baa { return }
   match noise {
     :your_baa => ready.baa(390.0, 0.3, 0.5)
     :baa(sheep) => ready.baa(165.0 + 200.0 * quirk(sheep), 0.11, 0.6 + 0.5 * quirk(sheep + 3))
@@ -30,6 +33,14 @@ pub fn play(noise: Noise) {
       ready.knock(bark_pitch(dog), 0.45, 0.35, 0.18, delay: delay)
     }
   }
+}
+
+// A finger allows sound only as it lifts, which is after your first baa has been made.
+pub action wake() {
+  restart if running
+
+  context = @rig?.context else return
+  await context.resume()
 }
 
 table bark_pitch(dog: Dog) -> F64 {
