@@ -27,6 +27,11 @@ test "a tie above the quota keeps the poll open, and your dog has to beat it" {
   expect commentary(poll, :collie).ends_with("The Collie needs 17 more.")
 }
 
+test "under the old dog, the clerk says that the dome is closed" {
+  expect commentary(Poll(Election(:parliament, Dog.old_dog)), :collie)
+    == "Win the Collie 48 votes. The dome is closed, since no cry can get to the middle."
+}
+
 test "the dome does what the clerk promises, in every formation" {
   election = Election(:parliament, Dog.all.get(each(0..=Dog.all.size)))
   expect commentary(Poll(election), :collie).ends_with("off the dome to everyone, 1.5s later.")

@@ -1,5 +1,7 @@
 import test_tabs { BrowserTab, css, wait }
-import ./playing { open_county_court, open_game }
+import ./playing { open_county_court, open_election, open_game }
+import ./rules/dog { Dog }
+import ./rules/venue { Venue }
 import ./vector { Vector }
 
 with test_tabs
@@ -106,4 +108,28 @@ test "past the parish, the band takes one setback and Now takes two" {
   // Nobody is urged to bleat from behind a dialog.
   tab.press("?")
   expect tab.texts(css("#bleat strong")) == ["Bleat"]
+}
+
+// On a wide screen, these are the upper left, upper right, lower left and lower right.
+const barns = [xy(-245.0, -235.0), xy(245.0, -235.0), xy(-245.0, 235.0), xy(245.0, 235.0)]
+
+fn has_ink_between(tab: BrowserTab, from: Vector, to: Vector) -> Bool {
+  9.any_below(step => whiteness(tab, from.toward(to, F64(step) / 8.0)) > 120)
+}
+
+test "only the barns that no bleat can reach are boarded up, and lose the lettering ECHO BARN" {
+  set_time_limit(3m)
+  (venue, incumbent, closed) = each(
+    (Venue.parliament, Dog.old_dog, [false, true, false, true]),
+    (Venue.senate, Dog.old_dog, [false, false, true, false]),
+    (Venue.parliament, Dog.collie, [false, false, false, false]),
+  )
+  tab = open_election(venue, incumbent)
+  wait(400ms)
+
+  // The boards cross the bare wall beside the door. CLOSED is too short to cover the E of ECHO.
+  expect barns.map(barn => has_ink_between(tab, barn + xy(-24.0, -6.0), barn + xy(-24.0, 2.0)))
+    == closed
+  expect barns.map(barn => not has_ink_between(tab, barn + xy(-29.0, 35.0), barn + xy(-21.0, 35.0)))
+    == closed
 }

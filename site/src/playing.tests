@@ -4,6 +4,7 @@ import test_tabs { BrowserTab, css, open_blank_tab, wait }
 import ./rules/career { Career, Mandate }
 import ./rules/dog { Dog }
 import ./rules/election { Election, grace, tick }
+import ./rules/venue { Venue }
 
 pub fn open_game(saved: Str? = none) -> BrowserTab {
   tab = open_blank_tab()
@@ -17,6 +18,11 @@ pub fn open_game(saved: Str? = none) -> BrowserTab {
 pub fn open_county_court(setbacks: Size) -> BrowserTab {
   mandates = Dog.all[..3].map(dog => Mandate { dog, breaths: 1 })
   open_game(saved: `{"career":` + json.encode(Career { mandates, setbacks }) + "}")
+}
+
+pub fn open_election(venue: Venue, incumbent: Dog?) -> BrowserTab {
+  mandates = Dog.all[..Int(venue)].map(dog => Mandate { dog, breaths: 1 })
+  open_game(saved: `{"career":` + json.encode(Career { mandates, incumbent }) + "}")
 }
 
 // The middle of a dog's chance, with half a frame more since the game's clock lags by that.
