@@ -1,7 +1,7 @@
 // An election is a flock in formation, its buildings and a parade, in which every dog can win.
 import random
 import ./bleat { Bleat }
-import ./cry { you }
+import ./cry { spread, you }
 import ./dog { Dog }
 import ./formation
 import ./ground { rock, travel_time }
@@ -26,6 +26,7 @@ const most_drafts = 4
 const dawdling = 260
 
 // Each dog has a cue, and a span, which is how many ticks from its cue are known to win.
+// `closed` says, for each voice, whether it's a closed building.
 pub type Election {
   pub readonly venue: Venue,
   pub readonly incumbent: Dog?,
@@ -33,6 +34,7 @@ pub type Election {
   pub readonly parade: Parade,
   pub readonly cues: List<Int>,
   pub readonly spans: List<Int>,
+  pub readonly closed: List<Bool>,
 }
   claim @voices.size > 0 and @cues.size == @parade.dogs.size and @spans.size == @cues.size
   claim @parade == @venue.parade()
@@ -42,6 +44,18 @@ pub type Election {
   claim every i in 0..@cues.size {
     is_cue(@voices, @parade, @venue.quota, @parade.dogs[i], @cues[i], @spans[i])
   }
+  // A building is closed exactly when no bleat can reach it.
+  claim @closed.size == @voices.size
+  claim every i, voice in @voices {
+    @closed[i] == (voice.kind is :barn | :dome and is_never_reached(@voices, @parade, i))
+  }
+
+// A poll's clock is always within the cycle when you bleat, so these are all the bleats there are.
+pub spec fn is_never_reached(voices: [Voice], parade: Parade, i: Int) -> Bool {
+  every n in 0..cycle(parade).ceil_div(tick) {
+    if spread(voices, n * tick) returns cries { cries[i] is none }
+  }
+}
 
 // The cue starts a run of ticks within the cycle, on any of which a single bleat wins a mandate.
 pub spec fn is_cue(
@@ -95,7 +109,8 @@ pub fn Election.new(venue: Venue, incumbent: Dog?) -> Election {
   for seed in 0..most_drafts {
     voices = draft_flock(venue, incumbent, seed) + venue.buildings()
     (cues, spans) = find_cues(voices, parade, venue.quota) else continue
-    return Election { venue, incumbent, voices, parade, cues, spans }
+    closed = voices.map(_ => false)
+    return Election { venue, incumbent, voices, parade, cues, spans, closed }
   }
 
   panic("no draft gave every dog a chance")
@@ -126,6 +141,11 @@ fn draft_flock(venue: Venue, incumbent: Dog?, seed: Int) -> List<Voice> {
 // Each dog's cue and span in the parade's order, or none if some dog hasn't got one.
 fn find_cues(voices: [Voice], parade: Parade, quota: Int) -> (List<Int>, List<Int>)? {
   require voices.size > 0
+  claim if result is some((cues, spans)) {
+    cues.size == parade.dogs.size and spans.size == cues.size and every i in 0..cues.size {
+      is_cue(voices, parade, quota, parade.dogs[i], cues[i], spans[i])
+    }
+  }
 
   var cues = List<Int>(), spans = List<Int>()
   for dog in parade.dogs {

@@ -42,6 +42,24 @@ test "in all 36 elections, winning and mistimed bleats cast the plain model's vo
   }
 }
 
+test "in all 36 elections, the closed buildings are those that no bleat reaches" {
+  set_time_limit(2m)
+  election = Election(Venue.all[each(0..Venue.all.size)], Dog.all.get(each(0..=Dog.all.size)))
+  bleats = List.filled_by(cycle(election.parade) / tick, n => election.bleat_at(n * tick))
+  var sites = List<(Int, Int)>()
+  for i, voice in election.voices {
+    is_building = i >= election.venue.sheep
+    expect election.closed[i] == (is_building and bleats.all(bleat => bleat.cries[i] is none))
+    if election.closed[i] { sites.push((voice.place.x, voice.place.y)) }
+  }
+
+  match (election.venue, election.incumbent) {
+    (:parliament, some(:old_dog)) => expect sites == [(245, -235), (245, 235), (0, 0)]
+    (:senate, some(:old_dog)) => expect sites == [(-245, 235)]
+    else => expect sites.is_empty()
+  }
+}
+
 test "the heads repeat with the cycle, so nothing jumps when the clock wraps" (venue: Venue) {
   expect cycle(venue.parade()) % tempo(venue).period == 0
 }

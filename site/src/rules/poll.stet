@@ -101,6 +101,13 @@ pub fn Poll.bleat(edit self) {
     identical(self, old self)
   }
 
+  // Whenever you bleat, a closed building stays silent.
+  claim if old @can_bleat() and @flight is some(bleat) {
+    every i, is_closed in @election.closed {
+      if is_closed { bleat.cries[i] is none }
+    }
+  }
+
   if @can_bleat() { @flight = @election.bleat_at(@clock) }
 }
 
