@@ -66,6 +66,10 @@ pub fn spread(voices: [Voice], start: Int) -> List<Cry?> {
   claim result[you] == Cry { heard_at: start, from: you }
   claim every i in 1..voices.size { result[i] is none or really_reached(voices, result, i) }
   claim every i in 0..voices.size {
+    if result[i] is some(cry) { cry.heard_at >= start }
+  }
+
+  claim every i in 0..voices.size {
     every j in 0..voices.size { is_passed_on(voices, result, i, j) }
   }
 

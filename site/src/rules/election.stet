@@ -3,6 +3,7 @@ import random
 import ./bleat { Bleat }
 import ./cry { spread, you }
 import ./dog { Dog }
+import ./earshot { joined_to_you, no_cry_gets_out }
 import ./formation
 import ./ground { rock, travel_time }
 import ./parade { Parade }
@@ -109,7 +110,7 @@ pub fn Election.new(venue: Venue, incumbent: Dog?) -> Election {
   for seed in 0..most_drafts {
     voices = draft_flock(venue, incumbent, seed) + venue.buildings()
     (cues, spans) = find_cues(voices, parade, venue.quota) else continue
-    closed = voices.map(_ => false)
+    closed = find_closed(voices, parade)
     return Election { venue, incumbent, voices, parade, cues, spans, closed }
   }
 
@@ -191,4 +192,32 @@ fn find_span(voices: [Voice], parade: Parade, quota: Int, dog: Dog, cue: Int) ->
   }
 
   span
+}
+
+fn find_closed(voices: [Voice], parade: Parade) -> List<Bool> {
+  require voices.size > 0
+  claim result.size == voices.size
+  claim every i, voice in voices {
+    result[i] == (voice.kind is :barn | :dome and is_never_reached(voices, parade, i))
+  }
+
+  List.filled_by(voices.size, i => not voices[i].is_sheep() and not can_reach(voices, parade, i))
+}
+
+fn can_reach(voices: [Voice], parade: Parade, i: Size) -> Bool {
+  require i < voices.size
+  claim result == not is_never_reached(voices, parade, i)
+
+  // The page would stall while every bleat was tried, and there's no need across a gap.
+  ticks = cycle(parade).ceil_div(tick)
+  joined = joined_to_you(voices)
+  prove every n in 0..ticks {
+    if spread(voices, n * tick) returns cries { joined[i] or cries[i] is none }
+  } by {
+    if spread(voices, n * tick) returns cries {
+      no_cry_gets_out(voices, joined, cries, n * tick, i)
+    }
+  }
+
+  joined[i] and ticks.any_below(n => spread(voices, n * tick)[i] is not none)
 }

@@ -1,5 +1,7 @@
 import ./bleat { votes_for }
+import ./ground { Point }
 import ./model { slow_votes }
+import ./voice { Kind }
 
 fn wins(election: Election, dog: Dog, time: Int) -> Bool {
   votes_for(election.bleat_at(time).votes, dog) >= election.venue.quota
@@ -58,6 +60,33 @@ test "in all 36 elections, the closed buildings are those that no bleat reaches"
     (:senate, some(:old_dog)) => expect sites == [(-245, 235)]
     else => expect sites.is_empty()
   }
+}
+
+// These stand in a row, and each is in earshot only of the next.
+fn closed_in_a_row(kinds: [Kind]) -> List<Bool> {
+  row = List.filled_by(kinds.size, i => Voice {
+    place: Point { x: 100 * i, y: 0 },
+    kind: kinds[i],
+    reach: 100,
+  })
+
+  find_closed(row, Venue.paddock.parade())
+}
+
+// Its head is up for one tick of the paddock's cycle.
+fn glancing_at(time: Int) -> Kind {
+  :sheep(Rhythm { period: 18_000, rises_at: time, up_for: tick })
+}
+
+test "a barn in earshot is closed if the heads never let a cry through, and open if once they do" {
+  start = each(0, 17_980)
+  (lag, is_closed) = each((400, false), (420, true))
+  expect closed_in_a_row([:you, glancing_at(start + 400), glancing_at(start + 400 + lag), :barn])
+    == [false, false, false, is_closed]
+}
+
+test "a building that only another's echo reaches is open" {
+  expect closed_in_a_row([:you, :dome, :barn]) == [false, false, false]
 }
 
 test "the heads repeat with the cycle, so nothing jumps when the clock wraps" (venue: Venue) {
