@@ -49,7 +49,7 @@ pub fn describe(election: Election) -> Text {
 
 pub fn commentary(poll: Poll, backed: Dog) -> Text {
   if poll.flight is not none { return "The question is put…" }
-  last = poll.counted.last() else return briefing(poll.election.venue, backed)
+  last = poll.counted.last() else return briefing(poll.election, backed)
   venue = poll.election.venue
   votes = poll.votes()
   to_beat = Dog.all.filter(dog => dog != backed).map(dog => votes_for(votes, dog)).max() else 0
@@ -57,8 +57,8 @@ pub fn commentary(poll: Poll, backed: Dog) -> Text {
   "{review(last, venue, backed)} The {backed.title} needs {needed} more."
 }
 
-fn briefing(venue: Venue, backed: Dog) -> Text {
-  lesson = match venue {
+fn briefing(election: Election, backed: Dog) -> Text {
+  lesson = match election.venue {
     :paddock =>
       "Bleat as your neighbors look up. Votes go to whoever is on the rock when the sound arrives."
     :farmyard => "A barn has no vote, but it throws a cry back, a long way and a moment late."
@@ -66,10 +66,16 @@ fn briefing(venue: Venue, backed: Dog) -> Text {
     :county =>
       "Match the delay on the drawing to the seconds on the track. Later votes trail yours."
     :senate => "The senators look up only briefly, and the dogs don't linger."
+    :parliament if is_dome_closed(election) =>
+      "The dome is closed, since no cry can get to the middle."
     :parliament => "A cry that gets to the middle comes back off the dome to everyone, 1.5s later."
   }
 
-  "Win the {backed.title} {venue.quota} votes. {lesson}"
+  "Win the {backed.title} {election.venue.quota} votes. {lesson}"
+}
+
+fn is_dome_closed(election: Election) -> Bool {
+  election.voices.find_where(voice => voice.kind == :dome) is some(dome) and election.closed[dome]
 }
 
 // Says what went wrong with a bleat that didn't settle the election.

@@ -32,10 +32,11 @@ test "under the old dog, the clerk says that the dome is closed" {
     == "Win the Collie 48 votes. The dome is closed, since no cry can get to the middle."
 }
 
+expect commentary(Poll(Election(:parliament, Dog.collie)), :collie)
+  == "Win the Collie 48 votes. A cry that gets to the middle comes back off the dome to everyone, 1.5s later."
+
 test "the dome does what the clerk promises, in every formation" {
   election = Election(:parliament, Dog.all.get(each(0..=Dog.all.size)))
-  expect commentary(Poll(election), :collie).ends_with("off the dome to everyone, 1.5s later.")
-
   dome = election.voices.find_where(voice => voice.kind == :dome) else panic("it has no dome")
   var stirred = 0
   for time in 0..2600 by 5 * tick {
@@ -50,6 +51,10 @@ test "the dome does what the clerk promises, in every formation" {
       }
     }
   }
+
+  advice = commentary(Poll(election), :collie)
+  expect advice.ends_with("off the dome to everyone, 1.5s later.") == (stirred > 0)
+  expect advice.contains("The dome is closed") == (stirred == 0)
 
   // The old dog's gap in the middle is too wide for any cry to get there.
   expect (stirred == 0) == (election.incumbent == Dog.old_dog)
