@@ -60,8 +60,10 @@ fn fluting(x: Int) -> Text { "M{x - 2} 76v-174M{x + 2} 76v-174" }
 
 pub fn draw_echoes(pen: Pen, sheet: Sheet, poll: Poll) {
   for i, building in poll.election.voices {
+    is_closed = poll.election.closed[i]
     match building.kind {
-      :barn => pen.at(sheet.place(building.place), () => draw_barn(pen, ringing(poll, i)))
+      :barn =>
+        pen.at(sheet.place(building.place), () => draw_barn(pen, is_closed, ringing(poll, i)))
       :dome => draw_dome_plan(pen, F64(building.reach), ringing(poll, i))
       else => continue
     }
@@ -76,12 +78,19 @@ fn ringing(poll: Poll, i: Int) -> F64 {
   ease(age, 0.0, held) - ease(age, held, held + 700.0)
 }
 
-fn draw_barn(pen: Pen, glow: F64) {
+fn draw_barn(pen: Pen, is_closed: Bool, glow: F64) {
   pen.ink(0.85, width: 1.3)
   pen.solid("M-32 24V-8L-22 -28L0 -39L22 -28L32 -8V24Z", wash: 0.06 + 0.6 * glow)
   pen.sketch("M-37 -6L-25 -31L0 -44L25 -31L37 -6M-42 24H42M-5 -26h10v10h-10Z")
   pen.sketch("M-15 24V-4H15V24L-15 -4M-15 24L15 -4")
-  pen.letter(if glow > 0.3 { "(baa)" } else { "ECHO BARN" }, xy(0.0, 36.0), size: 10.0)
+  if is_closed {
+    for tilt in [-0.3, 0.3] {
+      pen.at(xy(0.0, 5.0), tilt: tilt, () => pen.solid("M-37 -4h74v8h-74Z", wash: 0.6))
+    }
+  }
+
+  sign = if is_closed { "CLOSED" } else if glow > 0.3 { "(baa)" } else { "ECHO BARN" }
+  pen.letter(sign, xy(0.0, 36.0), size: 10.0)
 }
 
 // The dome also roofs the flock. What's overhead is shown on a plan by dashed lines.
