@@ -27,7 +27,10 @@ and a grazer lets it die. The dogs' track is marked in seconds, for judging the 
 - A later bleat is sure of a chance to win only if your dog isn't behind. The poll stays open even
   when your dog can no longer win it, since your last breath can still decide who herds next.
 - Barns echo a cry, and so does parliament's dome. Neither has a vote. The dome hears only at the
-  middle of the field.
+  middle of the field, where the arrow from its sign, ECHO DOME, points.
+- A building that no bleat can reach is closed. A closed barn is boarded up and says CLOSED. A closed
+  dome says DOME CLOSED, and the clerk says so too. That happens only in the Old Dog's gaps, to one
+  of the senate's barns, and to two of parliament's and its dome.
 - At first a band on the track and a "Now!" on the button show when to bleat. They go as you rise,
   and come back if you lose. The band is there on every other lap, when the heads are right for it.
 - Your score is the breaths of all the elections that you finished on the rise. Six is perfect.
@@ -52,6 +55,7 @@ A bleat:
 - A vote goes to whoever is on the rock when that sheep's voice gets there.
 - A cry carries as far as its speaker's reach, or 50 units further to a barn. Sound takes 4 ms a
   unit, from middle to middle. A barn holds a cry for 0.35 s, and the dome for 1.5 s.
+- A building is closed exactly when no bleat of that election, at any moment, reaches it.
 - A head is up for just the first part of each of its periods. The dogs stand in order, with the
   rock bare for 0.4 s between them.
 

@@ -133,3 +133,21 @@ test "only the barns that no bleat can reach are boarded up, and lose the letter
   expect barns.map(barn => not has_ink_between(tab, barn + xy(-29.0, 35.0), barn + xy(-21.0, 35.0)))
     == closed
 }
+
+test "the dome over the flock has a sign, which is longer if it's closed, and points at the middle" {
+  set_time_limit(3m)
+  (venue, incumbent) = each(
+    (Venue.parliament, Dog.old_dog),
+    (Venue.parliament, Dog.collie),
+    (Venue.senate, Dog.old_dog),
+  )
+  tab = open_election(venue, incumbent)
+  wait(400ms)
+
+  // These cross the arrow's head, the sign's first word, and the end of DOME CLOSED.
+  has_dome = venue == :parliament
+  expect has_ink_between(tab, xy(30.0, 15.0), xy(34.0, 17.0)) == has_dome
+  expect has_ink_between(tab, xy(287.0, 139.0), xy(299.0, 139.0)) == has_dome
+  expect has_ink_between(tab, xy(355.0, 139.0), xy(363.0, 139.0))
+    == (has_dome and incumbent == :old_dog)
+}

@@ -4,7 +4,7 @@ import ../rules/poll { Poll }
 import ../rules/venue { Venue }
 import ../rules/voice { pause }
 import ../vector { Vector, polar, xy }
-import ./pen { Pen, ease }
+import ./pen { Pen, ease, width_of }
 import ./sheet { Sheet }
 
 // Each venue adds a part. Those still to come are dashed, as proposed work is. The origin is the
@@ -64,7 +64,10 @@ pub fn draw_echoes(pen: Pen, sheet: Sheet, poll: Poll) {
     match building.kind {
       :barn =>
         pen.at(sheet.place(building.place), () => draw_barn(pen, is_closed, ringing(poll, i)))
-      :dome => draw_dome_plan(pen, F64(building.reach), ringing(poll, i))
+      :dome => {
+        draw_dome_plan(pen, F64(building.reach), ringing(poll, i))
+        point_out_dome(pen, dome_sign(sheet, is_closed, pen.least_text))
+      }
       else => continue
     }
   }
@@ -93,14 +96,50 @@ fn draw_barn(pen: Pen, is_closed: Bool, glow: F64) {
   pen.letter(sign, xy(0.0, 36.0), size: 10.0)
 }
 
+// The radius of the ring at the dome's middle.
+const hub = 26.0
+
 // The dome also roofs the flock. What's overhead is shown on a plan by dashed lines.
 fn draw_dome_plan(pen: Pen, radius: F64, glow: F64) {
   pen.ink(0.25 + 0.65 * glow, width: 1.0 + glow)
   pen.dashed([9.0, 7.0], () => {
-    for ring in [26.0, radius, radius + 8.0] { pen.arc(Vector {}, ring) }
+    for ring in [hub, radius, radius + 8.0] { pen.arc(Vector {}, ring) }
     for rib in 0..16 {
       angle = F64(rib) * tau / 16.0
-      pen.line([polar(26.0, angle), polar(radius, angle)])
+      pen.line([polar(hub, angle), polar(radius, angle)])
     }
   })
+}
+
+data Sign { text: Text, size: F64, center: Vector, width: F64 }
+
+// There are usually sheep at the middle, so the sign stands outside the flock, between two barns.
+// On a small screen all the lettering is larger, so it moves further from the wool's dimension.
+fn dome_sign(sheet: Sheet, is_closed: Bool, least_text: F64) -> Sign {
+  text = if is_closed { "DOME CLOSED" } else { "ECHO DOME" }
+  size = max(12.0, least_text)
+  width = width_of(text, size)
+  center = if sheet.is_tall {
+    xy(0.0, 323.0 - size / 2.0)
+  } else if sheet.has_room_for_detail() {
+    xy(286.0 + width / 2.0, 140.0)
+  } else {
+    xy(286.0 + width / 2.0, -100.0 - 2.0 * size)
+  }
+
+  Sign { text, size, center, width }
+}
+
+// An arrow runs from the sign, under the sheep, to the middle, which is where the dome hears.
+fn point_out_dome(pen: Pen, sign: Sign) {
+  tail = sign.center - xy(sign.width / 2.0 + 6.0, 0.0)
+  pen.ink(0.7, width: 1.2)
+  pen.arc(Vector {}, hub)
+  pen.at(Vector {}, tilt: tail.angle(), () => {
+    pen.sketch("M{hub} 0H{tail.length()}")
+    pen.solid("M{hub} 0l13 -4v8Z", wash: 1.0)
+  })
+
+  pen.ink(1.0)
+  pen.letter(sign.text, sign.center, size: sign.size)
 }

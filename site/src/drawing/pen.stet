@@ -132,6 +132,9 @@ pub fn Pen.letter(self, text: Str, center: Vector, size: F64 = 12.0, weight: Int
   @context.restore()
 }
 
+// Every letter of the typeface is about 0.6 of its size across.
+pub fn width_of(text: Str, size: F64) -> F64 { 0.6 * size * F64(text.char_count()) }
+
 // A label over an arrowhead that points down.
 pub fn Pen.pointer(self, label: Str, tip: Vector) {
   @ink(1.0)

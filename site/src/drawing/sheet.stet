@@ -8,7 +8,7 @@ pub data Sheet { is_tall: Bool, scale: F64, origin: Vector }
 
 pub fn Sheet.new(size: Vector) -> Sheet {
   wide = fit(size, xy(-335.0, -324.0), xy(1000.0, 325.0), false)
-  tall = fit(size, xy(-325.0, -800.0), xy(340.0, 310.0), true)
+  tall = fit(size, xy(-325.0, -800.0), xy(340.0, 325.0), true)
   if tall.scale > wide.scale { tall } else { wide }
 }
 
