@@ -40,6 +40,9 @@ and a grazer lets it die. The dogs' track is marked in seconds, for judging the 
 present election afresh. So does a different career saved by another tab, which this one then
 takes up and never writes over, unless you start over or both save within a few milliseconds.
 
+The notes and the record open at their tops, and keep their buttons in view while the rest scrolls.
+Enter or Space closes either as it opens.
+
 ## The rules that it keeps
 
 ### Proved

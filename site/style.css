@@ -114,6 +114,7 @@ h1 { white-space: nowrap }
 dialog {
   width: min(38rem, 100vw - 2rem);
   max-width: none;
+  padding-bottom: 0;
   border: 2px solid #fff;
   box-shadow: 0 0 0 3px var(--paper), 0 0 0 4px var(--rule);
   color: #fff;
@@ -122,7 +123,19 @@ dialog {
 
 dialog::backdrop { background: rgb(8 32 78 / 0.6) }
 dialog h2 { margin-bottom: 0.75rem }
-dialog footer { display: flex; justify-content: end; gap: 0.75rem }
+
+/* A dialog scrolls to its focused button as it opens, unless that's already in view. */
+dialog footer {
+  position: sticky;
+  bottom: 0;
+  display: flex;
+  justify-content: end;
+  gap: 0.75rem;
+  margin-top: 1rem;
+  padding: 0.5rem 0 1.5rem;
+  background: var(--paper);
+}
+
 dialog button.primary { background: #fff; color: var(--paper) }
 
 .record { padding: 0; list-style: none }
