@@ -54,6 +54,7 @@ view BleatButton() {
     aria-describedby="breaths"
     aria-disabled={not game.can_bleat}
     on.pointerdown={pressing.pointer_down(event)}
+    on.mousedown={pressing.mouse_down(event)}
     on.click={pressing.click(event)}
     on.keyup={pressing.key_up(event)}
   >

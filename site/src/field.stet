@@ -19,6 +19,7 @@ pub view Field() {
     class="stage"
     role="presentation"
     on.pointerdown={pressing.pointer_down(event)}
+    on.mousedown={pressing.mouse_down(event)}
     on.click={pressing.click(event)}
   >
     <canvas
