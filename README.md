@@ -100,13 +100,20 @@ these are only tested:
   and the quotas. So is that no head jumps when the clock goes round.
 - What the page does with the rules: the controls, passing on the time, declaring a closed poll,
   showing the tallies, and its words. That includes when help is offered, where the band is drawn,
-  and that it lasts at least 0.4 s.
+  and that it lasts at least 0.4 s. It also includes that a press bleats once, as it goes down, that
+  the drawing and the clerk show just the closed buildings as closed, and where a dialog opens.
 - Saving, the best score, and keeping two tabs on one career.
 
-Bleats in all 36 elections are also compared with a slow model that calls none of the rules' code.
-Tests read back pixels for the heads, the sheep that have cried, the dog on the rock, the band and
-the plaque. The rest of the drawing, including its lettering, was checked by eye. A test checks which
-noises are made, but nobody has listened to them.
+Bleats in all 36 elections are also compared with a slow model that calls none of the rules' code,
+and a test pins the votes of every bleat that can be made.
+
+Tests read back pixels for the heads, the sheep that have cried, the dog on the rock, the band, the
+plaque, the boards and the length of the buildings' signs. Another checks that the dome's sign is
+clear of the sheep and the nearest labels. The rest of the drawing, including its words, was checked
+by eye. A test checks which noises are made, but nobody has listened to them.
+
+A pen, two mouse buttons at once, and sound starting after a first tap were checked by hand, with
+simulated input. No real screen reader has been tried.
 
 ## The code
 
