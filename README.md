@@ -43,6 +43,37 @@ takes up and never writes over, unless you start over or both save within a few 
 The notes and the record open at their tops, and keep their buttons in view while the rest scrolls.
 Enter or Space closes either as it opens.
 
+### Early or late
+
+After each finished bleat that doesn't win your dog a mandate, even one that closes the poll, the
+clerk adds "You were 0.2s late." or "You were 0.2s early." That's the smallest move, in whole tenths
+of a second up to 2s, that would have won it a mandate, counting the poll's earlier bleats. A tie is
+called early. Moments when you couldn't have bleated count, since they come round again. If no move
+wins, the clerk adds "No real chance came within 2s."
+
+### The recount
+
+**Recount**, or **R**, opens it at every venue, for free. Escape or Close closes it.
+
+- It covers the latest poll in which you bleated, with that poll's flock and the dog that you backed
+  then, until you bleat in the next election. It can't be opened while a bleat is in the air, or
+  before there's been one. A reload, starting over or taking up another tab's career clears it, and
+  closes it if it's open.
+- The game waits while it's open. Nothing done in it changes a vote, a breath, the clock, the career
+  or the score. Nothing pressed to open, work or close it bleats, so Space opens it when the Recount
+  button has the focus.
+- It opens at the end of the latest bleat, and you can pick any of that poll's bleats. It repeats
+  that bleat's early or late.
+- Each sheep, you included, has one of five marks: voted for your dog, voted for a rival, spoiled its
+  vote, was grazing whenever the cry or an echo came, or was never reached. The key always counts the
+  whole bleat.
+- The slider runs from the bleat to its last vote, and a mark is faint until the cry gets to its
+  sheep. Play runs it from the start at half speed, silently.
+- Earlier and Later move the bleat by 0.1s, up to 2s either way, and it's then lettered PROPOSED in
+  place of AS BLEATED. Picking a bleat undoes the move. Either one goes to the end of the bleat.
+- The tallies and the mandate are those after the bleat shown, counting only the real bleats before
+  it. A strip shows all 41 moments, which of them win, the real one and the one shown.
+
 ## The rules that it keeps
 
 ### Proved
