@@ -58,7 +58,7 @@ pub fn Poll.votes(self) -> List<Vote> {
   all_votes(@counted) + (@flight?.landed_by(@clock) else [])
 }
 
-fn all_votes(bleats: [Bleat]) -> List<Vote> {
+pub fn all_votes(bleats: [Bleat]) -> List<Vote> {
   claim every dog: Dog? {
     result.count(vote => vote.dog == dog)
       == bleats.sum(bleat => bleat.votes.count(vote => vote.dog == dog))

@@ -1,0 +1,114 @@
+// A finished bleat, looked at again: what it would have got a little earlier, or a little later.
+import ./bleat { Bleat, Vote }
+import ./dog { Dog }
+import ./election { Election, cycle }
+import ./poll { Poll, all_votes }
+import ./verdict { judge }
+
+// A bleat is moved by whole tenths of a second. A positive move makes it later.
+pub const longest_move = 20
+const tenth = 100
+
+pub type Move = Int where -longest_move <= it <= longest_move
+
+// Early and late are in tenths of a second.
+pub type Timing = won | early(Int) | late(Int) | no_chance
+
+// `earlier` is the poll's bleats before this one. The winning moves take 41 bleats to find, so
+// they're kept.
+pub type Recount {
+  pub readonly election: Election,
+  pub readonly backed: Dog,
+  pub readonly earlier: List<Bleat>,
+  pub readonly bleat: Bleat,
+  wins: List<Bool>,
+}
+  // Until it's moved, it's the very bleat that was counted.
+  claim moved(@election, @bleat, 0) == @bleat
+  claim @wins.size == 41 and every i in 0..41 {
+    @wins[i] == (mandate_after(@election, @earlier, moved(@election, @bleat, i - 20)) == @backed)
+  }
+
+// The recount of the poll's latest finished bleat.
+pub fn Recount.new(poll: Poll, backed: Dog) -> Recount {
+  require not poll.counted.is_empty()
+  claim result.election == poll.election and result.backed == backed
+  claim result.earlier + [result.bleat] == poll.counted
+
+  (election, last) = (poll.election, poll.counted.size - 1)
+  (earlier, bleat) = (poll.counted[..last], poll.counted[last])
+  wins = List.filled_by(2 * longest_move + 1, i => {
+    mandate_after(election, earlier, moved(election, bleat, i - longest_move)) == backed
+  })
+
+  Recount { election, backed, earlier, bleat, wins }
+}
+
+// The clock goes round, so a moment before the poll opened is one near the end of the cycle.
+fn moved(election: Election, bleat: Bleat, move: Move) -> Bleat {
+  election.bleat_at((bleat.start + move * tenth).floor_mod(cycle(election.parade)))
+}
+
+fn mandate_after(election: Election, earlier: [Bleat], bleat: Bleat) -> Dog? {
+  verdict = judge(all_votes(earlier) + bleat.votes, election.venue.quota)
+  if verdict is :mandate(dog) { dog } else { none }
+}
+
+pub fn Recount.moved(self, move: Move) -> Bleat {
+  claim if move == 0 { result == @bleat }
+
+  moved(@election, @bleat, move)
+}
+
+pub spec fn Recount.tally(self, move: Move, dog: Dog) -> Int {
+  @earlier.sum(bleat => bleat.votes.count(vote => vote.dog == dog))
+    + @moved(move).votes.count(vote => vote.dog == dog)
+}
+
+pub spec fn Recount.has_mandate_for(self, move: Move, dog: Dog) -> Bool {
+  @tally(move, dog) >= @election.venue.quota
+    and every rival: Dog { rival == dog or @tally(move, rival) < @tally(move, dog) }
+}
+
+// The votes of the real bleats before this one, and then its own.
+pub fn Recount.votes(self, move: Move) -> List<Vote> {
+  claim every dog: Dog { result.count(vote => vote.dog == dog) == @tally(move, dog) }
+
+  all_votes(@earlier) + @moved(move).votes
+}
+
+pub fn Recount.mandate(self, move: Move) -> Dog? {
+  claim every dog: Dog { (result == dog) == @has_mandate_for(move, dog) }
+
+  mandate_after(@election, @earlier, @moved(move))
+}
+
+pub fn Recount.would_win(self, move: Move) -> Bool {
+  claim result == (@mandate(move) == @backed)
+
+  @wins[move + longest_move]
+}
+
+pub fn Recount.timing(self) -> Timing {
+  // The move that's named wins, and no smaller one does. A tie is called early.
+  claim match result {
+    :won => @would_win(0)
+    :early(tenths) => 1 <= tenths <= 20 and @would_win(tenths) and @loses(1 - tenths, tenths - 1)
+    :late(tenths) => 1 <= tenths <= 20 and @would_win(-tenths) and @loses(1 - tenths, tenths)
+    :no_chance => @loses(-20, 20)
+  }
+
+  if @would_win(0) { return :won }
+  for tenths in 1..=longest_move {
+    if @would_win(tenths) { return :early(tenths) }
+    if @would_win(-tenths) { return :late(tenths) }
+  }
+
+  :no_chance
+}
+
+spec fn Recount.loses(self, from: Int, to: Int) -> Bool {
+  every move in -20..=20 {
+    if from <= move <= to { not @would_win(move) }
+  }
+}
