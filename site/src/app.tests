@@ -1,5 +1,5 @@
 import test_tabs { becomes_true, css, wait }
-import ./playing { breaths_left, clerk_says, field, hear, open_game, tallies }
+import ./playing { bleat_at, breaths_left, clerk_says, field, hear, open_game, tallies }
 
 with test_tabs
 
@@ -29,7 +29,37 @@ test "a bleat among grazers is one vote, for the dog that's there when it arrive
   expect tab.attribute(css("progress[aria-label$='Old Dog']"), "value") == "1"
   expect clerk_says(tab)
     == "Nobody seconded you: your neighbors were grazing. The Collie needs 14 more."
+      + " No real chance came within 2s."
   expect breaths_left(tab) == "2 breaths" and tab.count(css("#breaths .spent")) == 1
+}
+
+test "the clerk says how early or late a miss was, even one that closes the poll" {
+  set_time_limit(3m)
+  (times, speech) = each<(List<Duration>, Text)>(
+    (
+      [7500ms],
+      "The cry died in the grass after 5 sheep. The Collie needs 12 more. You were 0.2s late.",
+    ),
+    (
+      [7400ms, 13_600ms],
+      "You've elected the Puppy, with 18 votes. The flock only rises for the dog you back."
+        + " You were 0.2s early.",
+    ),
+    ([6400ms], "The baas have it! Your Collie has a mandate, with 26 votes."),
+  )
+  tab = open_game()
+  bleat_at(tab, times)
+  expect clerk_says(tab) == "The question is put…"
+  wait(6s)
+  expect clerk_says(tab) == speech
+}
+
+test "a bleat can be late for a moment before the poll opened" {
+  set_time_limit(3m)
+  tab = open_game()
+  bleat_at(tab, [300ms])
+  wait(6s)
+  expect clerk_says(tab).ends_with("You were 1.7s late.")
 }
 
 test "pressing again, or holding the key, spends only one breath" {
@@ -98,6 +128,7 @@ test "the wrong dog still takes office, and you try again in its formation" {
   hear(tab, "You've elected the Puppy, with 26 votes.")
   hear(tab, "Win the Collie 14 votes.")
   expect field(tab).starts_with("The Paddock: 26 sheep in a spiral catastrophe.")
+  expect clerk_says(tab).ends_with("when the sound arrives.")
   expect tab.count(css(".ladder .carried")) == 0
 }
 

@@ -3,6 +3,7 @@ import ./rules/bleat { Bleat, votes_for }
 import ./rules/dog { Dog }
 import ./rules/election { Election }
 import ./rules/poll { Poll }
+import ./rules/recount { Timing }
 import ./rules/venue { Venue }
 import ./rules/verdict { Verdict }
 
@@ -85,3 +86,15 @@ fn review(bleat: Bleat, venue: Venue, backed: Dog) -> Text {
   if cast < venue.quota { return "The cry died in the grass after {cast} sheep." }
   "{cast} sheep cried, but {if won == 0 { "none" } else { "only {won}" }} found your dog on the rock."
 }
+
+// What's added after a finished bleat. One that won needs no advice.
+pub fn advice(timing: Timing) -> Text? {
+  match timing {
+    :won => none
+    :early(tenths) => "You were {in_seconds(tenths)} early."
+    :late(tenths) => "You were {in_seconds(tenths)} late."
+    :no_chance => "No real chance came within 2s."
+  }
+}
+
+pub fn in_seconds(tenths: Int) -> Text { "{tenths / 10}.{tenths % 10}s" }

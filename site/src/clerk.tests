@@ -19,6 +19,8 @@ expect after_a_bleat_at(13_800, :collie)
 expect after_a_bleat_at(13_800, :old_dog)
   == "26 sheep cried, but none found your dog on the rock. The Old Dog needs 14 more."
 
+expect advice(:early(20)) == "You were 2.0s early." and advice(:late(1)) == "You were 0.1s late."
+
 test "a tie above the quota keeps the poll open, and your dog has to beat it" {
   rings = Poll(Election(:paddock, Dog.collie))
   poll = rings.after_bleat().after(20_620).after_bleat().after(10_000)

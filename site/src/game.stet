@@ -29,6 +29,7 @@ var is_finale_due = false
 pub live career = @sitting.career
 pub live poll = @sitting.poll
 pub live backed = @sitting.backed
+pub live recounts = @sitting.recounts
 
 // A poll that has closed is always declared, and is never left up once the stamp has gone.
 tested claim (@phase is :declaring(_)) == (@sitting.poll.verdict() is not none)
@@ -41,9 +42,15 @@ pub live help = help_for(@career)
 pub live is_prompting = @help == :prompt and @can_bleat and is_the_moment(@poll, @backed)
 
 pub live commentary = match @phase {
-  :polling => clerk.commentary(@poll, @backed)
-  :declaring(declaration) => declaration.speech
+  :polling => with_advice(clerk.commentary(@poll, @backed))
+  :declaring(declaration) => with_advice(declaration.speech)
   :herding(_) => clerk.inaugurate(@poll.election, @backed)
+}
+
+fn with_advice(remark: Str) -> Text {
+  if @poll.counted.is_empty() or @poll.flight is not none { return remark }
+  advice = clerk.advice(@recounts[@recounts.size - 1].timing()) else return remark
+  "{remark} {advice}"
 }
 
 pub fn bleat() {

@@ -30,6 +30,17 @@ pub fn cue_for(election: Election, dog: Dog) -> Duration {
   Duration.from_ms((election.cues[Int(dog)] + grace / 2) * tick + 100)
 }
 
+// Bleats at each of these times from now. With ten frames a second, the clock is right to the tenth.
+pub fn bleat_at(tab: BrowserTab, times: [Duration]) {
+  tab.set_frame_rate(10)
+  var now = 0s
+  for time in times {
+    wait(time - now)
+    tab.press("space")
+    now = time
+  }
+}
+
 pub fn clerk_says(tab: BrowserTab) -> Text { tab.texts(css(".clerk")).join("") }
 pub fn tallies(tab: BrowserTab) -> List<Text> { tab.texts(css(".tally")) }
 pub fn breaths_left(tab: BrowserTab) -> Text { tab.texts(css("#breaths")).join("") }

@@ -3,13 +3,16 @@ import ./career { Career }
 import ./dog { Dog }
 import ./election { Election }
 import ./poll { Poll }
+import ./recount { Recount }
 
-// `opening` is the career as it stood when this poll opened.
+// `opening` is the career as it stood when this poll opened. `recounts` has one for each bleat of
+// the latest poll in which you finished any, which may be the poll before this one.
 pub type Sitting {
   pub readonly opening: Career,
   pub readonly career: Career,
   pub readonly poll: Poll,
   pub readonly backed: Dog,
+  pub readonly recounts: List<Recount>,
 }
   // It's held at the venue that you've reached, in the formation of the last winner.
   claim @poll.election.venue == @opening.venue() and @poll.election.incumbent == @opening.incumbent
@@ -23,15 +26,23 @@ pub type Sitting {
   claim @career.mandates.size
     == @opening.mandates.size
       + Int(@poll.is_closed() and @poll.has_mandate_for(@backed) and @opening.mandates.size < 6)
+  // The recounts are of the bleats that were counted, and each counts just the ones before it.
+  claim @poll.counted.is_empty() or @recounts.size == @poll.counted.size
+  claim every i, bleat in @poll.counted {
+    @recounts[i].bleat == bleat
+      and @recounts[i].earlier == @poll.counted[..i]
+      and @recounts[i].election == @poll.election
+      and @recounts[i].backed == @backed
+  }
 
 pub fn Sitting.new(career: Career) -> Sitting {
   claim result.career == career and result.backed == career.favorite()
-  claim result.poll.breaths_spent() == 0
+  claim result.poll.breaths_spent() == 0 and result.recounts.is_empty()
 
-  open(career, career.favorite())
+  open(career, career.favorite(), [])
 }
 
-fn open(take career: Career, backed: Dog) -> Sitting {
+fn open(take career: Career, backed: Dog, take recounts: List<Recount>) -> Sitting {
   proved require career.venue().parade().dogs.has(backed)
 
   Sitting {
@@ -39,6 +50,7 @@ fn open(take career: Career, backed: Dog) -> Sitting {
     career,
     poll: Poll(Election(career.venue(), career.incumbent)),
     backed,
+    recounts,
   }
 }
 
@@ -48,14 +60,14 @@ pub fn Sitting.can_choose(self) -> Bool { @poll.breaths_spent() == 0 }
 pub fn Sitting.back(edit self, dog: Dog) {
   spec is_free = old @poll.flight is none and old @poll.counted.is_empty()
   claim @backed == if is_free and @poll.election.parade.dogs.has(dog) { dog } else { old @backed }
-  claim @poll == old @poll and @opening == old @opening
+  claim @poll == old @poll and @opening == old @opening and @recounts == old @recounts
 
   if @can_choose() and @poll.election.parade.dogs.has(dog) { @backed = dog }
 }
 
 pub fn Sitting.bleat(edit self) {
   claim @backed == old @backed and @opening == old @opening
-  claim @poll == (old @poll).after_bleat()
+  claim @poll == (old @poll).after_bleat() and @recounts == old @recounts
 
   @poll.bleat()
 }
@@ -63,17 +75,20 @@ pub fn Sitting.bleat(edit self) {
 pub fn Sitting.advance(edit self, elapsed: Size) {
   claim @backed == old @backed and @opening == old @opening
   claim @poll == (old @poll).after(elapsed)
+  claim if @poll.counted == old @poll.counted { @recounts == old @recounts }
 
   was_counting = @poll.flight is not none
   @poll.advance(elapsed)
-  if was_counting and @poll.verdict() is some(verdict) {
-    @career.record(verdict, @backed, @poll.breaths_spent())
-  }
+  if not was_counting or @poll.flight is not none { return }
+
+  if @poll.counted.size == 1 { @recounts.clear() }
+  @recounts.push(Recount(@poll, @backed))
+  if @poll.verdict() is some(verdict) { @career.record(verdict, @backed, @poll.breaths_spent()) }
 }
 
 // Opens the next election. You stay with your dog until you've won it a mandate.
 pub fn Sitting.hand_over(edit self) {
-  claim @career == old @career
+  claim @career == old @career and @recounts == old @recounts
 
   // You can't walk out on a poll that's going badly.
   claim if old @poll.is_closed() { @poll.breaths_spent() == 0 } else { identical(self, old self) }
@@ -82,5 +97,6 @@ pub fn Sitting.hand_over(edit self) {
   claim @backed == if has_won { @career.favorite() } else { old @backed }
 
   verdict = @poll.verdict() else return
-  self = open(@career, if verdict == :mandate(@backed) { @career.favorite() } else { @backed })
+  backed = if verdict == :mandate(@backed) { @career.favorite() } else { @backed }
+  self = open(@career, backed, @recounts)
 }

@@ -38,6 +38,7 @@ test "a career is the sum of the polls that closed, whatever is pressed" (steps:
   set_time_limit(2m)
   var sitting = Sitting(Career {}), pledged = Dog.collie
   var breaths = 0, carried = List<Dog>(), incumbent: Dog? = none
+  var (bleated_in, backed_then) = (sitting.poll, Dog.collie)
   for step in steps {
     was_open = sitting.poll.verdict() is none
     if sitting.poll.breaths_spent() == 0 { pledged = sitting.backed }
@@ -63,5 +64,11 @@ test "a career is the sum of the polls that closed, whatever is pressed" (steps:
 
     expect sitting.career.mandates.map(mandate => mandate.dog) == carried
     expect sitting.career.total_breaths() == breaths and sitting.career.incumbent == incumbent
+
+    if not sitting.poll.counted.is_empty() { (bleated_in, backed_then) = (sitting.poll, pledged) }
+    expect sitting.recounts.map(recount => recount.bleat) == bleated_in.counted
+    for recount in sitting.recounts {
+      expect recount.election == bleated_in.election and recount.backed == backed_then
+    }
   }
 }
