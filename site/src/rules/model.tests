@@ -3,6 +3,7 @@
 import ./bleat { Vote }
 import ./dog { Dog }
 import ./ground { Point }
+import ./mark { Mark }
 import ./parade { Parade }
 import ./voice { Voice }
 
@@ -44,6 +45,26 @@ pub fn slow_votes(voices: [Voice], parade: Parade, start: Int) -> List<Vote> {
   }
 
   votes
+}
+
+pub fn slow_marks(voices: [Voice], parade: Parade, start: Int, backed: Dog) -> List<Mark?> {
+  var marks: List<Mark?> = List.filled(voices.size, Mark.unreached)
+  for i, heard in slow_times(voices, start) {
+    for j, listener in voices {
+      is_near = distance(voices[i].place, listener.place) <= F64(voices[i].reach)
+      if heard is not none and is_near { marks[j] = Mark.grazing }
+      if listener.kind is :barn | :dome { marks[j] = none }
+    }
+  }
+
+  for vote in slow_votes(voices, parade, start) {
+    marks[vote.voter] = match vote.dog {
+      some(dog) => if dog == backed { Mark.your_dog } else { Mark.rival }
+      none => Mark.spoiled
+    }
+  }
+
+  marks
 }
 
 fn distance(a: Point, b: Point) -> F64 { F64((a.x - b.x).pow(2) + (a.y - b.y).pow(2)).sqrt() }

@@ -1,0 +1,77 @@
+// What became of each sheep in a bleat.
+import ./bleat { Bleat }
+import ./cry { arrival, is_in_earshot }
+import ./dog { Dog }
+import ./election { Election }
+import ./voice { Voice }
+
+pub table Mark | title: Str {
+  your_dog     | "For your dog"
+  rival        | "For a rival"
+  spoiled      | "Spoiled"
+  grazing      | "Grazing"
+  unreached    | "Never reached"
+}
+
+// Each voice's mark. A building has none.
+pub fn marks(election: Election, bleat: Bleat, backed: Dog) -> List<Mark?> {
+  proved require bleat == election.bleat_at(bleat.start)
+  claim result.size == election.voices.size
+  claim every i, voice in election.voices {
+    every mark: Mark {
+      (result[i] == mark)
+        == (voice.kind is :you | :sheep(_) and is_true_of(mark, election.voices, bleat, backed, i))
+    }
+  }
+
+  voices = election.voices
+  List.filled_by(voices.size, i => mark_of(voices, bleat, backed, i))
+}
+
+// Each mark, in the key's words. The claim above says that just one is true of each sheep.
+pub spec fn is_true_of(mark: Mark, voices: [Voice], bleat: Bleat, backed: Dog, sheep: Int) -> Bool {
+  came = any i in 0..voices.size {
+    bleat.cries[i] is not none and is_in_earshot(voices[i], voices[sheep])
+  }
+
+  match mark {
+    :your_dog => any vote in bleat.votes { vote.voter == sheep and vote.dog == backed }
+    :rival => any vote in bleat.votes {
+      vote.voter == sheep and vote.dog is some(dog) and dog != backed
+    }
+    :spoiled => any vote in bleat.votes { vote.voter == sheep and vote.dog is none }
+    :grazing => came and bleat.cries[sheep] is none and every i in 0..voices.size {
+      if bleat.cries[i] is some(cry) and is_in_earshot(voices[i], voices[sheep]) {
+        not voices[sheep].is_listening(arrival(voices[i], cry.heard_at, voices[sheep]))
+      }
+    }
+    :unreached => not came
+  }
+}
+
+fn mark_of(voices: [Voice], bleat: Bleat, backed: Dog, i: Size) -> Mark? {
+  if not voices[i].is_sheep() { return none }
+  vote = bleat.votes.first_where(vote => vote.voter == i) else {
+    return if first_sound(voices, bleat, i) is none { Mark.unreached } else { Mark.grazing }
+  }
+
+  dog = vote.dog else return Mark.spoiled
+  if dog == backed { Mark.your_dog } else { Mark.rival }
+}
+
+// When the cry or an echo first came to this sheep, whether or not it was listening.
+pub fn first_sound(voices: [Voice], bleat: Bleat, sheep: Size) -> Int? {
+  claim (result is none) == every i in 0..voices.size {
+    bleat.cries[i] is none or not is_in_earshot(voices[i], voices[sheep])
+  }
+
+  var first: Int? = none
+  for i, speaker in voices {
+    cry = bleat.cries[i] else continue
+    if not is_in_earshot(speaker, voices[sheep]) { continue }
+    time = arrival(speaker, cry.heard_at, voices[sheep])
+    first = min(time, first else time)
+  }
+
+  first
+}
