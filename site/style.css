@@ -77,8 +77,13 @@ h1 { white-space: nowrap }
     radial-gradient(transparent 65%, rgb(4 22 66 / 0.3));
 }
 
+/* The Recount button is among the tools, unless the header is too narrow for it. */
+.desk { display: flex }
+.desk .demand { display: none; height: auto; padding: 0 0.3rem; border-width: 1px 0 0 1px }
+
 .clerk {
   display: grid;
+  flex: 1;
   place-content: center;
   height: 2.6rem;
   margin: 0;
@@ -110,6 +115,7 @@ h1 { white-space: nowrap }
 .ladder [aria-current="true"] span { border-bottom: 2px solid }
 
 .tools { display: flex }
+.tools .demand { margin-right: 0.5rem }
 
 dialog {
   width: min(38rem, 100vw - 2rem);
@@ -170,4 +176,6 @@ dialog button.primary { background: #fff; color: var(--paper) }
   main > header { flex-wrap: wrap; justify-content: space-between }
   .ladder { flex-basis: 100%; order: 1; justify-content: start; padding-bottom: 0.3rem }
   .clerk { height: 3.9rem }
+  .tools .demand { display: none }
+  .desk .demand { display: block }
 }

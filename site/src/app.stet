@@ -8,6 +8,7 @@ import ./field { Field }
 import ./game
 import ./minutes
 import ./pressing
+import ./recounting { RecountButton }
 import ./rules/career { Career }
 import ./rules/dog { Dog }
 import ./rules/sitting { Sitting }
@@ -20,10 +21,11 @@ claim never uses Sitting.new except [game.sitting, game.take_up]
 claim never uses game.take_up except [game.start_over, game.follow_other_tabs]
 claim never uses minutes.dissolve except [game.start_over]
 
-type Key = bleat | notes | mute | back(Dog)
+type Key = bleat | recount | notes | mute | back(Dog)
 
 live commands = [
   Command { id: Key.bleat, label: "Bleat", keys: "space" },
+  Command { id: Key.recount, label: "Recount", keys: "r" },
   Command { id: Key.notes, label: "How to play", keys: "?" },
   Command { id: Key.mute, label: "Mute", keys: "m" },
 ]
@@ -40,6 +42,7 @@ fn press(event: KeyEvent) {
   if event.repeat { return }
   match command {
     :bleat => game.bleat()
+    :recount => game.open_recount()
     :notes => game.show(:notes)
     :mute => speaker.toggle()
     :back(dog) => game.back(dog)
@@ -54,7 +57,10 @@ view Page() {
       <Tools/>
     </header>
     <Field/>
-    <p class="clerk" role="status">{game.commentary}</p>
+    <div class="desk">
+      <p class="clerk" role="status">{game.commentary}</p>
+      <RecountButton/>
+    </div>
     <Ballot/>
     <Dialogs/>
     <Tooltips/>
@@ -76,6 +82,7 @@ view Ladder() {
 
 view Tools() {
   <div class="tools">
+    <RecountButton/>
     <Tool label={if speaker.is_muted { "Unmute" } else { "Mute" }} on.click={speaker.toggle()}>
       <Icon name={if speaker.is_muted { icons.volume_x } else { icons.volume_2 }}/>
     </Tool>

@@ -3,7 +3,7 @@ import ./rules/bleat { Bleat, votes_for }
 import ./rules/dog { Dog }
 import ./rules/election { Election }
 import ./rules/poll { Poll }
-import ./rules/recount { Timing }
+import ./rules/recount { Move, Recount, Timing }
 import ./rules/venue { Venue }
 import ./rules/verdict { Verdict }
 
@@ -95,6 +95,17 @@ pub fn advice(timing: Timing) -> Text? {
     :late(tenths) => "You were {in_seconds(tenths)} late."
     :no_chance => "No real chance came within 2s."
   }
+}
+
+// Who has a mandate after the bleat that a recount shows.
+pub fn finding(recount: Recount, move: Move) -> Text {
+  who = match recount.mandate(move) {
+    some(dog) => "{if dog == recount.backed { "your" } else { "the" }} {dog.title}"
+    none => "no dog"
+  }
+
+  if move == 0 { return "{who[..1].upper_ascii()}{who[1..]} had a mandate." }
+  "{in_seconds(move.abs())} {if move < 0 { "earlier" } else { "later" }}, {who} would have a mandate."
 }
 
 pub fn in_seconds(tenths: Int) -> Text { "{tenths / 10}.{tenths % 10}s" }

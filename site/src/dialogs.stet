@@ -4,6 +4,7 @@ import widgets/shortcuts { KeyCaps }
 import ./game
 import ./minutes
 import ./portrait { Portrait }
+import ./recounting { RecountSheet }
 import ./rules/venue { Venue }
 
 pub view Dialogs() {
@@ -13,6 +14,7 @@ pub view Dialogs() {
     :notes => <Notes/>
     :record => <Record/>
     :dissolution => <Dissolution/>
+    :recount => <RecountSheet recounts={game.recounts}/>
   }
 }
 

@@ -26,6 +26,11 @@ fn open(tab: BrowserTab, overlay: game.Overlay) {
     :notes => tab.click("How to play")
     :record => tab.click("The record")
     :dissolution => for button in ["The record", "Start over"] { tab.click(button) }
+    :recount => {
+      tab.press("space")
+      wait(6s)
+      tab.press("r")
+    }
   }
 }
 
@@ -38,7 +43,8 @@ test "every dialog opens at its top in any window, and scrolls to its last line 
     open(tab, overlay)
     expect is_in_view(tab, css("dialog h2"))
 
-    tab.scroll_by(css("dialog"), 0.0, 2000.0)
+    // The recount scrolls only its findings, so that its drawing stays in view.
+    tab.scroll_by(css(if overlay == :recount { ".findings" } else { "dialog" }), 0.0, 2000.0)
     wait(400ms)
     last_line = css("dialog p:last-of-type")
     expect is_in_view(tab, last_line)

@@ -16,7 +16,7 @@ pub const herding_time = 5000
 // During the herding, `poll` is already the next one, and the phase keeps the election before it.
 pub type Phase = polling | declaring(Declaration) | herding(Election)
 
-pub type Overlay = notes | record | dissolution
+pub type Overlay = notes | record | dissolution | recount
 
 var sitting = Sitting(minutes.saved_career)
 pub var phase = Phase.polling
@@ -37,6 +37,7 @@ tested claim (@phase is :declaring(_)) == (@sitting.poll.verdict() is not none)
 pub live votes = @poll.votes()
 pub live can_bleat = @phase is :polling and @overlay is none and @poll.can_bleat()
 pub live can_choose = @sitting.can_choose()
+pub live can_recount = @poll.flight is none and not @recounts.is_empty()
 
 pub live help = help_for(@career)
 pub live is_prompting = @help == :prompt and @can_bleat and is_the_moment(@poll, @backed)
@@ -63,6 +64,10 @@ pub fn back(dog: Dog) { @sitting.back(dog) }
 
 pub fn show(overlay: Overlay) { @overlay = overlay }
 
+pub fn open_recount() {
+  if @can_recount { show(:recount) }
+}
+
 pub fn resume() {
   @overlay = none
   Window.focus("bleat")
@@ -82,6 +87,7 @@ task follow_other_tabs {
 }
 
 fn take_up(career: Career) {
+  if @overlay == Overlay.recount { resume() }
   @sitting = Sitting(career)
   @is_finale_due = false
   enter(:polling)

@@ -1,0 +1,156 @@
+import test_tabs { BrowserTab, css, wait }
+import ./playing { bleat_at, breaths_left, clerk_says, field, hear, open_game, tallies }
+
+with test_tabs
+
+fn is_open(tab: BrowserTab) -> Bool { tab.count(css("dialog")) == 1 }
+fn key(tab: BrowserTab) -> Text { tab.texts(css(".key b")).join(", ") }
+fn lettering(tab: BrowserTab) -> Text { tab.texts(css("dialog h3")).join("") }
+fn advice(tab: BrowserTab) -> Text { tab.texts(css(".advice")).join("") }
+fn returns(tab: BrowserTab) -> Text { tab.texts(css(".returns li")).join(", ") }
+fn finding(tab: BrowserTab) -> Text { tab.texts(css(".finding")).join("") }
+
+// A new game, once the last of these bleats is finished.
+fn after_bleats(times: [Duration]) -> BrowserTab {
+  tab = open_game()
+  bleat_at(tab, times)
+  wait(5500ms)
+  tab
+}
+
+test "moving a bleat shows what it would have got, and changes nothing" {
+  set_time_limit(3m)
+  tab = after_bleats([7500ms])
+  tab.click("Recount")
+  expect lettering(tab) == "AS BLEATED" and advice(tab) == "You were 0.2s late."
+  expect tab.texts(css(".key li"))
+    == ["For your dog 2", "For a rival 0", "Spoiled 3", "Grazing 6", "Never reached 15"]
+  expect finding(tab) == "No dog had a mandate."
+
+  tab.click("Earlier")
+  expect lettering(tab) == "PROPOSED" and key(tab) == "11, 0, 4, 9, 2"
+  expect finding(tab) == "0.1s earlier, no dog would have a mandate."
+  tab.click("Earlier")
+  expect key(tab) == "17, 0, 1, 7, 1" and advice(tab) == "You were 0.2s late."
+  expect finding(tab) == "0.2s earlier, your Collie would have a mandate."
+
+  tab.click("Close")
+  expect tallies(tab) == ["2/14", "0/14", "0/14"] and breaths_left(tab) == "2 breaths"
+  expect not is_open(tab) and tab.stored(:local, "minutes") is none
+}
+
+test "a closed poll's bleats can each be recounted, until you reload" {
+  set_time_limit(3m)
+  tab = after_bleats([7400ms, 13_600ms])
+  tab.press("r")
+  expect key(tab) == "0, 18, 8, 0, 0" and finding(tab) == "The Puppy had a mandate."
+  for _ in 0..2 { tab.click("Later") }
+  expect key(tab) == "6, 10, 10, 0, 0"
+    and finding(tab).ends_with("your Collie would have a mandate.")
+  expect returns(tab) == "Collie ★ 17/14, Old Dog 0/14, Puppy 10/14"
+
+  tab.click("Bleat 1")
+  expect lettering(tab) == "AS BLEATED" and key(tab) == "11, 0, 4, 9, 2"
+  expect advice(tab) == "You were 0.1s late."
+  expect returns(tab) == "Collie ★ 11/14, Old Dog 0/14, Puppy 0/14"
+  for button in ["Later", "Bleat 1"] { tab.click(button) }
+  expect lettering(tab) == "AS BLEATED"
+
+  for speech in ["The Puppy takes office", "Win the Old Dog 14 votes."] {
+    tab.press("escape")
+    hear(tab, speech)
+    for press in ["2", "r"] { tab.press(press) }
+    expect tab.texts(css(".bleats button")) == ["Bleat 1", "Bleat 2"]
+      and key(tab) == "0, 18, 8, 0, 0"
+    expect returns(tab) == "Collie ★ 11/14, Old Dog 0/14, Puppy 18/14"
+  }
+
+  tab.reload()
+  tab.press("r")
+  expect not is_open(tab) and tab.is_disabled("Recount") and field(tab).contains("spiral")
+}
+
+test "there's no recount before a bleat or during one, and the game waits behind it" {
+  set_time_limit(5m)
+  tab = open_game()
+  tab.press("r")
+  expect not is_open(tab) and tab.is_disabled("Recount")
+  bleat_at(tab, [1s])
+  wait(2s)
+  tab.press("r")
+  expect not is_open(tab) and tab.is_disabled("Recount")
+  wait(2500ms)
+  expect clerk_says(tab).ends_with("No real chance came within 2s.")
+
+  tab.press("r")
+  expect key(tab) == "0, 1, 0, 5, 20" and advice(tab) == "No real chance came within 2s."
+  wait(1m)
+  tab.press("escape")
+  expect breaths_left(tab) == "2 breaths"
+
+  bleat_at(tab, [900ms])
+  tab.press("r")
+  expect not is_open(tab) and tab.is_disabled("Recount")
+  hear(tab, "The baas have it! Your Collie has a mandate, with 26 votes.")
+}
+
+test "a bleat moves 2 s either way and no further, from the keyboard" {
+  set_time_limit(3m)
+  tab = after_bleats([1s])
+  tab.press("r")
+  for (button, presses, limit) in [("Earlier", 22, "2.0s earlier"), ("Later", 42, "2.0s later")] {
+    tab.focus(button)
+    for _ in 0..presses { tab.press("space") }
+    expect finding(tab).starts_with(limit) and tab.is_disabled(button) and tab.is_focused(button)
+  }
+
+  tab.press("escape")
+  expect breaths_left(tab) == "2 breaths"
+}
+
+test "no key that opens or closes it bleats, however long it's held" {
+  set_time_limit(3m)
+  tab = after_bleats([1s])
+  for held in ["space", "enter"] {
+    for button in ["Recount", "Close"] {
+      tab.focus(button)
+      tab.key_down(held)
+      tab.key_repeat(held)
+      tab.key_up(held)
+      expect is_open(tab) == (button == "Recount") and breaths_left(tab) == "2 breaths"
+    }
+  }
+
+  tab.press("space")
+  expect breaths_left(tab) == "1 breath"
+}
+
+test "a double tap on Close doesn't bleat" {
+  set_time_limit(3m)
+  tab = after_bleats([1s])
+  for (width, height) in [(1280, 800), (390, 844), (844, 390)] {
+    tab.resize(width, height)
+    tab.tap("Recount")
+    close = tab.bounding_box("Close")
+    tab.tap("Close")
+    expect not is_open(tab) and breaths_left(tab) == "2 breaths"
+    expect not tab.bounding_boxes(css("#field, #bleat")).any(box => box.overlaps(close))
+  }
+}
+
+test "starting over clears it, and so does another tab's career, even while it's open" {
+  set_time_limit(3m)
+  tab = after_bleats([1s])
+  if each(false, true) {
+    for button in ["The record", "Start over", "Dissolve"] { tab.click(button) }
+  } else {
+    tab.press("r")
+    _ = playing.open_election(:farmyard, none)
+    expect field(tab).starts_with("The Farmyard")
+  }
+
+  tab.press("r")
+  expect not is_open(tab) and tab.is_disabled("Recount")
+  tab.press("space")
+  expect breaths_left(tab) == "2 breaths"
+}
