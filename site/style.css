@@ -60,11 +60,12 @@ h1 { white-space: nowrap }
 
 .stage { position: relative; flex: 1 1 0; overflow: hidden }
 
-#field {
+#field { cursor: pointer }
+
+#field, #exhibit {
   position: absolute;
   width: 100%;
   height: 100%;
-  cursor: pointer;
   touch-action: manipulation;
   -webkit-tap-highlight-color: transparent;
   --major: rgb(255 255 255 / 0.07) 1px, transparent 1px;

@@ -34,7 +34,8 @@ pub view Field() {
 fn animate(canvas: HTMLCanvasElement) {
   var last_frame = (await Window.next_frame()).round()
   loop {
-    draw(canvas)
+    // A recount covers the field, and has a drawing of its own.
+    if game.overlay is not some(:recount) { draw(canvas) }
     now = (await Window.next_frame()).round()
     game.advance((now - last_frame).to_int_clamped(0, longest_frame))
     last_frame = now

@@ -30,7 +30,8 @@ pub fn cue_for(election: Election, dog: Dog) -> Duration {
   Duration.from_ms((election.cues[Int(dog)] + grace / 2) * tick + 100)
 }
 
-// Bleats at each of these times from now. With ten frames a second, the clock is right to the tenth.
+// Bleats at each of these times from now. With ten frames a second, the clock is right to the
+// tenth.
 pub fn bleat_at(tab: BrowserTab, times: [Duration]) {
   tab.set_frame_rate(10)
   var now = 0s

@@ -1,4 +1,6 @@
-.demand { font-size: 0.75rem; text-transform: uppercase }
+button { border: 1px solid var(--rule); font-size: 0.75rem; text-transform: uppercase }
+button:not(.primary, :hover) { background: none }
+button:focus-visible { outline: 2px dashed currentColor; outline-offset: -6px }
 
 .recount {
   display: grid;
@@ -13,7 +15,7 @@
   touch-action: manipulation;
 }
 
-.recount > *, p, h3, ul, li { margin: 0 }
+.recount > *, .recount h2, p, h3, ul, li { margin: 0 }
 
 /* Close lies over the page's own header, so the second press of a double tap can't bleat. */
 header {
@@ -25,9 +27,24 @@ header {
   border-bottom: 1px solid var(--rule);
 }
 
-.bleats { display: flex }
+.bleats { display: flex; margin-inline: auto }
 .bleats [aria-pressed="true"] { background: var(--faint); box-shadow: inset 0 0 0 2px #fff }
 .evidence { display: grid; grid-template: minmax(0, 1fr) / minmax(0, 1fr) 21rem }
+
+figure { position: relative; margin: 0 }
+
+figcaption {
+  position: absolute;
+  top: 0.6em;
+  right: 0.6em;
+  margin: 0;
+  padding: 0.2em 0.5em;
+  border: 4px double;
+  color: #fff;
+  font-size: inherit;
+  font-weight: 700;
+  letter-spacing: 0.1em;
+}
 
 .findings {
   display: grid;
@@ -35,6 +52,7 @@ header {
   align-content: start;
   gap: 1rem;
   padding: 1rem;
+  border-left: 1px solid var(--rule);
   overflow-y: auto;
   line-height: 1.25;
 }
@@ -65,8 +83,21 @@ li {
 }
 
 li b { margin-left: auto }
+.key svg { flex: none; width: 1.2em; fill: none; stroke: #fff; stroke-width: 3; stroke-linejoin: round }
+.solid { fill: #fff }
 
 @media (max-width: 820px), (max-height: 520px) {
   .recount { width: 100vw; height: 100dvh; border: 0; box-shadow: none }
   header { padding: 0 0 0 0.75rem }
+  button { padding-inline: 0.5rem; font-size: 0.75rem }
+  .evidence { grid-template-columns: minmax(0, 1fr) 19rem; font-size: 0.75rem }
+  .findings { gap: 0.4rem 1rem; padding: 0.5rem }
+  .findings ul { grid-column: auto }
+  li { height: 1.6em }
+}
+
+@media (orientation: portrait) {
+  .evidence { grid-template: minmax(45%, 1fr) minmax(0, auto) / minmax(0, 1fr) }
+  .findings { border-top: 1px solid var(--rule); border-left: 0 }
+  .findings ul { grid-column: auto }
 }

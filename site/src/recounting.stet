@@ -1,10 +1,17 @@
 // The recount, which is a sheet of its own, laid over the whole game.
+import browser
 import widgets/dialog { Dialog }
 import ./clerk
+import ./drawing/marking { symbol }
+import ./drawing/pen { fresh }
+import ./drawing/plan { draw_recount }
+import ./drawing/sheet { Sheet }
 import ./game
 import ./rules/bleat { votes_for }
-import ./rules/mark { Mark, marks }
+import ./rules/mark { Mark }
+import ./rules/poll { Poll }
 import ./rules/recount { Move, Recount, longest_move }
+import ./vector { xy }
 
 // The page would take Space for a bleat, so it isn't told of one that's pressed on this button.
 pub view RecountButton() {
@@ -23,7 +30,9 @@ pub view RecountSheet(recounts: List<Recount>) {
   var move: Move = 0
 
   live recount = recounts[@picked]
-  live marked = marks(@recount.election, @recount.moved(@move), @recount.backed)
+  live marked = @recount.marks(@move)
+  live replay = @recount.replay(@move)
+  live length = @recount.moved(@move).last_landing() - @replay.clock
   live status = if @move == 0 { "AS BLEATED" } else { "PROPOSED" }
 
   fn pick(bleat: Int) {
@@ -32,6 +41,19 @@ pub view RecountSheet(recounts: List<Recount>) {
   }
 
   fn nudge(step: Int) { @move = Move.of(@move + step) else return }
+
+  fn draw(canvas: HTMLCanvasElement) {
+    sheet = Sheet.close_up(xy(F64(canvas.client_width), F64(canvas.client_height)))
+    pen = fresh(canvas, sheet.origin, sheet.scale) else return
+    draw_recount(pen, sheet, @replay.after(@length), @recount.backed, @marked)
+  }
+
+  fn animate(canvas: HTMLCanvasElement) {
+    loop {
+      _ = await Window.next_frame()
+      draw(canvas)
+    }
+  }
 
   <Dialog class="recount" aria-label="The recount" on.close={game.resume()}>
     <header>
@@ -44,6 +66,15 @@ pub view RecountSheet(recounts: List<Recount>) {
       <button class="primary" on.click={game.resume()}>"Close"</button>
     </header>
     <div class="evidence">
+      <figure>
+        <canvas
+          id="exhibit"
+          role="img"
+          aria-label={clerk.describe(@recount.election)}
+          on.mount={await animate(element)}
+        ></canvas>
+        <figcaption>{@status}</figcaption>
+      </figure>
       <div class="findings">
         <p class="advice">{clerk.advice(@recount.timing()) else "The baas had it."}</p>
         // At the strip's ends these are only marked as disabled, so that they keep the focus.
@@ -62,7 +93,13 @@ pub view RecountSheet(recounts: List<Recount>) {
 view Key(marked: List<Mark?>) {
   <ul class="key" aria-label="Key">
     for mark in Mark.all {
-      <li><span>"{mark.title} "</span><b>"{marked.count(other => other == mark)}"</b></li>
+      <li>
+        <svg viewBox="-14 -14 28 28" aria-hidden="true">
+          <path class.solid={symbol(mark).is_solid} d={symbol(mark).outline}/>
+        </svg>
+        <span>"{mark.title} "</span>
+        <b>"{marked.count(other => other == mark)}"</b>
+      </li>
     }
   </ul>
 }

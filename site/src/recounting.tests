@@ -1,5 +1,12 @@
 import test_tabs { BrowserTab, css, wait }
-import ./playing { bleat_at, breaths_left, clerk_says, field, hear, open_game, tallies }
+import ./drawing/marking { mark_scale }
+import ./playing {
+  bleat_at, breaths_left, clerk_says, field, hear, open_election, open_game, tallies,
+}
+import ./rules/dog { Dog }
+import ./rules/election { Election }
+import ./rules/model { slow_marks }
+import ./vector { Vector }
 
 with test_tabs
 
@@ -9,6 +16,46 @@ fn lettering(tab: BrowserTab) -> Text { tab.texts(css("dialog h3")).join("") }
 fn advice(tab: BrowserTab) -> Text { tab.texts(css(".advice")).join("") }
 fn returns(tab: BrowserTab) -> Text { tab.texts(css(".returns li")).join(", ") }
 fn finding(tab: BrowserTab) -> Text { tab.texts(css(".finding")).join("") }
+
+fn sheet_of(tab: BrowserTab) -> Sheet {
+  box = tab.bounding_box(css("#exhibit"))
+  Sheet.close_up(xy(box.width, box.height))
+}
+
+fn is_white(tab: BrowserTab, sheet: Sheet, point: Vector) -> Bool {
+  pixel = sheet.origin + point * sheet.scale
+  color = tab.color_at(css("#exhibit"), pixel.x, pixel.y)
+  color.r * color.a / 255 > 215
+}
+
+// Reads each sheep's mark off the drawing, by its shape. It's none for one that isn't inked yet.
+fn drawn_marks(tab: BrowserTab, election: Election) -> List<Mark?> {
+  wait(100ms)
+  sheet = sheet_of(tab)
+  shapes: List<(Mark, List<Vector>)> = [
+    (:your_dog, [xy(0.0, 0.0), xy(0.0, 8.0), xy(-7.0, 0.0)]),
+    (:spoiled, [xy(0.0, 0.0), xy(6.0, 6.0), xy(-6.0, 6.0)]),
+    (:unreached, [xy(0.0, 0.0), xy(6.0, 0.0), xy(-6.0, 0.0)]),
+    (:grazing, [xy(9.0, -8.0), xy(-9.0, -8.0), xy(0.0, 9.0)]),
+    (:rival, [xy(0.0, -11.0), xy(-6.0, -1.0), xy(0.0, 10.0)]),
+  ]
+
+  scale = mark_scale(sheet, election)
+  election.voices[..election.venue.sheep].map(sheep => {
+    shapes
+      .first_where(((_, points)) => {
+        points.all(point => is_white(tab, sheet, sheet.place(sheep.place) + point * scale))
+      })
+      .map(((mark, _)) => mark)
+  })
+}
+
+// What the plain model makes of a bleat for the collie.
+fn true_marks(election: Election, time: Int) -> List<Mark?> {
+  slow_marks(election.voices, election.parade, time, :collie)[..election.venue.sheep]
+}
+
+const paddock = Election(:paddock, none)
 
 // A new game, once the last of these bleats is finished.
 fn after_bleats(times: [Duration]) -> BrowserTab {
@@ -26,6 +73,7 @@ test "moving a bleat shows what it would have got, and changes nothing" {
   expect tab.texts(css(".key li"))
     == ["For your dog 2", "For a rival 0", "Spoiled 3", "Grazing 6", "Never reached 15"]
   expect finding(tab) == "No dog had a mandate."
+  expect drawn_marks(tab, paddock) == true_marks(paddock, 7500)
 
   tab.click("Earlier")
   expect lettering(tab) == "PROPOSED" and key(tab) == "11, 0, 4, 9, 2"
@@ -33,6 +81,8 @@ test "moving a bleat shows what it would have got, and changes nothing" {
   tab.click("Earlier")
   expect key(tab) == "17, 0, 1, 7, 1" and advice(tab) == "You were 0.2s late."
   expect finding(tab) == "0.2s earlier, your Collie would have a mandate."
+  expect drawn_marks(tab, paddock) == true_marks(paddock, 7300)
+  expect tab.texts(css("figcaption")) == ["PROPOSED"]
 
   tab.click("Close")
   expect tallies(tab) == ["2/14", "0/14", "0/14"] and breaths_left(tab) == "2 breaths"
@@ -63,6 +113,7 @@ test "a closed poll's bleats can each be recounted, until you reload" {
     expect tab.texts(css(".bleats button")) == ["Bleat 1", "Bleat 2"]
       and key(tab) == "0, 18, 8, 0, 0"
     expect returns(tab) == "Collie ★ 11/14, Old Dog 0/14, Puppy 18/14"
+    expect drawn_marks(tab, paddock) == true_marks(paddock, 13_600)
   }
 
   tab.reload()
@@ -92,6 +143,38 @@ test "there's no recount before a bleat or during one, and the game waits behind
   tab.press("r")
   expect not is_open(tab) and tab.is_disabled("Recount")
   hear(tab, "The baas have it! Your Collie has a mandate, with 26 votes.")
+}
+
+test "a win is neither early nor late, and its recount lasts until you bleat in the farmyard" {
+  set_time_limit(3m)
+  tab = after_bleats([6400ms])
+  hear(tab, "Win the Old Dog 20 votes.")
+  tab.press("r")
+  expect key(tab) == "26, 0, 0, 0, 0" and advice(tab) == "The baas had it."
+  expect finding(tab) == "Your Collie had a mandate."
+  expect drawn_marks(tab, paddock) == true_marks(paddock, 6400)
+
+  for press in ["escape", "space", "r"] { tab.press(press) }
+  expect not is_open(tab)
+  wait(8s)
+  tab.press("r")
+  expect tab.name_of(css("#exhibit")).starts_with("The Farmyard")
+  expect tab.texts(css(".bleats button")) == ["Bleat 1"] and returns(tab).contains("Old Dog ★")
+}
+
+test "parliament's marks can be told apart on a phone, either way up" {
+  set_time_limit(5m)
+  (width, height) = each((390, 844), (844, 390))
+  parliament = Election(:parliament, Dog.collie)
+  tab = open_election(:parliament, Dog.collie)
+  tab.resize(width, height)
+  bleat_at(tab, [8700ms])
+  wait(8500ms)
+  expect clerk_says(tab).ends_with("You were 0.7s early.")
+  tab.resize(width, height, pixel_ratio: 3.0)
+  tab.tap("Recount")
+  expect key(tab) == "20, 40, 16, 2, 0"
+  expect drawn_marks(tab, parliament) == true_marks(parliament, 8700)
 }
 
 test "a bleat moves 2 s either way and no further, from the keyboard" {
@@ -145,7 +228,7 @@ test "starting over clears it, and so does another tab's career, even while it's
     for button in ["The record", "Start over", "Dissolve"] { tab.click(button) }
   } else {
     tab.press("r")
-    _ = playing.open_election(:farmyard, none)
+    _ = open_election(:farmyard, none)
     expect field(tab).starts_with("The Farmyard")
   }
 

@@ -4,6 +4,7 @@ import ../rules/coaching { marked_stretch }
 import ../rules/cry { you }
 import ../rules/dog { Dog }
 import ../rules/election { Election }
+import ../rules/mark { Mark }
 import ../rules/poll { Poll }
 import ../vector { polar, xy }
 import ./arcs { draw_construction, draw_sound }
@@ -11,6 +12,7 @@ import ./buildings { draw_capitol, draw_echoes }
 import ./flock { draw_detail, draw_flock, sheep_scale }
 import ./herding { draw_drove, draw_guide, draw_herder }
 import ./hustings { draw_marker, draw_parade, draw_rock, draw_track }
+import ./marking { draw_marks }
 import ./pen { Pen, ease }
 import ./sheet { Sheet }
 
@@ -25,6 +27,21 @@ pub fn draw_poll(pen: Pen, sheet: Sheet, poll: Poll, backed: Dog) {
   })
 
   draw_sound(pen, sheet, poll)
+}
+
+pub fn draw_recount(pen: Pen, sheet: Sheet, replay: Poll, backed: Dog, marks: [Mark?]) {
+  parade = replay.election.parade
+  draw_echoes(pen, sheet, replay)
+  draw_construction(pen, sheet, replay)
+  draw_flock(pen, sheet, replay)
+  pen.at(sheet.rock(), scale: sheet.rock_scale(), () => {
+    draw_rock(pen)
+    draw_track(pen, parade)
+    draw_parade(pen, parade, replay.clock, backed)
+  })
+
+  draw_sound(pen, sheet, replay)
+  draw_marks(pen, sheet, replay, marks)
 }
 
 // `progress` runs from 0, with the flock as it stood `before`, to 1, when the new poll opens.

@@ -4,12 +4,19 @@ import ../rules/ground { Point }
 import ../vector { Vector, from_point, xy }
 
 // `origin` is the middle of the flock, in CSS pixels.
-pub data Sheet { is_tall: Bool, scale: F64, origin: Vector }
+pub data Sheet { is_tall: Bool, scale: F64, origin: Vector, is_close_up: Bool = false }
 
 pub fn Sheet.new(size: Vector) -> Sheet {
   wide = fit(size, xy(-335.0, -324.0), xy(1000.0, 325.0), false)
   tall = fit(size, xy(-325.0, -800.0), xy(340.0, 325.0), true)
   if tall.scale > wide.scale { tall } else { wide }
+}
+
+// A recount leaves out the capitol and brings the rock nearer, so that the flock is drawn larger.
+pub fn Sheet.close_up(size: Vector) -> Sheet {
+  wide = fit(size, xy(-315.0, -324.0), xy(795.0, 310.0), false)
+  tall = fit(size, xy(-325.0, -660.0), xy(340.0, 330.0), true)
+  Sheet { ..if tall.scale > wide.scale { tall } else { wide }, is_close_up: true }
 }
 
 fn fit(size: Vector, top_left: Vector, bottom_right: Vector, is_tall: Bool) -> Sheet {
@@ -24,15 +31,23 @@ pub fn Sheet.turned(self, plan: Vector) -> Vector {
 
 pub fn Sheet.place(self, point: Point) -> Vector { @turned(from_point(point)) }
 
-pub fn Sheet.has_room_for_detail(self) -> Bool { not @is_tall and @scale > 0.6 }
+pub fn Sheet.has_room_for_detail(self) -> Bool {
+  not @is_tall and not @is_close_up and @scale > 0.6
+}
 
 // The top of the rock, and the scale of all that's drawn around it.
 pub fn Sheet.rock(self) -> Vector {
-  if @is_tall { xy(0.0, -550.0) } else { from_point(ground.rock) }
+  if @is_tall {
+    xy(0.0, -550.0)
+  } else if @is_close_up {
+    xy(565.0, -50.0)
+  } else {
+    from_point(ground.rock)
+  }
 }
 
 pub fn Sheet.rock_scale(self) -> F64 {
-  if @is_tall { 0.82 } else { 1.0 }
+  if @is_tall or @is_close_up { 0.82 } else { 1.0 }
 }
 
 expect not Sheet(xy(1280.0, 560.0)).is_tall and Sheet(xy(390.0, 560.0)).is_tall

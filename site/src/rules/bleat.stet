@@ -63,6 +63,10 @@ pub fn Bleat.landed_by(self, time: Int) -> List<Vote> {
   @votes.filter(vote => vote.lands_at <= time)
 }
 
+pub fn Bleat.last_landing(self) -> Int {
+  @votes.map(vote => vote.lands_at).max() else panic("you always vote")
+}
+
 // Pass none to count the spoiled votes.
 pub fn votes_for(votes: [Vote], dog: Dog?) -> Size {
   claim result == votes.filter(vote => vote.dog == dog).size

@@ -2,6 +2,7 @@
 import ./bleat { Bleat, Vote }
 import ./dog { Dog }
 import ./election { Election, cycle }
+import ./mark { Mark, marks }
 import ./poll { Poll, all_votes }
 import ./verdict { judge }
 
@@ -58,6 +59,15 @@ pub fn Recount.moved(self, move: Move) -> Bleat {
   claim if move == 0 { result == @bleat }
 
   moved(@election, @bleat, move)
+}
+
+pub fn Recount.marks(self, move: Move) -> List<Mark?> { marks(@election, @moved(move), @backed) }
+
+// A poll for replaying it in, where it has only just been bleated.
+pub fn Recount.replay(self, move: Move) -> Poll {
+  claim result.election == @election and result.flight == @moved(move)
+
+  Poll(@election).after(@moved(move).start).after_bleat()
 }
 
 pub spec fn Recount.tally(self, move: Move, dog: Dog) -> Int {
