@@ -9,7 +9,7 @@ import ./pressing
 import ./vector { xy }
 
 // A hidden tab gets no frames, so a longer gap than this counts as a pause.
-const longest_frame = 250
+pub const longest_frame = 250
 
 // However slow the frames are, none of them jumps right over a dog's chance of 0.4 s.
 claim longest_frame <= 400

@@ -29,7 +29,7 @@ header {
 
 .bleats { display: flex; margin-inline: auto }
 .bleats [aria-pressed="true"] { background: var(--faint); box-shadow: inset 0 0 0 2px #fff }
-.evidence { display: grid; grid-template: minmax(0, 1fr) / minmax(0, 1fr) 21rem }
+.evidence { display: grid; grid-template: minmax(0, 1fr) auto / minmax(0, 1fr) 21rem }
 
 figure { position: relative; margin: 0 }
 
@@ -46,8 +46,20 @@ figcaption {
   letter-spacing: 0.1em;
 }
 
+.replay {
+  display: flex;
+  align-items: center;
+  gap: 0.75rem;
+  padding: 0.5rem 1rem;
+  border-top: 1px solid var(--rule);
+}
+
+.replay button { flex: none; width: 4rem }
+.replay input { --primary: #fff; flex: 1; align-self: stretch; min-width: 0; height: auto }
+
 .findings {
   display: grid;
+  grid-area: 1 / 2 / 3;
   grid-template-columns: 1fr 1fr;
   align-content: start;
   gap: 1rem;
@@ -89,15 +101,17 @@ li b { margin-left: auto }
 @media (max-width: 820px), (max-height: 520px) {
   .recount { width: 100vw; height: 100dvh; border: 0; box-shadow: none }
   header { padding: 0 0 0 0.75rem }
-  button { padding-inline: 0.5rem; font-size: 0.75rem }
+  button { padding-inline: 0.4rem }
   .evidence { grid-template-columns: minmax(0, 1fr) 19rem; font-size: 0.75rem }
+  .replay { padding: 0 0.5rem 0 0 }
+  .replay button { border-width: 0 1px 0 0 }
   .findings { gap: 0.4rem 1rem; padding: 0.5rem }
   .findings ul { grid-column: auto }
   li { height: 1.6em }
 }
 
 @media (orientation: portrait) {
-  .evidence { grid-template: minmax(45%, 1fr) minmax(0, auto) / minmax(0, 1fr) }
-  .findings { border-top: 1px solid var(--rule); border-left: 0 }
+  .evidence { grid-template: minmax(45%, 1fr) auto minmax(0, auto) / minmax(0, 1fr) }
+  .findings { grid-area: auto; border-top: 1px solid var(--rule); border-left: 0 }
   .findings ul { grid-column: auto }
 }

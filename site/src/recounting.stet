@@ -6,6 +6,7 @@ import ./drawing/marking { symbol }
 import ./drawing/pen { fresh }
 import ./drawing/plan { draw_recount }
 import ./drawing/sheet { Sheet }
+import ./field { longest_frame }
 import ./game
 import ./rules/bleat { votes_for }
 import ./rules/mark { Mark }
@@ -29,23 +30,49 @@ pub view RecountSheet(recounts: List<Recount>) {
   var picked = recounts.size - 1
   var move: Move = 0
 
+  // How many milliseconds before the last vote the slider is.
+  var rewound = 0
+
   live recount = recounts[@picked]
   live marked = @recount.marks(@move)
   live replay = @recount.replay(@move)
   live length = @recount.moved(@move).last_landing() - @replay.clock
+  live elapsed = @length - @rewound
   live status = if @move == 0 { "AS BLEATED" } else { "PROPOSED" }
 
   fn pick(bleat: Int) {
     @picked = bleat
     @move = 0
+    slide_to(100)
   }
 
-  fn nudge(step: Int) { @move = Move.of(@move + step) else return }
+  fn nudge(step: Int) {
+    @move = Move.of(@move + step) else return
+    slide_to(100)
+  }
+
+  fn slide_to(percent: Int) {
+    play.stop()
+    @rewound = @length * (100 - percent) / 100
+  }
+
+  action play() {
+    restart if running
+
+    @rewound = @length
+    var last_frame = (await Window.next_frame()).round(), watched = 0
+    while @rewound > 0 {
+      now = (await Window.next_frame()).round()
+      watched += (now - last_frame).to_int_clamped(0, longest_frame)
+      last_frame = now
+      @rewound = max(0, @length - watched / 2)
+    }
+  }
 
   fn draw(canvas: HTMLCanvasElement) {
     sheet = Sheet.close_up(xy(F64(canvas.client_width), F64(canvas.client_height)))
     pen = fresh(canvas, sheet.origin, sheet.scale) else return
-    draw_recount(pen, sheet, @replay.after(@length), @recount.backed, @marked)
+    draw_recount(pen, sheet, @replay.after(@elapsed), @recount.backed, @marked)
   }
 
   fn animate(canvas: HTMLCanvasElement) {
@@ -75,6 +102,20 @@ pub view RecountSheet(recounts: List<Recount>) {
         ></canvas>
         <figcaption>{@status}</figcaption>
       </figure>
+      <div class="replay">
+        seconds = clerk.in_seconds(@elapsed / 100)
+        <button autofocus on.click={play()}>"Play"</button>
+        <input
+          type="range"
+          aria-label="Time since the bleat"
+          aria-valuetext={seconds}
+          min="0"
+          max="100"
+          value={100 * @elapsed / @length}
+          on.input={slide_to(value)}
+        />
+        <span>{seconds}</span>
+      </div>
       <div class="findings">
         <p class="advice">{clerk.advice(@recount.timing()) else "The baas had it."}</p>
         // At the strip's ends these are only marked as disabled, so that they keep the focus.

@@ -10,6 +10,9 @@ import ./vector { Vector }
 
 with test_tabs
 
+const slider = "Time since the bleat"
+
+fn time_shown(tab: BrowserTab) -> Text { tab.texts(css(".replay span")).join("") }
 fn is_open(tab: BrowserTab) -> Bool { tab.count(css("dialog")) == 1 }
 fn key(tab: BrowserTab) -> Text { tab.texts(css(".key b")).join(", ") }
 fn lettering(tab: BrowserTab) -> Text { tab.texts(css("dialog h3")).join("") }
@@ -89,6 +92,51 @@ test "moving a bleat shows what it would have got, and changes nothing" {
   expect not is_open(tab) and tab.stored(:local, "minutes") is none
 }
 
+test "the slider starts with only you crying, and the puppy on the rock" {
+  set_time_limit(3m)
+  tab = after_bleats([7500ms])
+  tab.press("r")
+  expect tab.value(slider) == "100" and time_shown(tab) == "4.2s"
+  tab.press_in(slider, "home")
+  expect time_shown(tab) == "0.0s"
+  inked = drawn_marks(tab, paddock)
+  expect inked[0] == Mark.your_dog and inked[1..].all(mark => mark is none)
+
+  // These are in the collie's head, the old dog's low muzzle and every dog's chest. The last is
+  // where a neighbor's head is until 8 s.
+  sheet = sheet_of(tab)
+  on_the_rock = [xy(-30.0, -60.0), xy(-47.0, -40.0), xy(-8.0, -26.0)]
+  points = on_the_rock.map(point => sheet.rock() + point * sheet.rock_scale()) + [xy(-173.0, 48.0)]
+  expect points.map(point => is_white(tab, sheet, point)) == [false, false, true, true]
+  tab.type(slider, "50")
+  wait(200ms)
+  expect points.map(point => is_white(tab, sheet, point)) == [true, false, true, false]
+}
+
+test "Play runs from the start at half speed, until its end or until you touch a control" {
+  set_time_limit(3m)
+  tab = after_bleats([7500ms])
+  for press in ["r", "space"] { tab.press(press) }
+  expect time_shown(tab) == "0.0s"
+  wait(4100ms)
+  expect time_shown(tab) == "2.0s"
+  tab.click("Play")
+  wait(1100ms)
+  expect time_shown(tab) == "0.5s"
+  wait(9s)
+  expect tab.value(slider) == "100"
+
+  tab.click("Play")
+  tab.press_in(slider, "right")
+  wait(1s)
+  expect tab.value(slider) == "1"
+  for button in ["Later", "Bleat 1"] {
+    for press in ["Play", button] { tab.click(press) }
+    wait(500ms)
+    expect tab.value(slider) == "100"
+  }
+}
+
 test "a closed poll's bleats can each be recounted, until you reload" {
   set_time_limit(3m)
   tab = after_bleats([7400ms, 13_600ms])
@@ -135,6 +183,8 @@ test "there's no recount before a bleat or during one, and the game waits behind
 
   tab.press("r")
   expect key(tab) == "0, 1, 0, 5, 20" and advice(tab) == "No real chance came within 2s."
+  tab.click("Play")
+  tab.tap(css("#exhibit"))
   wait(1m)
   tab.press("escape")
   expect breaths_left(tab) == "2 breaths"
