@@ -3,7 +3,7 @@ import ./rules/bleat { Bleat, votes_for }
 import ./rules/dog { Dog }
 import ./rules/election { Election }
 import ./rules/poll { Poll }
-import ./rules/recount { Move, Recount, Timing }
+import ./rules/recount { Move, Recount, Timing, longest_move }
 import ./rules/venue { Venue }
 import ./rules/verdict { Verdict }
 
@@ -105,7 +105,22 @@ pub fn finding(recount: Recount, move: Move) -> Text {
   }
 
   if move == 0 { return "{who[..1].upper_ascii()}{who[1..]} had a mandate." }
-  "{in_seconds(move.abs())} {if move < 0 { "earlier" } else { "later" }}, {who} would have a mandate."
+  "{moment(move)}, {who} would have a mandate."
+}
+
+// A recount's strip, in words.
+pub fn chances(recount: Recount) -> Text {
+  var winning = List<Text>()
+  for move in -longest_move..=longest_move {
+    if recount.would_win(move) { winning.push(moment(move)) }
+  }
+
+  "Winning moments: {if winning.is_empty() { "none" } else { winning.join(", ") }}."
+}
+
+fn moment(move: Move) -> Text {
+  if move == 0 { return "as bleated" }
+  "{in_seconds(move.abs())} {if move < 0 { "earlier" } else { "later" }}"
 }
 
 pub fn in_seconds(tenths: Int) -> Text { "{tenths / 10}.{tenths % 10}s" }

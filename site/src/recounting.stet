@@ -12,6 +12,7 @@ import ./rules/bleat { votes_for }
 import ./rules/mark { Mark }
 import ./rules/poll { Poll }
 import ./rules/recount { Move, Recount, longest_move }
+import ./strip { Strip }
 import ./vector { xy }
 
 // The page would take Space for a bleat, so it isn't told of one that's pressed on this button.
@@ -118,6 +119,7 @@ pub view RecountSheet(recounts: List<Recount>) {
       </div>
       <div class="findings">
         <p class="advice">{clerk.advice(@recount.timing()) else "The baas had it."}</p>
+        <Strip recount={@recount} shown={@move}/>
         // At the strip's ends these are only marked as disabled, so that they keep the focus.
         <div class="moves">
           <button aria-disabled={@move == -longest_move} on.click={nudge(-1)}>"Earlier"</button>

@@ -1,4 +1,4 @@
-import test_tabs { BrowserTab, css, wait }
+import test_tabs { BoundingBox, BrowserTab, css, wait }
 import ./drawing/marking { mark_scale }
 import ./playing {
   bleat_at, breaths_left, clerk_says, field, hear, open_election, open_game, tallies,
@@ -92,6 +92,31 @@ test "moving a bleat shows what it would have got, and changes nothing" {
   expect not is_open(tab) and tab.stored(:local, "minutes") is none
 }
 
+test "the strip has 41 moments, and shows the winning ones, the real one and the one shown" {
+  set_time_limit(3m)
+  tab = after_bleats([7500ms])
+  tab.press("r")
+  moments = tab.bounding_boxes(css(".strip rect"))
+  expect moments.size == 41
+
+  var winning = List<BoundingBox>()
+  for i, moment in moments {
+    votes = true_marks(paddock, 5500 + 100 * i).count(mark => mark == Mark.your_dog)
+    if votes >= 14 { winning.push(moment) }
+  }
+
+  expect tab.bounding_boxes(css(".wins")) == winning
+  expect tab.name_of(css(".strip")).ends_with("0.3s earlier, 0.2s earlier.")
+
+  for _ in 0..3 { tab.click("Earlier") }
+  for (pointer, place) in [(".real", 20), (".shown", 17)] {
+    box = tab.bounding_box(css(pointer))
+    expect moments[place].x < box.x + box.width / 2.0 < moments[place + 1].x
+  }
+
+  expect tab.has_text(css(".strip"), "SHOWN −0.3s")
+}
+
 test "the slider starts with only you crying, and the puppy on the rock" {
   set_time_limit(3m)
   tab = after_bleats([7500ms])
@@ -183,6 +208,7 @@ test "there's no recount before a bleat or during one, and the game waits behind
 
   tab.press("r")
   expect key(tab) == "0, 1, 0, 5, 20" and advice(tab) == "No real chance came within 2s."
+  expect tab.count(css(".wins")) == 0 and tab.name_of(css(".strip")) == "Winning moments: none."
   tab.click("Play")
   tab.tap(css("#exhibit"))
   wait(1m)
