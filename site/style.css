@@ -180,3 +180,7 @@ dialog button.primary { background: #fff; color: var(--paper) }
   .tools .demand { display: none }
   .desk .demand { display: block }
 }
+
+@media (max-width: 350px) {
+  .clerk { font-size: 0.68rem }
+}

@@ -58,7 +58,7 @@ view Page() {
     </header>
     <Field/>
     <div class="desk">
-      <p class="clerk" role="status">{game.commentary}</p>
+      <p class="clerk" role="status"><span>{game.commentary}</span></p>
       <RecountButton/>
     </div>
     <Ballot/>

@@ -6,8 +6,9 @@ import ./rules/dog { Dog }
 import ./rules/election { Election, grace, tick }
 import ./rules/venue { Venue }
 
-pub fn open_game(saved: Str? = none) -> BrowserTab {
+pub fn open_game(saved: Str? = none, has_touch: Bool = false) -> BrowserTab {
   tab = open_blank_tab()
+  if has_touch { tab.add_touch_screen() }
   tab.store(:local, "minutes", saved)
   tab.visit("/")
   tab.set_frame_rate(5)
@@ -20,9 +21,9 @@ pub fn open_county_court(setbacks: Size) -> BrowserTab {
   open_game(saved: `{"career":` + json.encode(Career { mandates, setbacks }) + "}")
 }
 
-pub fn open_election(venue: Venue, incumbent: Dog?) -> BrowserTab {
+pub fn open_election(venue: Venue, incumbent: Dog?, has_touch: Bool = false) -> BrowserTab {
   mandates = Dog.all[..Int(venue)].map(dog => Mandate { dog, breaths: 1 })
-  open_game(saved: `{"career":` + json.encode(Career { mandates, incumbent }) + "}")
+  open_game(saved: `{"career":` + json.encode(Career { mandates, incumbent }) + "}", has_touch: has_touch)
 }
 
 // The middle of a dog's chance, with half a frame more since the game's clock lags by that.

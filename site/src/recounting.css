@@ -27,6 +27,7 @@ header {
   border-bottom: 1px solid var(--rule);
 }
 
+.recount h2 { flex: none }
 .bleats { display: flex; margin-inline: auto }
 .bleats [aria-pressed="true"] { background: var(--faint); box-shadow: inset 0 0 0 2px #fff }
 .evidence { display: grid; grid-template: minmax(0, 1fr) auto / minmax(0, 1fr) 21rem }
@@ -61,7 +62,7 @@ figcaption {
   display: grid;
   grid-area: 1 / 2 / 3;
   grid-template-columns: 1fr 1fr;
-  align-content: start;
+  grid-auto-rows: max-content;
   gap: 1rem;
   padding: 1rem;
   border-left: 1px solid var(--rule);
@@ -71,6 +72,9 @@ figcaption {
 
 .findings > * { grid-column: 1 / -1 }
 .advice, .finding { font-weight: 700; text-align: center }
+
+/* It always has room for two lines, so that the buttons don't move under a finger. */
+.finding { min-height: 2.5em }
 
 .moves {
   position: sticky;
@@ -114,4 +118,8 @@ li b { margin-left: auto }
   .evidence { grid-template: minmax(45%, 1fr) auto minmax(0, auto) / minmax(0, 1fr) }
   .findings { grid-area: auto; border-top: 1px solid var(--rule); border-left: 0 }
   .findings ul { grid-column: auto }
+}
+
+@media (max-width: 350px) {
+  button { padding-inline: 0.2rem; font-size: 0.68rem }
 }

@@ -253,6 +253,46 @@ test "parliament's marks can be told apart on a phone, either way up" {
   expect drawn_marks(tab, parliament) == true_marks(parliament, 8700)
 }
 
+fn is_within(box: BoundingBox, frame: BoundingBox) -> Bool {
+  frame.x <= box.x
+    and box.x + box.width <= frame.x + frame.width
+    and frame.y <= box.y
+    and box.y + box.height <= frame.y + frame.height
+}
+
+test "on a phone the clerk's longest line is whole, and the recount is all in view as it's worked" {
+  set_time_limit(5m)
+  (width, height) = each((390, 844), (844, 390))
+  tab = open_election(:parliament, Dog.dachshund, has_touch: true)
+  tab.resize(width, height)
+  before = tab.bounding_box(css("#field"))
+  bleat_at(tab, [3s, 14_600ms, 24s])
+  wait(6s)
+  expect clerk_says(tab)
+    == "The Dachshund scrapes in with 34 votes. That's no mandate, so the flock doesn't rise."
+      + " No real chance came within 2s."
+  expect is_within(tab.bounding_box(css(".clerk span")), tab.bounding_box(css(".clerk")))
+  expect tab.bounding_box(css("#field")) == before
+
+  tab.tap("Recount")
+  screen = BoundingBox { x: 0.0, y: 0.0, width: F64(width), height: F64(height) }
+  drawing = tab.bounding_box(css("#exhibit"))
+  for control in ["Bleat 1", "Earlier", "Later", "Play", slider] {
+    tab.tap(control)
+    expect tab.bounding_box(css("#exhibit")) == drawing and is_within(drawing, screen)
+    for box in tab.bounding_boxes(css("dialog :is(button, input, li, p, .strip)")) {
+      expect is_within(box, screen) and not box.overlaps(drawing)
+    }
+  }
+
+  expect tab.value(slider) == "50" and not tab.overflows_horizontally(css(".findings, .key li"))
+  expect tab.bounding_boxes(css("dialog :is(button, input)")).all(box => box.height >= 44.0)
+
+  // With less room the findings scroll, and don't pile up on each other.
+  tab.resize(320, 480)
+  expect not tab.bounding_box(css(".strip")).overlaps(tab.bounding_box("Earlier"))
+}
+
 test "a bleat moves 2 s either way and no further, from the keyboard" {
   set_time_limit(3m)
   tab = after_bleats([1s])

@@ -36,7 +36,9 @@ pub fn draw_flock(pen: Pen, sheet: Sheet, poll: Poll) {
   }
 
   measure_wool(pen, sheet, election)
-  point_you_out(pen, sheet.place(election.voices[you].place), election)
+  pen.ink(0.5, width: 1.0)
+  yours = sheet.place(election.voices[you].place)
+  pen.dashed([2.0, 6.0], () => pen.arc(yours, F64(election.venue.earshot)))
 }
 
 // Wool flashes as its sheep cries, and stays pale until the votes are in.
@@ -70,9 +72,8 @@ fn measure_wool(pen: Pen, sheet: Sheet, election: Election) {
   }
 }
 
-fn point_you_out(pen: Pen, place: Vector, election: Election) {
-  pen.ink(0.5, width: 1.0)
-  pen.dashed([2.0, 6.0], () => pen.arc(place, F64(election.venue.earshot)))
+pub fn point_you_out(pen: Pen, sheet: Sheet, election: Election) {
+  place = sheet.place(election.voices[you].place)
   pen.pointer("YOU", place + xy(-5.0, -18.0) * sheep_scale(election))
 }
 

@@ -9,7 +9,7 @@ import ../rules/poll { Poll }
 import ../vector { polar, xy }
 import ./arcs { draw_construction, draw_sound }
 import ./buildings { draw_capitol, draw_echoes }
-import ./flock { draw_detail, draw_flock, sheep_scale }
+import ./flock { draw_detail, draw_flock, point_you_out, sheep_scale }
 import ./herding { draw_drove, draw_guide, draw_herder }
 import ./hustings { draw_marker, draw_parade, draw_rock, draw_track }
 import ./marking { draw_marks }
@@ -22,6 +22,7 @@ pub fn draw_poll(pen: Pen, sheet: Sheet, poll: Poll, backed: Dog) {
   draw_guide(pen, sheet, poll.election, 1.0)
   draw_construction(pen, sheet, poll)
   draw_flock(pen, sheet, poll)
+  point_you_out(pen, sheet, poll.election)
   pen.at(sheet.rock(), scale: sheet.rock_scale(), () => {
     draw_parade(pen, poll.election.parade, poll.clock, backed)
   })
