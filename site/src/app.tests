@@ -177,7 +177,7 @@ test "bleating when the button says Now wins, for whichever dog you back" {
 test "the notes open from the keyboard, and closing them costs no breath" {
   tab = open_game()
   tab.press("?")
-  expect tab.is_visible("General notes")
+  expect tab.is_visible("General notes") and tab.has_text(css("dialog"), "demands a recount.")
   tab.press("space")
   expect tab.count(css("dialog")) == 0 and breaths_left(tab) == "3 breaths"
 }

@@ -93,10 +93,15 @@ view Notes() {
       <li>
         "The winner herds you into the next election. If it's the dog that you backed, and it reached the quota, the flock rises toward parliament."
       </li>
+      <li>
+        "After a miss, the clerk says how early or late you were. A recount is free: it shows where the cry died, and what another moment would have got."
+      </li>
     </ol>
     <p class="muted">
       <KeyCaps keys="space"/>
-      " bleats. Before your first bleat, a dog's card or its number key backs it."
+      " bleats, and "
+      <KeyCaps keys="r"/>
+      " demands a recount. Before your first bleat, a dog's card or its number key backs it."
     </p>
     <footer>
       <button class="primary" autofocus on.click={game.resume()}>"Understood"</button>

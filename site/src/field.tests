@@ -1,4 +1,5 @@
 import test_tabs { BrowserTab, css, wait }
+import ./drawing/hustings { step_of }
 import ./playing { open_county_court, open_election, open_game }
 import ./rules/dog { Dog }
 import ./rules/venue { Venue }
@@ -150,4 +151,23 @@ test "the dome over the flock has a sign, which is longer if it's closed, and po
   expect has_ink_between(tab, xy(287.0, 139.0), xy(299.0, 139.0)) == has_dome
   expect has_ink_between(tab, xy(355.0, 139.0), xy(363.0, 139.0))
     == (has_dome and incumbent == :old_dog)
+}
+
+// The most white that there is on a line, at about every pixel of it.
+fn most_white(tab: BrowserTab, from: Vector, to: Vector) -> Int {
+  List.filled_by(61, step => whiteness(tab, from.toward(to, F64(step) / 60.0))).max() else 0
+}
+
+test "neither the fence nor a column strikes through YOUR DOG" {
+  set_time_limit(3m)
+  (venue, time) = each((Venue.paddock, 3700), (Venue.parliament, 2600))
+  tab = open_election(venue, none)
+  tab.set_frame_rate(10)
+  wait(Duration.from_ms(time))
+
+  // These run just above the letters, and down the space between the words.
+  label = xy(700.0, -77.0) + step_of(venue.parade(), 0, time).place
+  expect most_white(tab, label + xy(-34.0, -8.0), label + xy(34.0, -8.0)) <= 20
+  expect most_white(tab, label + xy(4.0, -8.0), label + xy(4.0, 8.0)) <= 20
+  expect most_white(tab, label + xy(-34.0, 0.0), label + xy(34.0, 0.0)) > 200
 }

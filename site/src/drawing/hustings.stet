@@ -28,6 +28,8 @@ fn share_when_due_in(parade: Parade, wait: Int) -> F64 {
 // `height` runs from 0 on the track to 1 on the rock.
 pub data Step { place: Vector, facing: F64 = -1.0, height: F64 = 0.0, is_standing: Bool = false }
 
+fn Step.scale(self) -> F64 { 0.85 + 0.35 * @height }
+
 // A dog stands, jumps down, walks the track, and jumps up again.
 pub fn step_of(parade: Parade, place: Int, time: Int) -> Step {
   since = parade.since_turn(place, time)
@@ -96,26 +98,26 @@ pub fn draw_marker(pen: Pen, parade: Parade, stretch: (Int, Int)?) {
 }
 
 // The dog that's `away` is out herding.
-pub fn draw_parade(pen: Pen, parade: Parade, time: Int, backed: Dog, away: Dog? = none) {
+pub fn draw_parade(pen: Pen, parade: Parade, time: Int, away: Dog? = none) {
   var steps = List.filled_by(parade.dogs.size, i => (parade.dogs[i], step_of(parade, i, time)))
   steps.sort_by(((_, step)) => step.place.y)
   for (dog, step) in steps {
-    if dog != away { draw_candidate(pen, dog, step, time, dog == backed) }
+    if dog != away { draw_candidate(pen, dog, step, time) }
   }
 }
 
-fn draw_candidate(pen: Pen, dog: Dog, step: Step, time: Int, is_backed: Bool) {
-  scale = 0.85 + 0.35 * step.height
+fn draw_candidate(pen: Pen, dog: Dog, step: Step, time: Int) {
   beat = (F64(time) / (if dog == :puppy { 45.0 } else { 80.0 })).sin()
   pen.ink(1.0, width: 1.4)
-  pen.at(step.place, scale: scale, facing: step.facing, () => {
+  pen.at(step.place, scale: step.scale(), facing: step.facing, () => {
     stride = if step.is_standing { 0.0 } else { beat }
     draw_dog(pen, dog, is_solid: step.is_standing, stride: stride, wag: beat)
   })
+}
 
-  if is_backed {
-    pen.pointer("YOUR DOG", step.place - xy(0.0, height_of(dog) * scale))
-  }
+pub fn point_out_your_dog(pen: Pen, parade: Parade, time: Int, backed: Dog) {
+  step = step_of(parade, Int(backed), time)
+  pen.pointer("YOUR DOG", step.place - xy(0.0, height_of(backed) * step.scale()), makes_room: true)
 }
 
 test "a dog is drawn on the rock exactly when it would get the vote" (time: u16) {

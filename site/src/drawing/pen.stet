@@ -135,11 +135,20 @@ pub fn Pen.letter(self, text: Str, center: Vector, size: F64 = 12.0, weight: Int
 // Every letter of the typeface is about 0.6 of its size across.
 pub fn width_of(text: Str, size: F64) -> F64 { 0.6 * size * F64(text.char_count()) }
 
+// Rubs out whatever is drawn where these words will go.
+pub fn Pen.make_room(self, text: Str, center: Vector, size: F64) {
+  height = max(size, @least_text).round()
+  half = xy(width_of(text, height), height) / 2.0 + xy(5.0, 3.0)
+  @context.clear_rect(center.x - half.x, center.y - half.y, 2.0 * half.x, 2.0 * half.y)
+}
+
 // A label over an arrowhead that points down.
-pub fn Pen.pointer(self, label: Str, tip: Vector) {
+pub fn Pen.pointer(self, label: Str, tip: Vector, makes_room: Bool = false) {
+  (center, size) = (xy(0.0, -19.0), 14.0)
   @ink(1.0)
   @at(tip, () => {
-    @letter(label, xy(0.0, -19.0), size: 14.0, weight: 700)
+    if makes_room { @make_room(label, center, size) }
+    @letter(label, center, size: size, weight: 700)
     @solid("M0 0l-4 -8h8Z", wash: 1.0)
   })
 }
