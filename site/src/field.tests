@@ -171,3 +171,28 @@ test "neither the fence nor a column strikes through YOUR DOG" {
   expect most_white(tab, label + xy(4.0, -8.0), label + xy(4.0, 8.0)) <= 20
   expect most_white(tab, label + xy(-34.0, 0.0), label + xy(34.0, 0.0)) > 200
 }
+
+test "on an upright phone, the swelling word stops short of THE ROCK" {
+  set_time_limit(3m)
+  tab = open_game()
+  tab.resize(390, 844)
+  playing.bleat_at(tab, [6400ms])
+  wait(2800ms)
+
+  // Thin arcs cross the rock too, but only the word has strokes as broad as this.
+  var is_below = false
+  for _ in 0..7 {
+    for x in -40..=40 by 4 {
+      expect not [-500.0, -484.0].any(y => is_broad_stroke(tab, xy(F64(x), y)))
+      is_below = is_below or is_broad_stroke(tab, xy(F64(x), -448.0))
+    }
+
+    wait(100ms)
+  }
+
+  expect is_below
+}
+
+fn is_broad_stroke(tab: BrowserTab, point: Vector) -> Bool {
+  [-6.0, -3.0, 0.0, 3.0, 6.0].all(down => whiteness(tab, point + xy(0.0, down)) == 255)
+}

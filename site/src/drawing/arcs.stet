@@ -94,7 +94,14 @@ fn draw_votes(pen: Pen, sheet: Sheet, voices: [Voice], bleat: Bleat, time: Int) 
   word = if weight < 4.0 { "baa" } else { "BAA" + "A".repeat((weight / 10.0).to_int_clamped(0, 5)) }
   size = 9.0 + 7.0 * weight.sqrt()
   pen.ink(weight)
-  pen.letter(word, total / weight - xy(0.0, 30.0 + size), size: size, weight: 700)
+  pen.letter(word, word_place(sheet, total / weight, size), size: size, weight: 700)
+}
+
+// The word rides above its votes. Where they go up the sheet, it stops at the foot of the rock.
+fn word_place(sheet: Sheet, votes: Vector, size: F64) -> Vector {
+  above = votes - xy(0.0, 30.0 + size)
+  if not sheet.is_tall { return above }
+  xy(above.x, max(above.y, sheet.rock().y + 98.0 * sheet.rock_scale() + size / 2.0))
 }
 
 // How much of the way to the rock a vote has gone, if it's in the air.

@@ -57,7 +57,10 @@ pub fn draw_rock(pen: Pen) {
   pen.ink(0.55, width: 1.0)
   pen.sketch("M-68 44l26 -8l12 -22M-42 36l8 20M60 34l-22 6l-10 -18M38 40l8 22l-8 14")
   pen.sketch("M50 46l12 -4M52 54l16 -5M52 63l22 -7M50 73l27 -9M47 83l32 -10M62 87l19 -6")
-  pen.ink(0.9)
+}
+
+pub fn name_the_rock(pen: Pen) {
+  pen.ink(1.0)
   pen.letter("THE ROCK", xy(-10.0, 72.0), size: 11.0)
 }
 

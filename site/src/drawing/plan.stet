@@ -11,7 +11,7 @@ import ./arcs { draw_construction, draw_sound }
 import ./buildings { draw_capitol, draw_echoes }
 import ./flock { draw_detail, draw_flock, point_you_out, sheep_scale }
 import ./herding { draw_drove, draw_guide, draw_herder }
-import ./hustings { draw_marker, draw_parade, draw_rock, draw_track, point_out_your_dog }
+import ./hustings { draw_marker, draw_parade, draw_rock, draw_track, name_the_rock, point_out_your_dog }
 import ./marking { draw_marks }
 import ./pen { Pen, ease }
 import ./sheet { Sheet }
@@ -39,12 +39,15 @@ pub fn draw_recount(pen: Pen, sheet: Sheet, replay: Poll, backed: Dog, marks: [M
   draw_marks(pen, sheet, replay, marks)
 }
 
-// YOUR DOG is lettered last, so that nothing is drawn through it.
+// The lettering comes last, so that nothing is drawn through it.
 fn draw_dogs_and_sound(pen: Pen, sheet: Sheet, poll: Poll, backed: Dog) {
   (parade, scale) = (poll.election.parade, sheet.rock_scale())
   pen.at(sheet.rock(), scale: scale, () => draw_parade(pen, parade, poll.clock))
   draw_sound(pen, sheet, poll)
-  pen.at(sheet.rock(), scale: scale, () => point_out_your_dog(pen, parade, poll.clock, backed))
+  pen.at(sheet.rock(), scale: scale, () => {
+    name_the_rock(pen)
+    point_out_your_dog(pen, parade, poll.clock, backed)
+  })
 }
 
 // `progress` runs from 0, with the flock as it stood `before`, to 1, when the new poll opens.
@@ -61,6 +64,7 @@ pub fn draw_herding(
   draw_guide(pen, sheet, election, progress)
   draw_drove(pen, sheet, before, poll, progress)
   pen.at(sheet.rock(), scale: sheet.rock_scale(), () => {
+    name_the_rock(pen)
     draw_parade(pen, election.parade, poll.clock, away: election.incumbent)
     if backed != election.incumbent { point_out_your_dog(pen, election.parade, poll.clock, backed) }
   })
