@@ -23,7 +23,10 @@ pub fn open_county_court(setbacks: Size) -> BrowserTab {
 
 pub fn open_election(venue: Venue, incumbent: Dog?, has_touch: Bool = false) -> BrowserTab {
   mandates = Dog.all[..Int(venue)].map(dog => Mandate { dog, breaths: 1 })
-  open_game(saved: `{"career":` + json.encode(Career { mandates, incumbent }) + "}", has_touch: has_touch)
+  open_game(
+    saved: `{"career":` + json.encode(Career { mandates, incumbent }) + "}",
+    has_touch: has_touch,
+  )
 }
 
 // The middle of a dog's chance, with half a frame more since the game's clock lags by that.

@@ -8,10 +8,13 @@ import ./drawing/plan { draw_recount }
 import ./drawing/sheet { Sheet }
 import ./field { longest_frame }
 import ./game
+import ./minutes
 import ./rules/bleat { votes_for }
 import ./rules/mark { Mark }
 import ./rules/poll { Poll }
 import ./rules/recount { Move, Recount, longest_move }
+import ./rules/sitting { Sitting }
+import ./speaker
 import ./strip { Strip }
 import ./vector { xy }
 
@@ -28,6 +31,16 @@ pub view RecountButton() {
 }
 
 pub view RecountSheet(recounts: List<Recount>) {
+  // Nothing that's done here changes the game or what's saved, or makes a noise.
+  claim never uses Sitting.new
+  claim never uses Sitting.back
+  claim never uses Sitting.bleat
+  claim never uses Sitting.advance
+  claim never uses Sitting.hand_over
+  claim never uses minutes.save_result
+  claim never uses minutes.dissolve
+  claim never uses speaker.play
+
   var picked = recounts.size - 1
   var move: Move = 0
 

@@ -189,6 +189,13 @@ test "a closed poll's bleats can each be recounted, until you reload" {
     expect drawn_marks(tab, paddock) == true_marks(paddock, 13_600)
   }
 
+  // The game's own keys don't get through it, even once a tap has taken the focus off its controls.
+  tab.tap(css("#exhibit"))
+  for press in ["3", "space", "enter", "?", "escape"] { tab.press(press) }
+  expect not is_open(tab)
+    and tab.is_checked("Back the Old Dog")
+    and breaths_left(tab) == "3 breaths"
+
   tab.reload()
   tab.press("r")
   expect not is_open(tab) and tab.is_disabled("Recount") and field(tab).contains("spiral")

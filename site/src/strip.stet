@@ -9,14 +9,22 @@ const end = pitch * longest_move
 pub view Strip(recount: Recount, shown: Move) {
   <svg class="strip" viewBox="-148 0 296 60" role="img" aria-label={clerk.chances(recount)}>
     for move in -longest_move..=longest_move {
-      <rect class.wins={recount.would_win(move)} x={F64(move * pitch) - 2.5} y="23" width="5" height="13"/>
+      <rect
+        class.wins={recount.would_win(move)}
+        x={F64(move * pitch) - 2.5}
+        y="23"
+        width="5"
+        height="13"
+      />
     }
     <path class="real" d="M0 39l4 7h-8Z"/>
     <text x="0" y="58">"REAL"</text>
     <path class="shown" d="M{shown * pitch} 20l4 -7h-8Z"/>
     <text x={shown * pitch / 2} y="8">
       "SHOWN"
-      if shown != 0 { " {if shown < 0 { "−" } else { "+" }}{clerk.in_seconds(shown.abs())}" }
+      if shown != 0 {
+        " {if shown < 0 { "−" } else { "+" }}{clerk.in_seconds(shown.abs())}"
+      }
     </text>
     if shown != 0 { <path d="M0 11v9M0 13H{shown * pitch}"/> }
     <Dimension side={-1} word="EARLIER"/>

@@ -45,7 +45,8 @@ pub fn draw_marks(pen: Pen, sheet: Sheet, poll: Poll, marks: [Mark?]) {
 // A neighbor's mark may be where YOU usually goes, so it takes whichever side has the most room,
 // short of the lettering around the flock.
 fn label_you(pen: Pen, flock: [Vector]) {
-  spots = List.filled_by(16, i => flock[you] + polar(42.0, F64(i) * tau / 16.0))
+  spots = List
+    .filled_by(16, i => flock[you] + polar(42.0, F64(i) * tau / 16.0))
     .filter(spot => spot.length() < 295.0)
   spot = spots.max_by(spot => room_at(spot, flock)) else panic("you stand in the flock")
   pen.ink(1.0, width: 1.6)

@@ -11,7 +11,9 @@ import ./arcs { draw_construction, draw_sound }
 import ./buildings { draw_capitol, draw_echoes }
 import ./flock { draw_detail, draw_flock, point_you_out, sheep_scale }
 import ./herding { draw_drove, draw_guide, draw_herder }
-import ./hustings { draw_marker, draw_parade, draw_rock, draw_track, name_the_rock, point_out_your_dog }
+import ./hustings {
+  draw_marker, draw_parade, draw_rock, draw_track, name_the_rock, point_out_your_dog,
+}
 import ./marking { draw_marks }
 import ./pen { Pen, ease }
 import ./sheet { Sheet }

@@ -64,6 +64,9 @@ pub fn Bleat.landed_by(self, time: Int) -> List<Vote> {
 }
 
 pub fn Bleat.last_landing(self) -> Int {
+  claim every vote in @votes { vote.lands_at <= result }
+  claim any vote in @votes { vote.lands_at == result }
+
   @votes.map(vote => vote.lands_at).max() else panic("you always vote")
 }
 

@@ -13,23 +13,29 @@ pub table Mark | title: Str {
   unreached    | "Never reached"
 }
 
-// Each voice's mark. A building has none.
-pub fn marks(election: Election, bleat: Bleat, backed: Dog) -> List<Mark?> {
-  proved require bleat == election.bleat_at(bleat.start)
-  claim result.size == election.voices.size
-  claim every i, voice in election.voices {
-    every mark: Mark {
-      (result[i] == mark)
-        == (voice.kind is :you | :sheep(_) and is_true_of(mark, election.voices, bleat, backed, i))
-    }
-  }
+// Each voice's mark, for a bleat at this time. A building has none.
+pub fn marks(election: Election, time: Int, backed: Dog) -> List<Mark?> {
+  claim are_true(result, election.voices, election.bleat_at(time), backed)
 
-  voices = election.voices
+  (voices, bleat) = (election.voices, election.bleat_at(time))
   List.filled_by(voices.size, i => mark_of(voices, bleat, backed, i))
 }
 
-// Each mark, in the key's words. The claim above says that just one is true of each sheep.
-pub spec fn is_true_of(mark: Mark, voices: [Voice], bleat: Bleat, backed: Dog, sheep: Int) -> Bool {
+// Each sheep has a mark, which is true of it, and none of the other four is.
+pub spec fn are_true(marks: [Mark?], voices: [Voice], bleat: Bleat, backed: Dog) -> Bool {
+  marks.size == voices.size and bleat.cries.size == voices.size and every i, voice in voices {
+    if voice.kind is :barn | :dome {
+      marks[i] is none
+    } else {
+      marks[i] is some(given) and every mark: Mark {
+        is_true_of(mark, voices, bleat, backed, i) == (mark == given)
+      }
+    }
+  }
+}
+
+// Each mark, in the key's words.
+spec fn is_true_of(mark: Mark, voices: [Voice], bleat: Bleat, backed: Dog, sheep: Int) -> Bool {
   came = any i in 0..voices.size {
     bleat.cries[i] is not none and is_in_earshot(voices[i], voices[sheep])
   }

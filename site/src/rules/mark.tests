@@ -5,7 +5,7 @@ import ./venue { Venue }
 import ./voice { Kind, Rhythm }
 
 fn key(election: Election, time: Int) -> List<Size> {
-  found = marks(election, election.bleat_at(time), :collie)
+  found = marks(election, time, :collie)
   Mark.all.map(mark => found.count(other => other == mark))
 }
 
@@ -23,8 +23,7 @@ test "the keys of some bleats in the paddock" {
 test "parliament's buildings have no mark" {
   parliament = Election(:parliament, Dog.collie)
   expect key(parliament, 8700) == [20, 40, 16, 2, 0]
-  expect marks(parliament, parliament.bleat_at(8700), :collie)[78..]
-    == [none, none, none, none, none]
+  expect marks(parliament, 8700, :collie)[78..] == [none, none, none, none, none]
 }
 
 test "a grazer that only an echo came to was grazing, and the sheep beyond it was never reached" {
@@ -48,8 +47,7 @@ test "in all 36 elections, winning and mistimed bleats have the plain model's ma
   for place, dog in election.parade.dogs {
     for late in [0, 700, 1200] {
       time = election.cues[place] * tick + late
-      expect marks(election, election.bleat_at(time), dog)
-        == slow_marks(election.voices, election.parade, time, dog)
+      expect marks(election, time, dog) == slow_marks(election.voices, election.parade, time, dog)
     }
   }
 }

@@ -19,6 +19,8 @@ pub type Poll {
   // Every vote comes from a real bleat in this election, so what's proved of a bleat holds of it.
   claim every bleat in @counted { bleat == @election.bleat_at(bleat.start) }
   claim if @flight is some(bleat) { bleat == @election.bleat_at(bleat.start) }
+  claim every bleat in @counted { 0 <= bleat.start < cycle(@election.parade) }
+  claim if @flight is some(bleat) { 0 <= bleat.start < cycle(@election.parade) }
   claim @clock >= 0 and (@flight is not none or @clock < cycle(@election.parade))
 
 pub fn Poll.new(take election: Election) -> Poll {

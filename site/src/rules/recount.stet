@@ -1,10 +1,10 @@
 // A finished bleat, looked at again: what it would have got a little earlier, or a little later.
-import ./bleat { Bleat, Vote }
+import ./bleat { Bleat, Vote, votes_for }
 import ./dog { Dog }
 import ./election { Election, cycle }
-import ./mark { Mark, marks }
+import ./mark { Mark, are_true, marks }
 import ./poll { Poll, all_votes }
-import ./verdict { judge }
+import ./verdict { Verdict, judge }
 
 // A bleat is moved by whole tenths of a second. A positive move makes it later.
 pub const longest_move = 20
@@ -50,8 +50,18 @@ fn moved(election: Election, bleat: Bleat, move: Move) -> Bleat {
   election.bleat_at((bleat.start + move * tenth).floor_mod(cycle(election.parade)))
 }
 
+fn votes_after(earlier: [Bleat], bleat: Bleat) -> List<Vote> {
+  claim every dog: Dog? {
+    result.count(vote => vote.dog == dog)
+      == earlier.sum(other => other.votes.count(vote => vote.dog == dog))
+        + bleat.votes.count(vote => vote.dog == dog)
+  }
+
+  all_votes(earlier) + bleat.votes
+}
+
 fn mandate_after(election: Election, earlier: [Bleat], bleat: Bleat) -> Dog? {
-  verdict = judge(all_votes(earlier) + bleat.votes, election.venue.quota)
+  verdict = judge(votes_after(earlier, bleat), election.venue.quota)
   if verdict is :mandate(dog) { dog } else { none }
 }
 
@@ -61,7 +71,11 @@ pub fn Recount.moved(self, move: Move) -> Bleat {
   moved(@election, @bleat, move)
 }
 
-pub fn Recount.marks(self, move: Move) -> List<Mark?> { marks(@election, @moved(move), @backed) }
+pub fn Recount.marks(self, move: Move) -> List<Mark?> {
+  claim are_true(result, @election.voices, @moved(move), @backed)
+
+  marks(@election, @moved(move).start, @backed)
+}
 
 // A poll for replaying it in, where it has only just been bleated.
 pub fn Recount.replay(self, move: Move) -> Poll {
@@ -70,7 +84,7 @@ pub fn Recount.replay(self, move: Move) -> Poll {
   Poll(@election).after(@moved(move).start).after_bleat()
 }
 
-pub spec fn Recount.tally(self, move: Move, dog: Dog) -> Int {
+pub spec fn Recount.tally(self, move: Move, dog: Dog?) -> Int {
   @earlier.sum(bleat => bleat.votes.count(vote => vote.dog == dog))
     + @moved(move).votes.count(vote => vote.dog == dog)
 }
@@ -82,9 +96,9 @@ pub spec fn Recount.has_mandate_for(self, move: Move, dog: Dog) -> Bool {
 
 // The votes of the real bleats before this one, and then its own.
 pub fn Recount.votes(self, move: Move) -> List<Vote> {
-  claim every dog: Dog { result.count(vote => vote.dog == dog) == @tally(move, dog) }
+  claim every dog: Dog? { result.count(vote => vote.dog == dog) == @tally(move, dog) }
 
-  all_votes(@earlier) + @moved(move).votes
+  votes_after(@earlier, @moved(move))
 }
 
 pub fn Recount.mandate(self, move: Move) -> Dog? {
@@ -121,4 +135,40 @@ spec fn Recount.loses(self, from: Int, to: Int) -> Bool {
   every move in -20..=20 {
     if from <= move <= to { not @would_win(move) }
   }
+}
+
+// This is a proof, and the page never calls it. Had you waited for a move's moment to come round,
+// and bleated then, you'd have got the very bleat, tallies and mandate that the recount shows.
+pub fn a_recount_never_misleads(
+  poll: Poll,
+  backed: Dog,
+  dog: Dog,
+  move: Move,
+  count_for: Size,
+) -> Bool {
+  proved require poll.can_bleat()
+  claim result
+
+  (election, length) = (poll.election, cycle(poll.election.parade))
+  prove length % 20 == 0 and length > 2000 by { cases election.venue }
+  real = poll.after_bleat().after(count_for)
+  if real.flight is not none { return true }
+  recount = Recount(real, backed)
+  prove recount.earlier == poll.counted and recount.bleat.start == poll.clock / 20 * 20
+  shown = recount.moved(move)
+
+  // A move is a whole number of ticks, so both bleats start on the same one.
+  waited = poll.after(length + 100 * move)
+  prove waited.clock / 20 == (recount.bleat.start + 100 * move).floor_mod(length) / 20
+  prove every rival: Dog { waited.tally(rival) == poll.tally(rival) }
+  prove not waited.is_closed()
+  bleated = waited.after_bleat()
+  prove bleated.flight == shown
+  other = bleated.after(count_for)
+  if other.flight is not none { return true }
+  prove other.counted == poll.counted + [shown]
+  prove every rival: Dog { other.tally(rival) == recount.tally(move, rival) }
+  other.counted == recount.earlier + [shown]
+    and votes_for(other.votes(), dog) == votes_for(recount.votes(move), dog)
+    and (other.verdict() == Verdict.mandate(dog)) == (recount.mandate(move) == dog)
 }
