@@ -113,6 +113,19 @@ A career:
   mandate, until all six are carried.
 - Your setbacks, which bring help back, are the elections that you've lost since you last won.
 
+A recount:
+
+- A poll has one for each finished bleat, with that poll's flock, the dog that you backed and just
+  the bleats before it. They're kept until a bleat of a later poll is finished. A reload, starting
+  over or another tab's career begins with none.
+- Until it's moved, it has the very bleat that was counted. A moved one has the bleat, the tallies
+  and the mandate that you'd have got by waiting for that moment to come round, and bleating then.
+- Each sheep has one mark, which is true of it, and none of the other four is. No building has one.
+- A bleat is early or late by a move that wins, and no smaller one does. A tie is early. It's neither
+  just when it won, or when no move within 2 s does.
+- None of the recount's controls can bleat, back a dog, run the clock, open a poll, save a career or
+  make a noise. The compiler checks that. That the game waits behind it is only tested.
+
 ### Checked as it runs
 
 **Every candidate can win every election.** That's checked each time an election is made, by playing
@@ -133,15 +146,20 @@ these are only tested:
   showing the tallies, and its words. That includes when help is offered, where the band is drawn,
   and that it lasts at least 0.4 s. It also includes that a press bleats once, as it goes down, that
   the drawing and the clerk show just the closed buildings as closed, and where a dialog opens.
+- What the page does with a recount: when it opens, that no press gets through it to the game, the
+  clerk's early or late, the key's counts, the tallies, the strip, the slider and Play. So is that it
+  fits at 390 by 844 and 844 by 390, as the clerk's longest line does.
 - Saving, the best score, and keeping two tabs on one career.
 
-Bleats in all 36 elections are also compared with a slow model that calls none of the rules' code,
-and a test pins the votes of every bleat that can be made.
+Bleats and their marks in all 36 elections are also compared with a slow model that calls none of the
+rules' code, as are a recount's 41 moves at the first two venues. A test pins the votes of every
+bleat that can be made.
 
 Tests read back pixels for the heads, the sheep that have cried, the dog on the rock, the band, the
-plaque, the boards and the length of the buildings' signs. Another checks that the dome's sign is
-clear of the sheep and the nearest labels. The rest of the drawing, including its words, was checked
-by eye. A test checks which noises are made, but nobody has listened to them.
+plaque, the boards, the length of the buildings' signs, the shape of each sheep's mark, and what's
+drawn over YOUR DOG and THE ROCK. Another checks that the field's sign for the dome is clear of the
+sheep and the nearest labels. The rest of the drawing, including its words, was checked by eye. A
+test checks which noises are made, but nobody has listened to them.
 
 A pen, two mouse buttons at once, and sound starting after a first tap were checked by hand, with
 simulated input. No real screen reader has been tried.
@@ -149,9 +167,12 @@ simulated input. No real screen reader has been tried.
 ## The code
 
 In site/src, rules/ has the proved rules, which are best read from cry.stet to bleat, election, poll,
-career and sitting. drawing/ draws them, game.stet holds the state, and app.stet is the page. Where a
-claim or model.tests repeats a figure from the code, that's so that one slip can't change both.
+mark, recount, career and sitting. drawing/ draws them, game.stet holds the state, app.stet is the
+page, and recounting.stet is the recount's sheet. Where a claim or model.tests repeats a figure from
+the code, that's so that one slip can't change both.
 
 It uses Stet's look, icons, dialogs, tooltips and shortcuts. It leaves out extra/data_table, since
-the record is a list of six fixed lines with nothing to sort, and toasts, since results belong on
-the drawing and in the clerk's line under it.
+the record, the key and the tallies are a few fixed lines with nothing to sort, and toasts, since
+results belong on the drawing and in the clerk's line under it. The recount leaves out tabs, which
+don't report picking the same bleat again, as undoing a move needs, and range_slider, which is for
+two thumbs.
