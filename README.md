@@ -116,8 +116,8 @@ A career:
 A recount:
 
 - A poll has one for each finished bleat, with that poll's flock, the dog that you backed and just
-  the bleats before it. They're kept until a bleat of a later poll is finished. A reload, starting
-  over or another tab's career begins with none.
+  the bleats before it. They're kept until a bleat of a later poll is finished, unless you reload,
+  start over or take up another tab's career.
 - Until it's moved, it has the very bleat that was counted. A moved one has the bleat, the tallies
   and the mandate that you'd have got by waiting for that moment to come round, and bleating then.
 - Each sheep has one mark, which is true of it, and none of the other four is. No building has one.
@@ -146,9 +146,9 @@ these are only tested:
   showing the tallies, and its words. That includes when help is offered, where the band is drawn,
   and that it lasts at least 0.4 s. It also includes that a press bleats once, as it goes down, that
   the drawing and the clerk show just the closed buildings as closed, and where a dialog opens.
-- What the page does with a recount: when it opens, that no press gets through it to the game, the
-  clerk's early or late, the key's counts, the tallies, the strip, the slider and Play. So is that it
-  fits at 390 by 844 and 844 by 390, as the clerk's longest line does.
+- What the page does with a recount: when it opens and is cleared, that no press gets through it to
+  the game, the clerk's early or late, the key's counts, the tallies, the strip, the slider and Play.
+  So is that it fits at 390 by 844 and 844 by 390, as the clerk's longest line does.
 - Saving, the best score, and keeping two tabs on one career.
 
 Bleats and their marks in all 36 elections are also compared with a slow model that calls none of the
