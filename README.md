@@ -43,6 +43,24 @@ takes up and never writes over, unless you start over or both save within a few 
 The notes and the record open at their tops, and keep their buttons in view while the rest scrolls.
 Enter or Space closes either as it opens.
 
+### Further terms
+
+Once the dome is up, parliament goes on sitting, and each mandate that you win for your dog is a
+further term. The mandate that raises the dome isn't one. A rival's mandate, a caretaker or a hung
+flock adds none, and takes none away.
+
+- Each raises parliament's quota by 2, from the next election on, from 48 up to 60. The terms go on
+  counting after that.
+- A poll has one quota, for every dog, from start to finish. The cards, the clerk, the band and "Now!"
+  all go by it, and a recount goes by that of the poll that it covers.
+- The record counts them once the dome is up. They never change your score or your best.
+- They're saved with the career, and starting over clears them. A career from before there were any
+  opens with none.
+- Every candidate can still win. Where the usual flock would leave a dog without its 0.4 s chance at
+  a raised quota, all the heads stay up longer, by the fewest tenths of a second that give every dog
+  one. That happens in the Collie's rings from 50, the Poodle's flower from 52 and the Puppy's spiral
+  from 56. Nothing else about the flock changes.
+
 ### Early or late
 
 After each finished bleat that doesn't win your dog a mandate, even one that closes the poll, the
