@@ -17,7 +17,7 @@ pub view Ballot() {
 
 view Candidate(dog: Dog) {
   live votes = votes_for(game.votes, dog)
-  live quota = game.poll.election.venue.quota
+  live quota = game.poll.election.quota
   live is_backed = game.backed == dog
 
   <label class="candidate">

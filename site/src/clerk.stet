@@ -4,7 +4,6 @@ import ./rules/dog { Dog }
 import ./rules/election { Election }
 import ./rules/poll { Poll }
 import ./rules/recount { Move, Recount, Timing, longest_move }
-import ./rules/venue { Venue }
 import ./rules/verdict { Verdict }
 
 // The first two go on the stamp.
@@ -51,11 +50,11 @@ pub fn describe(election: Election) -> Text {
 pub fn commentary(poll: Poll, backed: Dog) -> Text {
   if poll.flight is not none { return "The question is put…" }
   last = poll.counted.last() else return briefing(poll.election, backed)
-  venue = poll.election.venue
+  quota = poll.election.quota
   votes = poll.votes()
   to_beat = Dog.all.filter(dog => dog != backed).map(dog => votes_for(votes, dog)).max() else 0
-  needed = max(venue.quota, to_beat + 1) - votes_for(votes, backed)
-  "{review(last, venue, backed)} The {backed.title} needs {needed} more."
+  needed = max(quota, to_beat + 1) - votes_for(votes, backed)
+  "{review(last, quota, backed)} The {backed.title} needs {needed} more."
 }
 
 fn briefing(election: Election, backed: Dog) -> Text {
@@ -72,7 +71,7 @@ fn briefing(election: Election, backed: Dog) -> Text {
     :parliament => "A cry that gets to the middle comes back off the dome to everyone, 1.5s later."
   }
 
-  "Win the {backed.title} {election.venue.quota} votes. {lesson}"
+  "Win the {backed.title} {election.quota} votes. {lesson}"
 }
 
 fn is_dome_closed(election: Election) -> Bool {
@@ -80,10 +79,10 @@ fn is_dome_closed(election: Election) -> Bool {
 }
 
 // Says what went wrong with a bleat that didn't settle the election.
-fn review(bleat: Bleat, venue: Venue, backed: Dog) -> Text {
+fn review(bleat: Bleat, quota: Int, backed: Dog) -> Text {
   (cast, won) = (bleat.votes.size, votes_for(bleat.votes, backed))
   if cast == 1 { return "Nobody seconded you: your neighbors were grazing." }
-  if cast < venue.quota { return "The cry died in the grass after {cast} sheep." }
+  if cast < quota { return "The cry died in the grass after {cast} sheep." }
   "{cast} sheep cried, but {if won == 0 { "none" } else { "only {won}" }} found your dog on the rock."
 }
 

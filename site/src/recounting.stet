@@ -170,7 +170,7 @@ view Returns(recount: Recount, move: Move) {
           "{dog.title} "
           if dog == recount.backed { <span role="img" aria-label="your dog">"★ "</span> }
         </span>
-        <b>"{votes_for(@votes, dog)}/{recount.election.venue.quota}"</b>
+        <b>"{votes_for(@votes, dog)}/{recount.election.quota}"</b>
       </li>
     }
   </ul>

@@ -30,7 +30,7 @@ pub proof fn the_band_never_misleads(election: Election, dog: Dog, time: Int) {
   require election.parade.dogs.has(dog) and 0 <= time < cycle(election.parade)
 
   claim if election.bleat_at(time) returns bleat {
-    if is_marked(election, dog, time) { judge(bleat.votes, election.venue.quota) == :mandate(dog) }
+    if is_marked(election, dog, time) { judge(bleat.votes, election.quota) == :mandate(dog) }
   }
 
   // An empty band won't do.
@@ -71,13 +71,13 @@ fn bleat_after(poll: Poll, ticks: Int) -> Bleat {
 
 fn would_win(poll: Poll, backed: Dog, bleat: Bleat) -> Bool {
   claim result
-    == (tally_with(poll, bleat, backed) >= poll.election.venue.quota and every rival: Dog {
+    == (tally_with(poll, bleat, backed) >= poll.election.quota and every rival: Dog {
       rival == backed or tally_with(poll, bleat, rival) < tally_with(poll, bleat, backed)
     })
 
   votes = poll.votes() + bleat.votes
   prove every dog: Dog { votes_for(votes, dog) == tally_with(poll, bleat, dog) }
-  judge(votes, poll.election.venue.quota) == :mandate(backed)
+  judge(votes, poll.election.quota) == :mandate(backed)
 }
 
 spec fn tally_with(poll: Poll, bleat: Bleat, dog: Dog) -> Int {

@@ -13,7 +13,7 @@ test "in every election, each dog can be elected by following the marker, or the
       // The band is all on the track, and not where a dog is jumping or standing.
       expect 400 <= least and most <= parade.lap() - parade.turn
       if not (least < parade.lap() - parade.since_turn(i, time) <= most) { continue }
-      expect judge(election.bleat_at(time).votes, election.venue.quota) == :mandate(dog)
+      expect judge(election.bleat_at(time).votes, election.quota) == :mandate(dog)
       winning_ticks += 1
     }
 
@@ -41,7 +41,7 @@ test "in all 36 elections, the prompt lights just where the next 0.3 s all win" 
   election = Election(Venue.all[each(0..Venue.all.size)], Dog.all.get(each(0..=Dog.all.size)))
   ticks = cycle(election.parade) / tick
   verdicts =
-    List.filled_by(ticks + 16, n => judge(election.bleat_at(n * tick).votes, election.venue.quota))
+    List.filled_by(ticks + 16, n => judge(election.bleat_at(n * tick).votes, election.quota))
   var poll = Poll(election)
   for n in 0..ticks {
     // Where no dog wins, the candidates take turns to be asked about.

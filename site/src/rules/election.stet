@@ -31,6 +31,7 @@ const dawdling = 260
 pub type Election {
   pub readonly venue: Venue,
   pub readonly incumbent: Dog?,
+  pub readonly quota: Int,
   pub readonly voices: List<Voice>,
   pub readonly parade: Parade,
   pub readonly cues: List<Int>,
@@ -43,7 +44,7 @@ pub type Election {
   claim every dog: Dog { @parade.dogs.has(dog) == (Int(dog) < @venue.dogs) }
   // Every candidate can win, with the right timing.
   claim every i in 0..@cues.size {
-    is_cue(@voices, @parade, @venue.quota, @parade.dogs[i], @cues[i], @spans[i])
+    is_cue(@voices, @parade, @quota, @parade.dogs[i], @cues[i], @spans[i])
   }
   // A building is closed exactly when no bleat can reach it.
   claim @closed.size == @voices.size
@@ -92,7 +93,7 @@ pub proof fn every_candidate_can_win(election: Election, place: Size, time: Int)
   require place < election.parade.dogs.size
   require election.cues[place] * tick <= time < election.cues[place] * tick + 400
 
-  claim judge(election.bleat_at(time).votes, election.venue.quota)
+  claim judge(election.bleat_at(time).votes, election.quota)
     == :mandate(election.parade.dogs[place])
 }
 
@@ -104,14 +105,14 @@ pub fn Election.delay_in_seconds(self) -> Text { "{(F64(@delay()) / 1000.0).to_f
 // The election that this dog's formation makes at this venue. It's the same every time, so the
 // tests can make every one that there is.
 pub fn Election.new(venue: Venue, incumbent: Dog?) -> Election {
-  claim result.venue == venue and result.incumbent == incumbent
+  claim result.venue == venue and result.incumbent == incumbent and result.quota == venue.quota
 
-  parade = venue.parade()
+  (parade, quota) = (venue.parade(), venue.quota)
   for seed in 0..most_drafts {
     voices = draft_flock(venue, incumbent, seed) + venue.buildings()
-    (cues, spans) = find_cues(voices, parade, venue.quota) else continue
+    (cues, spans) = find_cues(voices, parade, quota) else continue
     closed = find_closed(voices, parade)
-    return Election { venue, incumbent, voices, parade, cues, spans, closed }
+    return Election { venue, incumbent, quota, voices, parade, cues, spans, closed }
   }
 
   panic("no draft gave every dog a chance")

@@ -4,7 +4,7 @@ import ./model { slow_votes }
 import ./voice { Kind }
 
 fn wins(election: Election, dog: Dog, time: Int) -> Bool {
-  votes_for(election.bleat_at(time).votes, dog) >= election.venue.quota
+  votes_for(election.bleat_at(time).votes, dog) >= election.quota
 }
 
 test "all 36 elections can be drafted, and are worth playing" {

@@ -46,7 +46,7 @@ pub spec fn Poll.is_led_by(self, dog: Dog) -> Bool {
 }
 
 pub spec fn Poll.has_mandate_for(self, dog: Dog) -> Bool {
-  @is_led_by(dog) and @tally(dog) >= @election.venue.quota
+  @is_led_by(dog) and @tally(dog) >= @election.quota
 }
 
 pub spec fn Poll.is_closed(self) -> Bool {
@@ -72,7 +72,7 @@ pub fn all_votes(bleats: [Bleat]) -> List<Vote> {
 // A mandate closes the poll early. Otherwise it stays open while you have breath.
 pub fn Poll.verdict(self) -> Verdict? {
   claim if result is some(verdict) {
-    @flight is none and verdict == judge(@votes(), @election.venue.quota)
+    @flight is none and verdict == judge(@votes(), @election.quota)
   }
 
   claim (result is not none) == @is_closed()
@@ -85,7 +85,7 @@ pub fn Poll.verdict(self) -> Verdict? {
   }
 
   if @flight is not none { return none }
-  so_far = judge(@votes(), @election.venue.quota)
+  so_far = judge(@votes(), @election.quota)
   if so_far is :mandate(_) or @breaths_spent() == breaths { so_far } else { none }
 }
 
@@ -184,8 +184,8 @@ pub fn a_missed_chance_comes_round(
   proof every_candidate_can_win(election, place, cue + late)
   poll.bleat()
   bleat = copy poll.flight else return false
-  prove judge(bleat.votes, election.venue.quota) == :mandate(dog)
-  prove bleat.votes.count(vote => vote.dog == dog) >= election.venue.quota
+  prove judge(bleat.votes, election.quota) == :mandate(dog)
+  prove bleat.votes.count(vote => vote.dog == dog) >= election.quota
   poll.advance(count_for)
   if poll.flight is not none { return true }
   prove poll.counted == before.counted + [bleat]

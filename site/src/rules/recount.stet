@@ -61,7 +61,7 @@ fn votes_after(earlier: [Bleat], bleat: Bleat) -> List<Vote> {
 }
 
 fn mandate_after(election: Election, earlier: [Bleat], bleat: Bleat) -> Dog? {
-  verdict = judge(votes_after(earlier, bleat), election.venue.quota)
+  verdict = judge(votes_after(earlier, bleat), election.quota)
   if verdict is :mandate(dog) { dog } else { none }
 }
 
@@ -90,7 +90,7 @@ pub spec fn Recount.tally(self, move: Move, dog: Dog?) -> Int {
 }
 
 pub spec fn Recount.has_mandate_for(self, move: Move, dog: Dog) -> Bool {
-  @tally(move, dog) >= @election.venue.quota
+  @tally(move, dog) >= @election.quota
     and every rival: Dog { rival == dog or @tally(move, rival) < @tally(move, dog) }
 }
 

@@ -73,7 +73,7 @@ test "every move agrees with a plain count, whose clock never goes round" (
       votes = counted + slow_votes(election.voices, election.parade, start + 100 * move)
       counts = Dog.all[..3].map(dog => votes.count(vote => vote.dog == dog))
       yours = counts[Int(backed)]
-      wins = yours >= election.venue.quota and counts.count(count => count >= yours) == 1
+      wins = yours >= election.quota and counts.count(count => count >= yours) == 1
       expect tallies(recount, move) == counts and recount.would_win(move) == wins
       if wins { winning.push(move) }
     }
