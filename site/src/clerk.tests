@@ -38,7 +38,7 @@ expect commentary(Poll(Election(:parliament, Dog.collie)), :collie)
   == "Win the Collie 48 votes. A cry that gets to the middle comes back off the dome to everyone, 1.5s later."
 
 test "the dome does what the clerk promises, in every formation" {
-  election = Election(:parliament, Dog.all.get(each(0..=Dog.all.size)))
+  election = Election(:parliament, Dog.all.get(each(0..=Dog.all.size))).raised_to(each(48, 60))
   dome = election.voices.find_where(voice => voice.kind == :dome) else panic("it has no dome")
   var stirred = 0
   for time in 0..2600 by 5 * tick {

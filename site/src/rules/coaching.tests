@@ -1,9 +1,10 @@
 import ./career { Mandate }
 import ./venue { Venue }
+import ./election { each_election }
 
 test "in every election, each dog can be elected by following the marker, or the prompt" {
   set_time_limit(2m)
-  election = Election(Venue.all[each(0..Venue.all.size)], Dog.all.get(each(0..=Dog.all.size)))
+  election = each_election()
   parade = election.parade
   for i, dog in parade.dogs {
     var winning_ticks = 0
@@ -36,9 +37,9 @@ test "the prompt stays dark when there's a losing gap within a person's reaction
     == [true, false, false]
 }
 
-test "in all 36 elections, the prompt lights just where the next 0.3 s all win" {
+test "in all 72 elections, the prompt lights just where the next 0.3 s all win" {
   set_time_limit(10m)
-  election = Election(Venue.all[each(0..Venue.all.size)], Dog.all.get(each(0..=Dog.all.size)))
+  election = each_election()
   ticks = cycle(election.parade) / tick
   verdicts =
     List.filled_by(ticks + 16, n => judge(election.bleat_at(n * tick).votes, election.quota))

@@ -26,6 +26,9 @@ const most_drafts = 4
 // Even a loyal sheep may lift its head this late.
 const dawdling = 260
 
+// A raised quota may need the heads to stay up longer, which is tried this much at a time.
+const craning = 100
+
 // Each dog has a cue, and a span, which is how many ticks from its cue are known to win.
 // `closed` says, for each voice, whether it's a closed building.
 pub type Election {
@@ -116,6 +119,26 @@ pub fn Election.new(venue: Venue, incumbent: Dog?) -> Election {
   }
 
   panic("no draft gave every dog a chance")
+}
+
+// The same election with a higher quota. If that would leave some dog without a chance, the heads
+// stay up for as much longer as it takes.
+pub fn Election.raised_to(take self, quota: Int) -> Election {
+  if quota == @quota { return self }
+  beat = tempo(@venue)
+  for longer in 0..=beat.period - beat.up_for by craning {
+    voices = @voices.map(voice => with_head_up_longer(voice, longer))
+    (cues, spans) = find_cues(voices, @parade, quota) else continue
+    closed = find_closed(voices, @parade)
+    return Election { ..self, quota, voices, cues, spans, closed }
+  }
+
+  panic("some dog has no chance of the quota, even if nobody grazes")
+}
+
+fn with_head_up_longer(voice: Voice, longer: Int) -> Voice {
+  :sheep(rhythm) = voice.kind else return voice
+  Voice { ..voice, kind: :sheep(Rhythm { ..rhythm, up_for: rhythm.up_for + longer }) }
 }
 
 // The formation says where the sheep stand. The seed says how late each one's head is.

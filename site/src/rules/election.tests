@@ -3,13 +3,20 @@ import ./ground { Point }
 import ./model { slow_votes }
 import ./voice { Kind }
 
+// Every formation at every venue, and at each of the quotas that parliament's can be raised to.
+pub fn each_election() -> Election {
+  election = Election(Venue.all[each(0..Venue.all.size)], Dog.all.get(each(0..=Dog.all.size)))
+  if election.venue != :parliament { return election }
+  election.raised_to(each(48, 50, 52, 54, 56, 58, 60))
+}
+
 fn wins(election: Election, dog: Dog, time: Int) -> Bool {
   votes_for(election.bleat_at(time).votes, dog) >= election.quota
 }
 
-test "all 36 elections can be drafted, and are worth playing" {
-  venue = Venue.all[each(0..Venue.all.size)]
-  election = Election(venue, Dog.all.get(each(0..=Dog.all.size)))
+test "all 72 elections can be drafted, and are worth playing" {
+  election = each_election()
+  venue = election.venue
   expect election.voices.count(voice => voice.is_sheep()) == venue.sheep
   expect election.voices.find_last_where(voice => voice.kind == :you) == 0
   expect election.parade.dogs.size == venue.dogs
@@ -34,9 +41,9 @@ test "all 36 elections can be drafted, and are worth playing" {
   expect venue == :paddock or echoes.any(cry => cry is not none)
 }
 
-test "in all 36 elections, winning and mistimed bleats cast the plain model's votes" {
+test "in all 72 elections, winning and mistimed bleats cast the plain model's votes" {
   set_time_limit(2m)
-  election = Election(Venue.all[each(0..Venue.all.size)], Dog.all.get(each(0..=Dog.all.size)))
+  election = each_election()
   for cue in election.cues {
     for time in [cue * tick, cue * tick + 1200] {
       expect election.bleat_at(time).votes == slow_votes(election.voices, election.parade, time)
@@ -44,9 +51,9 @@ test "in all 36 elections, winning and mistimed bleats cast the plain model's vo
   }
 }
 
-test "in all 36 elections, the closed buildings are those that no bleat reaches" {
+test "in all 72 elections, the closed buildings are those that no bleat reaches" {
   set_time_limit(2m)
-  election = Election(Venue.all[each(0..Venue.all.size)], Dog.all.get(each(0..=Dog.all.size)))
+  election = each_election()
   bleats = List.filled_by(cycle(election.parade) / tick, n => election.bleat_at(n * tick))
   var sites = List<(Int, Int)>()
   for i, voice in election.voices {
@@ -59,6 +66,44 @@ test "in all 36 elections, the closed buildings are those that no bleat reaches"
     (:parliament, some(:old_dog)) => expect sites == [(245, -235), (245, 235), (0, 0)]
     (:senate, some(:old_dog)) => expect sites == [(-245, 235)]
     else => expect sites.is_empty()
+  }
+}
+
+fn with_heads_up_for(up_for: Int, voices: [Voice]) -> List<Voice> {
+  voices.map(voice => {
+    :sheep(rhythm) = voice.kind else return voice
+    Voice { ..voice, kind: :sheep(Rhythm { ..rhythm, up_for }) }
+  })
+}
+
+// Whether every dog gets this many votes from a bleat on each of 20 ticks in a row.
+fn is_fair(voices: [Voice], parade: Parade, quota: Int) -> Bool {
+  bleats = List.filled_by(cycle(parade) / tick, n => Bleat(voices, parade, n * tick))
+  parade.dogs.all(dog => {
+    (bleats.size - 19).any_below(n => {
+      bleats[n..n + 20].all(bleat => votes_for(bleat.votes, dog) >= quota)
+    })
+  })
+}
+
+// Parliament's heads are usually up for 1.1 s. These are for the quotas from 50 to 60.
+test "a raised quota keeps the same flock, whose heads stay up only as much longer as some dog needs" {
+  set_time_limit(2m)
+  (incumbent, times) = each(
+    (Dog.collie, [1200, 1200, 1400, 1600, 1600, 1800]),
+    (Dog.old_dog, [1100, 1100, 1100, 1100, 1100, 1100]),
+    (Dog.puppy, [1100, 1100, 1100, 1200, 1200, 1300]),
+    (Dog.dachshund, [1100, 1100, 1100, 1100, 1100, 1100]),
+    (Dog.poodle, [1100, 1400, 1400, 1500, 1700, 2000]),
+  )
+  usual = Election(:parliament, incumbent)
+  for i, up_for in times {
+    raised = usual.raised_to(50 + 2 * i)
+    expect raised.quota == 50 + 2 * i and raised.voices == with_heads_up_for(up_for, usual.voices)
+    expect is_fair(raised.voices, raised.parade, raised.quota)
+    if up_for > 1100 {
+      expect not is_fair(with_heads_up_for(up_for - 100, usual.voices), usual.parade, raised.quota)
+    }
   }
 }
 

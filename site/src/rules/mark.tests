@@ -1,4 +1,4 @@
-import ./election { tick }
+import ./election { each_election, tick }
 import ./ground { Point }
 import ./model { slow_marks }
 import ./venue { Venue }
@@ -41,9 +41,9 @@ test "a grazer that only an echo came to was grazing, and the sheep beyond it wa
   expect first_sound(row, bleat, 2) == 300 + 400 + 350 + 400
 }
 
-test "in all 36 elections, winning and mistimed bleats have the plain model's marks" {
+test "in all 72 elections, winning and mistimed bleats have the plain model's marks" {
   set_time_limit(2m)
-  election = Election(Venue.all[each(0..Venue.all.size)], Dog.all.get(each(0..=Dog.all.size)))
+  election = each_election()
   for place, dog in election.parade.dogs {
     for late in [0, 700, 1200] {
       time = election.cues[place] * tick + late

@@ -1,9 +1,10 @@
 import ./model { slow_votes }
 import ./venue { Venue }
+import ./election { each_election }
 
-test "in all 36 elections, every dog can win with one breath, however long you've waited" {
+test "in all 72 elections, every dog can win with one breath, however long you've waited" {
   set_time_limit(2m)
-  election = Election(Venue.all[each(0..Venue.all.size)], Dog.all.get(each(0..=Dog.all.size)))
+  election = each_election()
   for place, cue in election.cues {
     for (cycles, frame) in [(0, 16), (1, 16), (2, 250), (7, 1_000_000)] {
       time = cycles * cycle(election.parade) + cue * tick
