@@ -4,17 +4,22 @@ import ./dog { Dog }
 import ./venue { Venue }
 import ./verdict { Verdict }
 
+// Each further term adds this many votes to parliament's quota, up to the highest.
+const quota_step = 2
+const highest_quota = 60
+
 // A venue that you carried, and all the breaths that it took.
 pub data Mandate { dog: Dog, breaths: Size }
 pub Mandate is Json
 
 // `setbacks` counts the elections lost since your last win, and `breaths` is what they add to the
-// score.
+// score. `further_terms` counts the mandates that you've won since the dome went up.
 pub data Career {
   mandates: List<Mandate> = [],
   incumbent: Dog? = none,
   breaths: Size = 0,
   setbacks: Size = 0,
+  further_terms: Size = 0,
 } where mandates.size <= Venue.all.size
 
 pub Career is Json
@@ -29,6 +34,12 @@ pub fn Career.venue(self) -> Venue {
   claim Int(result) == min(@mandates.size, 5)
 
   Venue.all.get(@mandates.size) else :parliament
+}
+
+// The quota of the next election to open.
+pub fn Career.quota(self) -> Int {
+  usual = @venue().quota
+  if @is_complete() { min(usual + quota_step * @further_terms, highest_quota) } else { usual }
 }
 
 pub fn Career.total_breaths(self) -> Int { @mandates.sum(mandate => mandate.breaths) + @breaths }
@@ -48,7 +59,11 @@ pub fn Career.record(edit self, verdict: Verdict, backed: Dog, breaths: Size) {
 
   if verdict.winner() is some(winner) { @incumbent = winner }
   @setbacks = if verdict == :mandate(backed) { 0 } else { @setbacks + 1 }
-  if @is_complete() { return }
+  if @is_complete() {
+    if verdict == :mandate(backed) { @further_terms += 1 }
+    return
+  }
+
   @breaths += breaths
   if verdict == :mandate(backed) {
     @mandates.push(Mandate { dog: backed, breaths: @breaths })

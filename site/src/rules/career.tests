@@ -24,3 +24,27 @@ test "following the favorites elects every dog on the way to parliament" {
   career.record(:mandate(:puppy), :puppy, 2)
   expect career.incumbent == Dog.puppy and career.total_breaths() == 6
 }
+
+test "only a mandate for your dog, after the one that raised the dome, is a further term" {
+  var career = Career { mandates: List.filled(5, Mandate { dog: :puppy, breaths: 1 }) }
+  var seen = List<(Size, Int)>()
+  yours = Verdict.mandate(:collie)
+  for verdict in [yours, yours, :mandate(:puppy), :caretaker(:collie), :hung, yours] {
+    career.record(verdict, :collie, 1)
+    seen.push((career.further_terms, career.quota()))
+  }
+
+  expect seen == [(0, 48), (1, 50), (1, 50), (1, 50), (1, 50), (2, 52)]
+  expect career.total_breaths() == 6
+}
+
+test "the quota stops at 60, and the terms go on counting" {
+  var career = Career { mandates: List.filled(6, Mandate { dog: :puppy, breaths: 1 }) }
+  var quotas = List<Int>()
+  for _ in 0..8 {
+    career.record(:mandate(:collie), :collie, 3)
+    quotas.push(career.quota())
+  }
+
+  expect quotas == [50, 52, 54, 56, 58, 60, 60, 60] and career.further_terms == 8
+}

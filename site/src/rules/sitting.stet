@@ -48,7 +48,7 @@ fn open(take career: Career, backed: Dog, take recounts: List<Recount>) -> Sitti
   Sitting {
     opening: career,
     career,
-    poll: Poll(Election(career.venue(), career.incumbent)),
+    poll: Poll(Election(career.venue(), career.incumbent).raised_to(career.quota())),
     backed,
     recounts,
   }

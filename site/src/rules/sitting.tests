@@ -1,5 +1,7 @@
 import ./career { Mandate }
-import ./election { tick }
+import ./election { cycle, tick }
+import ./venue { Venue }
+import ./verdict { Verdict }
 
 test "you can't switch to the dog that's winning, or to one that isn't standing" {
   var sitting = Sitting(Career {})
@@ -32,12 +34,39 @@ test "a mandate is recorded once, however long the stamp stays up" {
   expect sitting.poll.election.venue == :farmyard and sitting.backed == :old_dog
 }
 
-type Step = back(Dog) | bleat | wait(u16) | play_out(u16) | hand_over
+fn carrying(venues: Size) -> Career {
+  Career { mandates: List.filled(venues, Mandate { dog: :poodle, breaths: 1 }) }
+}
+
+test "a further term raises the next poll's quota, and not its own or its recount's" {
+  var sitting = Sitting(Career { ..carrying(6), incumbent: Dog.dachshund, further_terms: 1 })
+  sitting.back(:dachshund)
+  sitting.advance(2500)
+  sitting.bleat()
+  sitting.advance(20_000)
+  expect sitting.career.further_terms == 2 and sitting.poll.election.quota == 50
+  expect sitting.poll.verdict() == Verdict.mandate(:dachshund)
+  sitting.hand_over()
+  expect sitting.poll.election.quota == 52 and sitting.recounts[0].election.quota == 50
+  expect sitting.recounts[0].timing() == :won
+}
+
+type Step = back(Dog) | bleat | wait(u16) | play_out(u16) | take_the_cue(u8) | hand_over
 
 test "a career is the sum of the polls that closed, whatever is pressed" (steps: [Step; 24]) {
   set_time_limit(2m)
-  var sitting = Sitting(Career {}), pledged = Dog.collie
-  var breaths = 0, carried = List<Dog>(), incumbent: Dog? = none
+  check_against_a_plain_count(steps, 0)
+}
+
+test "so is one that has reached parliament, or raised the dome" (steps: [Step; 24]) {
+  set_time_limit(5m)
+  check_against_a_plain_count(steps, each(5, 6))
+}
+
+fn check_against_a_plain_count(steps: [Step], venues: Size) {
+  var sitting = Sitting(carrying(venues)), pledged = Dog.collie
+  var breaths = venues, carried = List.filled(venues, Dog.poodle), incumbent: Dog? = none
+  var terms = 0, quota = Venue.all[min(venues, 5)].quota
   var (bleated_in, backed_then) = (sitting.poll, Dog.collie)
   for step in steps {
     was_open = sitting.poll.verdict() is none
@@ -51,7 +80,18 @@ test "a career is the sum of the polls that closed, whatever is pressed" (steps:
         sitting.bleat()
         sitting.advance(20_000)
       }
-      :hand_over => sitting.hand_over()
+      :take_the_cue(place) => {
+        (cues, length) = (copy sitting.poll.election.cues, cycle(sitting.poll.election.parade))
+        sitting.advance((cues[place % cues.size] * tick - sitting.poll.clock).floor_mod(length))
+        sitting.bleat()
+        sitting.advance(20_000)
+      }
+      :hand_over => {
+        sitting.hand_over()
+        if not was_open {
+          quota = min(Venue.all[min(carried.size, 5)].quota + 2 * terms, 60)
+        }
+      }
     }
 
     if was_open and sitting.poll.verdict() is some(verdict) {
@@ -59,11 +99,14 @@ test "a career is the sum of the polls that closed, whatever is pressed" (steps:
       if carried.size < 6 {
         breaths += sitting.poll.counted.size
         if verdict == :mandate(pledged) { carried.push(pledged) }
+      } else if verdict == :mandate(pledged) {
+        terms += 1
       }
     }
 
     expect sitting.career.mandates.map(mandate => mandate.dog) == carried
     expect sitting.career.total_breaths() == breaths and sitting.career.incumbent == incumbent
+    expect sitting.career.further_terms == terms and sitting.poll.election.quota == quota
 
     if not sitting.poll.counted.is_empty() { (bleated_in, backed_then) = (sitting.poll, pledged) }
     expect sitting.recounts.map(recount => recount.bleat) == bleated_in.counted
