@@ -178,6 +178,7 @@ test "the notes open from the keyboard, and closing them costs no breath" {
   tab = open_game()
   tab.press("?")
   expect tab.is_visible("General notes") and tab.has_text(css("dialog"), "demands a recount.")
+  expect tab.has_text(css("dialog"), "is a further term, and raises the quota by 2, up to 60.")
   tab.press("space")
   expect tab.count(css("dialog")) == 0 and breaths_left(tab) == "3 breaths"
 }

@@ -61,3 +61,9 @@ test "the dome does what the clerk promises, in every formation" {
   // The old dog's gap in the middle is too wide for any cry to get there.
   expect (stirred == 0) == (election.incumbent == Dog.old_dog)
 }
+
+test "a cry that's short of a raised quota died in the grass, though it would have made 48" {
+  huddles = Poll(Election(:parliament, Dog.old_dog).raised_to(60))
+  expect commentary(huddles.after_bleat().after(20_000), :collie)
+    .starts_with("The cry died in the grass after 56 sheep.")
+}

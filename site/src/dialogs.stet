@@ -46,6 +46,9 @@ view Record() {
         "Finished elections have taken {@total.with_noun("breath")}."
       }
     </p>
+    if game.career.is_complete() {
+      <p class="terms">"Further terms: {game.career.further_terms}."</p>
+    }
     <p class="best muted">
       if minutes.best is some(best) { "Your best is {best}. " }
       "It can be done in {Venue.all.size}."
@@ -95,6 +98,9 @@ view Notes() {
       </li>
       <li>
         "After a miss, the clerk says how early or late you were. A recount is free: it shows where the cry died, and what another moment would have got."
+      </li>
+      <li>
+        "Once the dome is up, each mandate that you win for your dog is a further term, and raises the quota by 2, up to 60."
       </li>
     </ol>
     <p class="muted">

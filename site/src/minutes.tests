@@ -1,9 +1,8 @@
 import test_tabs { becomes_true, css, wait }
-import ./playing { breaths_left, clerk_says, cue_for, field, hear, open_game, tallies }
+import ./playing { breaths_left, clerk_says, cue_for, field, hear, open_game, rise_through, tallies }
 import ./rules/career { Mandate }
 import ./rules/dog { Dog }
-import ./rules/election { Election, cycle }
-import ./rules/venue { Venue }
+import ./rules/election { Election }
 
 with test_tabs
 
@@ -92,18 +91,7 @@ test "it can be done in 6, as the record says" {
   set_time_limit(10m)
   tab = open_game()
   tab.resize(700, 480)
-  var incumbent: Dog? = none
-  for i, venue in Venue.all {
-    (election, dog) = (Election(venue, incumbent), Dog.all[i % 5])
-    cue = cue_for(election, dog)
-
-    // A cue that passes during the herding comes round again.
-    wait(if i > 0 and cue < 5400ms { cue + Duration.from_ms(cycle(election.parade)) } else { cue })
-    tab.press("space")
-    expect becomes_true(20s, () => clerk_says(tab).starts_with("The {dog.title} takes office"))
-    incumbent = dog
-  }
-
+  rise_through(tab, 6)
   wait(6s)
   expect tab.texts(css(".total"))
     == ["You raised a parliament on 6 breaths, and are appointed Bellwether of the Realm."]

@@ -1,9 +1,9 @@
 // Helpers for the page tests.
 import json
-import test_tabs { BrowserTab, css, open_blank_tab, wait }
+import test_tabs { BrowserTab, becomes_true, css, open_blank_tab, wait }
 import ./rules/career { Career, Mandate }
 import ./rules/dog { Dog }
-import ./rules/election { Election, grace, tick }
+import ./rules/election { Election, cycle, grace, tick }
 import ./rules/venue { Venue }
 
 pub fn open_game(saved: Str? = none, has_touch: Bool = false) -> BrowserTab {
@@ -32,6 +32,21 @@ pub fn open_election(venue: Venue, incumbent: Dog?, has_touch: Bool = false) -> 
 // The middle of a dog's chance, with half a frame more since the game's clock lags by that.
 pub fn cue_for(election: Election, dog: Dog) -> Duration {
   Duration.from_ms((election.cues[Int(dog)] + grace / 2) * tick + 100)
+}
+
+// From a new game, carries this many venues at a breath each, up to the start of the last herding.
+pub fn rise_through(tab: BrowserTab, venues: Size) {
+  var incumbent: Dog? = none
+  for i, venue in Venue.all[..venues] {
+    (election, dog) = (Election(venue, incumbent), Dog.all[i % 5])
+    cue = cue_for(election, dog)
+
+    // A cue that passes during the herding comes round again.
+    wait(if i > 0 and cue < 5400ms { cue + Duration.from_ms(cycle(election.parade)) } else { cue })
+    tab.press("space")
+    expect becomes_true(20s, () => clerk_says(tab).starts_with("The {dog.title} takes office"))
+    incumbent = dog
+  }
 }
 
 // Bleats at each of these times from now. With ten frames a second, the clock is right to the
