@@ -26,9 +26,6 @@ const most_drafts = 4
 // Even a loyal sheep may lift its head this late.
 const dawdling = 260
 
-// A raised quota may need the heads to stay up longer, which is tried this much at a time.
-const craning = 100
-
 // Each dog has a cue, and a span, which is how many ticks from its cue are known to win.
 // `closed` says, for each voice, whether it's a closed building.
 pub type Election {
@@ -121,19 +118,30 @@ pub fn Election.new(venue: Venue, incumbent: Dog?) -> Election {
   panic("no draft gave every dog a chance")
 }
 
-// The same election with a higher quota. If that would leave some dog without a chance, the heads
-// stay up for as much longer as it takes.
+// The same election, with one of parliament's raised quotas.
 pub fn Election.raised_to(take self, quota: Int) -> Election {
   if quota == @quota { return self }
-  beat = tempo(@venue)
-  for longer in 0..=beat.period - beat.up_for by craning {
-    voices = @voices.map(voice => with_head_up_longer(voice, longer))
-    (cues, spans) = find_cues(voices, @parade, quota) else continue
-    closed = find_closed(voices, @parade)
-    return Election { ..self, quota, voices, cues, spans, closed }
-  }
+  voices = @voices.map(voice => with_head_up_longer(voice, craning(@incumbent, quota)))
+  (cues, spans) = find_cues(voices, @parade, quota) else panic("some dog has no chance")
+  closed = find_closed(voices, @parade)
+  Election { ..self, quota, voices, cues, spans, closed }
+}
 
-  panic("some dog has no chance of the quota, even if nobody grazes")
+// Some raised quotas would leave a dog without a chance, unless the heads stayed up this many
+// milliseconds longer. A test checks that 0.1 s less won't do, since the page would stall if it
+// searched for these.
+table craning(incumbent: Dog?, quota: Int) -> Int {
+  some(:collie) | 50 or 52 => 100
+  some(:collie) | 54       => 300
+  some(:collie) | 56 or 58 => 500
+  some(:collie) | 60       => 700
+  some(:puppy)  | 56 or 58 => 100
+  some(:puppy)  | 60       => 200
+  some(:poodle) | 52 or 54 => 300
+  some(:poodle) | 56       => 400
+  some(:poodle) | 58       => 600
+  some(:poodle) | 60       => 900
+  _             | _        => 0
 }
 
 fn with_head_up_longer(voice: Voice, longer: Int) -> Voice {
