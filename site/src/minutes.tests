@@ -1,5 +1,7 @@
 import test_tabs { becomes_true, css, wait }
-import ./playing { breaths_left, clerk_says, cue_for, field, hear, open_game, rise_through, tallies }
+import ./playing {
+  breaths_left, clerk_says, cue_for, field, hear, open_game, rise_through, tallies,
+}
 import ./rules/career { Mandate }
 import ./rules/dog { Dog }
 import ./rules/election { Election }

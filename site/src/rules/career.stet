@@ -38,6 +38,8 @@ pub fn Career.venue(self) -> Venue {
 
 // The quota of the next election to open.
 pub fn Career.quota(self) -> Int {
+  claim result == if @mandates.size < 6 { @venue().quota } else { min(48 + 2 * @further_terms, 60) }
+
   usual = @venue().quota
   if @is_complete() { min(usual + quota_step * @further_terms, highest_quota) } else { usual }
 }
@@ -53,6 +55,10 @@ pub fn Career.record(edit self, verdict: Verdict, backed: Dog, breaths: Size) {
   claim @mandates[..old @mandates.size] == old @mandates
   claim if rises { @mandates.last()?.dog == backed }
   claim @total_breaths() == old @total_breaths() + (if old @is_complete() { 0 } else { breaths })
+
+  // The mandate that raises the dome isn't a further term, and no result takes one away.
+  claim @further_terms
+    == old @further_terms + Int(verdict == :mandate(backed) and old @mandates.size == 6)
 
   // Every loss brings help nearer, until you next win.
   claim @setbacks == if verdict == :mandate(backed) { 0 } else { old @setbacks + 1 }

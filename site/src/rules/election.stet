@@ -120,6 +120,9 @@ pub fn Election.new(venue: Venue, incumbent: Dog?) -> Election {
 
 // The same election, with one of parliament's raised quotas.
 pub fn Election.raised_to(take self, quota: Int) -> Election {
+  claim result.quota == quota and result.venue == old @venue and result.incumbent == old @incumbent
+  claim if quota == old @quota { result == old self }
+
   if quota == @quota { return self }
   voices = @voices.map(voice => with_head_up_longer(voice, craning(@incumbent, quota)))
   (cues, spans) = find_cues(voices, @parade, quota) else panic("some dog has no chance")

@@ -1,5 +1,4 @@
 import ./model { slow_votes }
-import ./venue { Venue }
 import ./election { each_election }
 
 test "in all 72 elections, every dog can win with one breath, however long you've waited" {

@@ -17,6 +17,10 @@ pub type Sitting {
   // It's held at the venue that you've reached, in the formation of the last winner.
   claim @poll.election.venue == @opening.venue() and @poll.election.incumbent == @opening.incumbent
   claim @poll.election.parade.dogs.has(@backed)
+  // Its quota is settled as it opens, so a term that it wins you raises only the next one's.
+  claim @poll.election.quota == @opening.quota()
+  // Until the dome is up, it's the venue's usual election.
+  claim @opening.is_complete() or @poll.election == Election(@opening.venue(), @opening.incumbent)
   // The election isn't recorded while it's open, and is recorded exactly once when it has closed.
   claim @career == match @poll.verdict() {
     some(verdict) => @opening.after(verdict, @backed, @poll.counted.size)
@@ -26,6 +30,11 @@ pub type Sitting {
   claim @career.mandates.size
     == @opening.mandates.size
       + Int(@poll.is_closed() and @poll.has_mandate_for(@backed) and @opening.mandates.size < 6)
+  // After the dome, those votes win a further term instead, and nothing changes the score.
+  claim @career.further_terms
+    == @opening.further_terms
+      + Int(@poll.is_closed() and @poll.has_mandate_for(@backed) and @opening.mandates.size == 6)
+  claim if @opening.is_complete() { @career.total_breaths() == @opening.total_breaths() }
   // The recounts are of the bleats that were counted, and each counts just the ones before it.
   claim @poll.counted.is_empty() or @recounts.size == @poll.counted.size
   claim every i, bleat in @poll.counted {
@@ -89,6 +98,9 @@ pub fn Sitting.advance(edit self, elapsed: Size) {
 // Opens the next election. You stay with your dog until you've won it a mandate.
 pub fn Sitting.hand_over(edit self) {
   claim @career == old @career and @recounts == old @recounts
+
+  // The next quota counts the term that you've just won.
+  claim if old @poll.is_closed() { @poll.election.quota == @career.quota() }
 
   // You can't walk out on a poll that's going badly.
   claim if old @poll.is_closed() { @poll.breaths_spent() == 0 } else { identical(self, old self) }
