@@ -59,7 +59,12 @@ flock adds none, and takes none away.
 - Every candidate can still win. Where the usual flock would leave a dog without its 0.4 s chance at
   a raised quota, all the heads stay up longer, by the fewest tenths of a second that give every dog
   one. That happens in the Collie's rings from 50, the Poodle's flower from 52 and the Puppy's spiral
-  from 56. Nothing else about the flock changes.
+  from 56. They're usually up for 1.1 s, and at 60 that becomes 1.8 s, 2 s and 1.3 s. Nothing else
+  about the flock changes.
+
+**For the owner:** the longer heads weren't asked for. They're how both the rising quota and the
+spec's "every candidate can win" are kept. The other way would be to leave the flocks alone, and stop
+the quota at 48 in the rings, 50 in the flower and 54 in the spiral.
 
 ### Early or late
 
@@ -131,6 +136,15 @@ A career:
   mandate, until all six are carried.
 - Your setbacks, which bring help back, are the elections that you've lost since you last won.
 
+Further terms:
+
+- You gain one just when the dog that you backed has a mandate in a poll that opened with the dome
+  up. No result takes one away, and none after the dome changes your score.
+- Once the dome is up, a poll's quota is 48, and 2 more for each further term that you had as it
+  opened, up to 60. It doesn't change during the poll. Every dog's mandate goes by it, as do the rules
+  for the band and "Now!", and that poll's recounts.
+- Until the dome is up, a poll has its venue's usual quota and flock.
+
 A recount:
 
 - A poll has one for each finished bleat, with that poll's flock, the dog that you backed and just
@@ -146,12 +160,12 @@ A recount:
 
 ### Checked as it runs
 
-**Every candidate can win every election.** That's checked each time an election is made, by playing
-out bleats. It's proved that the check can't be skipped, and that it leaves each of the venue's
-candidates at least 0.4 seconds in which a first bleat wins it a mandate. It's also proved that the
-chance comes round again within two laps of the parade, and that a later bleat in it wins too if the
-dog isn't behind. The search for such an election could give up, so a test makes all 36 that there
-are.
+**Every candidate can win every election.** That's checked each time an election is made or its quota
+is raised, by playing out bleats. It's proved that the check can't be skipped, and that it leaves
+each of the venue's candidates at least 0.4 seconds in which a first bleat wins it a mandate. It's
+also proved that the chance comes round again within two laps of the parade, and that a later bleat
+in it wins too if the dog isn't behind. The check could fail, so a test makes all 72 elections that
+there are: six formations at each of six venues, and at each of parliament's six raised quotas.
 
 ### Only tested
 
@@ -159,19 +173,21 @@ The proofs start from an election's flock and end at the state of the game. On e
 these are only tested:
 
 - What goes into an election: the formations, the heads' rhythms, each voice's reach, the buildings
-  and the quotas. So is that no head jumps when the clock goes round.
+  and the venues' usual quotas. So is that no head jumps when the clock goes round, and that a raised
+  quota changes only how long the heads stay up, by no more than it has to.
 - What the page does with the rules: the controls, passing on the time, declaring a closed poll,
-  showing the tallies, and its words. That includes when help is offered, where the band is drawn,
-  and that it lasts at least 0.4 s. It also includes that a press bleats once, as it goes down, that
-  the drawing and the clerk show just the closed buildings as closed, and where a dialog opens.
+  showing the tallies, the quota and the further terms, and its words. That includes when help is
+  offered, where the band is drawn, and that it lasts at least 0.4 s. It also includes that a press
+  bleats once, as it goes down, that the drawing and the clerk show just the closed buildings as
+  closed, and where a dialog opens.
 - What the page does with a recount: when it opens and is cleared, that no press gets through it to
   the game, the clerk's early or late, the key's counts, the tallies, the strip, the slider and Play.
   So is that it fits at 390 by 844 and 844 by 390, as the clerk's longest line does.
-- Saving, the best score, and keeping two tabs on one career.
+- Saving, opening an older career, starting over, the best score, and keeping two tabs on one career.
 
-Bleats and their marks in all 36 elections are also compared with a slow model that calls none of the
+Bleats and their marks in all 72 elections are also compared with a slow model that calls none of the
 rules' code, as are a recount's 41 moves at the first two venues. A test pins the votes of every
-bleat that can be made.
+bleat that can be made at the usual quotas.
 
 Tests read back pixels for the heads, the sheep that have cried, the dog on the rock, the band, the
 plaque, the boards, the length of the buildings' signs, the shape of each sheep's mark, and what's
