@@ -101,7 +101,8 @@ wins, the clerk adds "No real chance came within 2s."
 
 ### Proved
 
-These hold for every call that returns. No proof here rules out a panic.
+These are proved of the game's rules. How the page works them and shows them is only tested, and no
+proof here rules out a crash.
 
 A bleat:
 
@@ -123,23 +124,26 @@ A poll:
 - The poll closes exactly when a finished bleat leaves a dog with a mandate, or was your third.
   Until then you can bleat whenever no bleat is in the air, and afterward the result never changes.
 - The winner has more votes than every other dog, and a dog that does is the winner.
-- A bleat within 0.3 s of any moment that the rules give for "Now!" wins your dog a mandate.
-- So does a first bleat whenever your dog is on the stretch that the rules give for the band.
+- A bleat at a "Now!", or up to 0.3 s after one, wins your dog a mandate. One just before may lose.
+- A poll's first bleat wins your dog a mandate whenever the dog is on the band. The band ignores the
+  votes that are already in, so if your dog is behind, a later bleat on it can even elect a rival.
 
 A career:
 
 - You can back any dog in the parade until your first bleat, and can't switch until another poll
-  opens. In the next election you're given the same dog, unless you've just won it a mandate.
+  opens. When one election leads to the next you keep your dog, unless you've just won it a mandate.
+  A reload may give you another.
 - An election is recorded exactly once, as its poll closes. The next can't open before that, unless
   you reload, start over, or another tab saves a different career.
 - The winner takes office. The flock rises one venue just when the dog that you backed has a
   mandate, until all six are carried.
-- Your setbacks, which bring help back, are the elections that you've lost since you last won.
+- Your setbacks are the elections since you last won your dog a mandate. That they bring back the
+  band and "Now!" is only tested.
 
 Further terms:
 
 - You gain one just when the dog that you backed has a mandate in a poll that opened with the dome
-  up. No result takes one away, and none after the dome changes your score.
+  up. No result takes one away. Once the dome is up, no result changes your score.
 - Once the dome is up, a poll's quota is 48, and 2 more for each further term that you had as it
   opened, up to 60. It doesn't change during the poll. Every dog's mandate goes by it, as do the rules
   for the band and "Now!", and that poll's recounts.
@@ -147,16 +151,17 @@ Further terms:
 
 A recount:
 
-- A poll has one for each finished bleat, with that poll's flock, the dog that you backed and just
-  the bleats before it. They're kept until a bleat of a later poll is finished, unless you reload,
-  start over or take up another tab's career.
-- Until it's moved, it has the very bleat that was counted. A moved one has the bleat, the tallies
-  and the mandate that you'd have got by waiting for that moment to come round, and bleating then.
-- Each sheep has one mark, which is true of it, and none of the other four is. No building has one.
-- A bleat is early or late by a move that wins, and no smaller one does. A tie is early. It's neither
-  just when it won, or when no move within 2 s does.
-- None of the recount's controls can bleat, back a dog, run the clock, open a poll, save a career or
-  make a noise. The compiler checks that. That the game waits behind it is only tested.
+- Every finished bleat has a recount, which uses that poll's flock, the dog that you backed and only
+  the bleats before it. A poll's recounts are kept until a bleat of a later poll is finished, unless
+  you reload, start over or take up another tab's career.
+- Until you move it, the bleat is the very one that was counted. Once it's moved, its votes, the
+  tallies and the mandate are those that you'd have got by bleating when that moment came round.
+- Each sheep has the one mark of the five that's true of it. No building has a mark.
+- Early or late is the smallest move, in whole tenths of a second up to 2 s, that would have won your
+  dog a mandate. A tie is early. A bleat is neither just when it won, or when no such move wins.
+  Moments between the tenths aren't tried, so a chance shorter than 0.1 s can be missed.
+- No control inside the recount can bleat, back a dog, run the clock, open a poll, save a career or
+  make a noise. That opening it doesn't bleat, and that the game waits behind it, are only tested.
 
 ### Checked as it runs
 
