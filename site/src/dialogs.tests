@@ -1,5 +1,7 @@
 import test_tabs { BrowserTab, css, wait }
-import ./playing { breaths_left, field, open_election, open_game }
+import ./playing { breaths_left, field, open_election, open_game, tallies }
+import ./rules/dog { Dog }
+import ./vector { Vector, xy }
 
 with test_tabs
 
@@ -70,4 +72,69 @@ test "Enter or Space closes the record as it opens, and Start over has to be tab
   tab.click("The record")
   tab.press("shift+tab")
   expect tab.is_focused("Start over") and is_in_view(tab, "Start over")
+}
+
+type Pointer = mouse | finger
+
+// Presses whatever is at this point of the window.
+fn press_at(tab: BrowserTab, pointer: Pointer, point: Vector, held: Duration = 0s) {
+  layer = css(if tab.count(css("dialog")) == 0 { "html" } else { "dialog" })
+  box = tab.bounding_box(layer)
+  (x, y) = (point.x - box.x, point.y - box.y)
+  match pointer {
+    :mouse => {
+      tab.point_at(layer, x, y)
+      tab.pointer_down()
+      wait(held)
+      tab.pointer_up()
+    }
+    :finger => {
+      tab.finger_down(layer, x, y)
+      wait(held)
+      tab.finger_up()
+    }
+  }
+}
+
+fn middle_of(tab: BrowserTab, target: Str) -> Vector {
+  box = tab.bounding_box(target)
+  xy(box.x + box.width / 2.0, box.y + box.height / 2.0)
+}
+
+fn press_twice(tab: BrowserTab, pointer: Pointer, button: Str) {
+  point = middle_of(tab, button)
+  press_at(tab, pointer, point)
+  wait(120ms)
+  press_at(tab, pointer, point)
+}
+
+test "a double click on Dissolve leaves the new career its three breaths" {
+  set_time_limit(3m)
+  tab = open_election(:farmyard, Dog.collie)
+  open(tab, :dissolution)
+  wait(1s)
+  press_twice(tab, :mouse, "Dissolve")
+  expect breaths_left(tab) == "3 breaths"
+  wait(6s)
+  expect tallies(tab) == ["0/14", "0/14", "0/14"]
+}
+
+test "a double click or tap on Keep bleating, Understood or Cancel doesn't bleat" {
+  set_time_limit(5m)
+  (width, height) = each((1280, 800), (390, 844), (844, 390))
+  tab = open_game()
+  tab.resize(width, height)
+  for pointer in Pointer.all {
+    for (overlay, button) in [
+      (game.Overlay.record, "Keep bleating"),
+      (game.Overlay.notes, "Understood"),
+      (game.Overlay.dissolution, "Cancel"),
+    ] {
+      open(tab, overlay)
+      wait(600ms)
+      press_twice(tab, pointer, button)
+      expect tab.count(css("dialog")) == 0 and breaths_left(tab) == "3 breaths"
+      wait(600ms)
+    }
+  }
 }
