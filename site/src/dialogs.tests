@@ -1,5 +1,5 @@
 import test_tabs { BrowserTab, css, wait }
-import ./playing { breaths_left, field, open_election, open_game, tallies }
+import ./playing { breaths_left, field, hear, open_election, open_game, rise_through, tallies }
 import ./rules/dog { Dog }
 import ./vector { Vector, xy }
 
@@ -137,4 +137,98 @@ test "a double click or tap on Keep bleating, Understood or Cancel doesn't bleat
       wait(600ms)
     }
   }
+}
+
+// A button's label, or none for a press outside the dialog.
+table ways_out(overlay: game.Overlay) -> List<Text?> {
+  :notes       => ["Understood", none]
+  :record      => ["Keep bleating", none]
+  :dissolution => ["Cancel", none, "Dissolve"]
+  :recount     => ["Close", none]
+}
+
+// The farmyard's poll has just opened with the old dog backed, and every dialog can be opened.
+fn open_farmyard() -> BrowserTab {
+  tab = open_game()
+  rise_through(tab, 1)
+  hear(tab, "Win the Old Dog")
+  tab
+}
+
+fn open_and_close(tab: BrowserTab, overlay: game.Overlay, pointer: Pointer, way_out: Text?) {
+  if overlay == :recount { tab.press("r") } else { open(tab, overlay) }
+  wait(600ms)
+  press_at(tab, pointer, way_out.map(button => middle_of(tab, button)) else xy(4.0, 4.0))
+  expect tab.count(css("dialog")) == 0
+}
+
+test "for 0.5 s after a pointer closes any dialog, no press bleats or backs a dog, even if held" {
+  set_time_limit(10m)
+  pointer = each(Pointer.mouse, Pointer.finger)
+  target = each("Bleat", css("#field"), "Back the Puppy")
+  tab = open_farmyard()
+  point = middle_of(tab, target)
+
+  // Dissolve comes after the recount, since it clears that.
+  for overlay in reverse game.Overlay.all {
+    for way_out in ways_out(overlay) {
+      for (pause, held) in [(0s, 0s), (490ms, 200ms)] {
+        open_and_close(tab, overlay, pointer, way_out)
+        wait(pause)
+        press_at(tab, pointer, point, held: held)
+        expect breaths_left(tab) == "3 breaths" and not tab.is_checked("Back the Puppy")
+        wait(600ms)
+      }
+    }
+  }
+
+  open_and_close(tab, :notes, pointer, "Understood")
+  press_at(tab, :mouse, point, held: 3s)
+  expect breaths_left(tab) == "3 breaths" and not tab.is_checked("Back the Puppy")
+
+  open_and_close(tab, :notes, pointer, "Understood")
+  wait(510ms)
+  press_at(tab, pointer, point)
+  expect if target == "Back the Puppy" {
+    tab.is_checked(target)
+  } else {
+    breaths_left(tab) == "2 breaths"
+  }
+}
+
+test "keys work at once after a click closes a dialog, and so do clicks after a key closes one" {
+  set_time_limit(5m)
+  tab = open_game()
+  for key in ["space", "enter"] {
+    open_and_close(tab, :notes, :mouse, "Understood")
+    tab.press("2")
+    expect tab.is_checked("Back the Old Dog")
+    tab.press_in("Back the Old Dog", "right")
+    expect tab.is_checked("Back the Puppy")
+    tab.press_in("Bleat", key)
+    expect breaths_left(tab) == "2 breaths"
+    tab.reload()
+  }
+
+  for key in ["space", "enter", "escape"] {
+    tab.press("?")
+    tab.press(key)
+    for target in ["Back the Puppy", css("#field")] { tab.click(target) }
+    expect tab.is_checked("Back the Puppy") and breaths_left(tab) == "2 breaths"
+    tab.reload()
+  }
+}
+
+test "a click on the field 0.7 s after one on Understood bleats, and so does Space straight away" {
+  set_time_limit(3m)
+  tab = open_game()
+  open_and_close(tab, :notes, :mouse, "Understood")
+  if each(true, false) {
+    wait(700ms)
+    tab.click(css("#field"))
+  } else {
+    tab.press("space")
+  }
+
+  expect breaths_left(tab) == "2 breaths"
 }
