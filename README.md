@@ -18,6 +18,8 @@ and a grazer lets it die. The dogs' track is marked in seconds, for judging the 
 - A key, a finger, a pen or the mouse's main button bleats as it goes down, and spends one breath at
   most, however long it's held. Letting go never bleats, and sliding off takes nothing back. Enter on
   the button and a screen reader's click bleat too.
+- For 0.5 s after a click or a tap closes a dialog, no click or tap bleats or backs another dog,
+  however long it's then held. Keys still work at once.
 - You're given a dog to back. Until your first bleat, a card or a number key picks another.
 - You have three breaths an election, and their votes add up. Votes that find the rock bare, between
   two dogs, are spoiled.

@@ -50,7 +50,13 @@ fn press(event: KeyEvent) {
 }
 
 view Page() {
-  <main class="dark" on.keydown={press(event)} on.pointerup={pressing.pointer_up(event)}>
+  <main
+    class="dark"
+    on.keydown={press(event)}
+    on.pointerdown={pressing.page_pointer_down(event)}
+    on.mousedown={pressing.page_mouse_down(event)}
+    on.pointerup={pressing.page_pointer_up(event)}
+  >
     <header>
       <h1>"The Baas Have It"</h1>
       <Ladder/>

@@ -27,6 +27,7 @@ view Candidate(dog: Dog) {
       aria-label="Back the {dog.title}"
       checked={@is_backed}
       disabled={not game.can_choose}
+      on.click={pressing.card_click(event)}
       on.change={game.back(dog)}
     />
     <Portrait dog={dog}/>

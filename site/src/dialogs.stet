@@ -4,6 +4,7 @@ import widgets/shortcuts { KeyCaps }
 import ./game
 import ./minutes
 import ./portrait { Portrait }
+import ./pressing
 import ./recounting { RecountSheet }
 import ./rules/venue { Venue }
 
@@ -21,7 +22,7 @@ pub view Dialogs() {
 view Record() {
   live total = game.career.total_breaths()
 
-  <Dialog aria-label="The record" on.close={game.resume()}>
+  <Dialog aria-label="The record" on.close={game.resume()} on.click={pressing.dialog_click(event)}>
     <h2>
       if game.career.is_complete() { "The dome is up" } else { "The record so far" }
     </h2>
@@ -68,7 +69,7 @@ table honor(breaths: Int) -> Str {
 }
 
 view Dissolution() {
-  <Dialog aria-label="Start over" on.close={game.resume()}>
+  <Dialog aria-label="Start over" on.close={game.resume()} on.click={pressing.dialog_click(event)}>
     <h2>"Dissolve the government?"</h2>
     <p>"The flock goes back to the paddock. Your best score is kept."</p>
     <footer>
@@ -79,7 +80,7 @@ view Dissolution() {
 }
 
 view Notes() {
-  <Dialog aria-label="How to play" on.close={game.resume()}>
+  <Dialog aria-label="How to play" on.close={game.resume()} on.click={pressing.dialog_click(event)}>
     <h2>"General notes"</h2>
     <ol class="notes">
       <li>

@@ -1,4 +1,4 @@
-import test_tabs { BrowserTab, css, wait }
+import test_tabs { BrowserTab, css, role, wait }
 import ./playing { breaths_left, field, hear, open_election, open_game, rise_through, tallies }
 import ./rules/dog { Dog }
 import ./vector { Vector, xy }
@@ -25,9 +25,9 @@ test "on a phone held sideways, the record and the notes open at their headings"
 
 fn open(tab: BrowserTab, overlay: game.Overlay) {
   match overlay {
-    :notes => tab.click("How to play")
-    :record => tab.click("The record")
-    :dissolution => for button in ["The record", "Start over"] { tab.click(button) }
+    :notes => tab.click(role(:button, "How to play"))
+    :record => tab.click(role(:button, "The record"))
+    :dissolution => for button in ["The record", "Start over"] { tab.click(role(:button, button)) }
     :recount => {
       tab.press("space")
       wait(6s)
@@ -165,35 +165,36 @@ fn open_and_close(tab: BrowserTab, overlay: game.Overlay, pointer: Pointer, way_
 test "for 0.5 s after a pointer closes any dialog, no press bleats or backs a dog, even if held" {
   set_time_limit(10m)
   pointer = each(Pointer.mouse, Pointer.finger)
-  target = each("Bleat", css("#field"), "Back the Puppy")
   tab = open_farmyard()
-  point = middle_of(tab, target)
+  points = ["Bleat", css("#field"), "Back the Puppy"].map(target => middle_of(tab, target))
 
   // Dissolve comes after the recount, since it clears that.
   for overlay in reverse game.Overlay.all {
     for way_out in ways_out(overlay) {
-      for (pause, held) in [(0s, 0s), (490ms, 200ms)] {
-        open_and_close(tab, overlay, pointer, way_out)
+      open_and_close(tab, overlay, pointer, way_out)
+      for pause in [0s, 490ms] {
         wait(pause)
-        press_at(tab, pointer, point, held: held)
+        for point in points { press_at(tab, pointer, point) }
         expect breaths_left(tab) == "3 breaths" and not tab.is_checked("Back the Puppy")
-        wait(600ms)
       }
+
+      wait(600ms)
+    }
+  }
+
+  for point in points {
+    for held in [200ms, 3s] {
+      open_and_close(tab, :notes, pointer, "Understood")
+      wait(490ms)
+      press_at(tab, pointer, point, held: held)
+      expect breaths_left(tab) == "3 breaths" and not tab.is_checked("Back the Puppy")
     }
   }
 
   open_and_close(tab, :notes, pointer, "Understood")
-  press_at(tab, :mouse, point, held: 3s)
-  expect breaths_left(tab) == "3 breaths" and not tab.is_checked("Back the Puppy")
-
-  open_and_close(tab, :notes, pointer, "Understood")
   wait(510ms)
-  press_at(tab, pointer, point)
-  expect if target == "Back the Puppy" {
-    tab.is_checked(target)
-  } else {
-    breaths_left(tab) == "2 breaths"
-  }
+  for point in reverse points { press_at(tab, pointer, point) }
+  expect breaths_left(tab) == "2 breaths" and tab.is_checked("Back the Puppy")
 }
 
 test "keys work at once after a click closes a dialog, and so do clicks after a key closes one" {

@@ -17,7 +17,6 @@ button:focus-visible { outline: 2px dashed currentColor; outline-offset: -6px }
 
 .recount > *, .recount h2, p, h3, ul, li { margin: 0 }
 
-/* Close lies over the page's own header, so the second press of a double tap can't bleat. */
 header {
   display: flex;
   align-items: center;

@@ -9,6 +9,7 @@ import ./drawing/sheet { Sheet }
 import ./field { longest_frame }
 import ./game
 import ./minutes
+import ./pressing
 import ./rules/bleat { votes_for }
 import ./rules/mark { Mark }
 import ./rules/poll { Poll }
@@ -96,7 +97,12 @@ pub view RecountSheet(recounts: List<Recount>) {
     }
   }
 
-  <Dialog class="recount" aria-label="The recount" on.close={game.resume()}>
+  <Dialog
+    class="recount"
+    aria-label="The recount"
+    on.close={game.resume()}
+    on.click={pressing.dialog_click(event)}
+  >
     <header>
       <h2>"Recount"</h2>
       <div class="bleats" role="group" aria-label="Your bleats">
