@@ -107,3 +107,10 @@ test "the band doesn't ask for a bleat that loses, or that elects a rival" {
   expect poll.after_bleat().after(20_000).verdict() == result
   expect not is_on_the_band(poll, :old_dog)
 }
+
+test "once the old dog has 12 votes, the puppy's band leaves out a moment that elects the old dog" {
+  poll = Poll(Election(:paddock, Dog.collie)).after_bleat().after(20_600)
+  expect votes_for(poll.votes(), Dog.old_dog) == 12
+  expect poll.after_bleat().after(20_000).verdict() == Verdict.mandate(:old_dog)
+  expect not is_on_the_band(poll, :puppy)
+}
