@@ -46,7 +46,20 @@ pub proof fn the_band_never_misleads(election: Election, dog: Dog, time: Int) {
       and time - cue * tick < parade.until_turn(place, cue * tick))
 }
 
-spec fn is_marked(election: Election, dog: Dog, time: Int) -> Bool {
+// This is a proof, and the page never calls it. Whichever breath it is, a bleat with your dog on
+// the band wins it a mandate as soon as it's counted.
+pub fn the_band_holds_for_every_breath(take poll: Poll, backed: Dog, count_for: Size) -> Bool {
+  proved require poll.can_bleat() and poll.election.parade.dogs.has(backed)
+  claim result
+
+  if not is_marked(poll.election, backed, poll.clock) { return true }
+  proof the_band_never_misleads(poll.election, backed, poll.clock)
+  poll.bleat()
+  poll.advance(count_for)
+  poll.flight is not none or poll.verdict() == Verdict.mandate(backed)
+}
+
+fn is_marked(election: Election, dog: Dog, time: Int) -> Bool {
   (least, most) = marked_stretch(election, dog, time) else return false
   least < election.parade.until_turn(Int(dog), time) <= most
 }
