@@ -35,6 +35,10 @@ and a grazer lets it die. The dogs' track is marked in seconds, for judging the 
   of the senate's barns, and to two of parliament's and its dome.
 - At first a band on the track and a "Now!" on the button show when to bleat. They go as you rise,
   and come back if you lose. The band is there on every other lap, when the heads are right for it.
+- After each finished bleat, the band shrinks to the longest unbroken run of its usual moments at
+  which a bleat would win your dog a mandate, or the earliest such run on a tie. If that's under
+  0.4 s there's no band, and on both laps its words read NO BAND: JUDGE IT YOURSELF. Being behind
+  isn't enough to lose it.
 - Your score is the breaths of all the elections that you finished on the rise. Six is perfect.
 - A reload gives fresh breaths and a fresh choice of dog. The score is your own, and is on trust.
 
@@ -127,8 +131,10 @@ A poll:
   Until then you can bleat whenever no bleat is in the air, and afterward the result never changes.
 - The winner has more votes than every other dog, and a dog that does is the winner.
 - A bleat at a "Now!", or up to 0.3 s after one, wins your dog a mandate. One just before may lose.
-- A poll's first bleat wins your dog a mandate whenever the dog is on the band. The band ignores the
-  votes that are already in, so if your dog is behind, a later bleat on it can even elect a rival.
+- A bleat with your dog on the band wins it a mandate, whichever breath it is.
+- A first bleat always has its usual band, of at least 0.4 s. After that, the band is the longest
+  unbroken run of the usual moments that win, counting every finished bleat, and the earliest on a
+  tie. There's none just when no such run lasts 0.4 s.
 
 A career:
 

@@ -1,6 +1,7 @@
 import test_tabs { BrowserTab, css, wait }
 import ./drawing/hustings { step_of }
-import ./playing { open_county_court, open_election, open_game }
+import ./drawing/pen { width_of }
+import ./playing { bleat_at, hear, open_county_court, open_election, open_game }
 import ./rules/dog { Dog }
 import ./rules/venue { Venue }
 import ./vector { Vector }
@@ -109,6 +110,31 @@ test "past the parish, the band takes one setback and Now takes two" {
   // Nobody is urged to bleat from behind a dialog.
   tab.press("?")
   expect tab.texts(css("#bleat strong")) == ["Bleat"]
+}
+
+// The words under the track are told apart by where they end, since each has its own length.
+fn band_says(tab: BrowserTab, words: Str) -> Bool {
+  end = xy(700.0 + width_of(words, 13.0) / 2.0, 284.0)
+  has_ink_between(tab, end + xy(-8.0, -3.0), end + xy(-4.0, 3.0))
+    and not has_ink_between(tab, end + xy(3.0, 0.0), end + xy(14.0, 0.0))
+}
+
+test "when the votes that are in leave too short a chance, there's no band until the next poll" {
+  set_time_limit(3m)
+  tab = open_election(:farmyard, Dog.puppy)
+  tab.click("Back the Old Dog")
+  bleat_at(tab, [2s])
+  expect band_says(tab, "THE BAND COMES NEXT LAP")
+  for pause in [7200ms, 6800ms] {
+    wait(pause)
+    expect band_says(tab, "NO BAND: JUDGE IT YOURSELF")
+  }
+
+  expect playing.tallies(tab)[2] == "15/20"
+  tab.press("space")
+  hear(tab, "The baas have it! Your Old Dog")
+  hear(tab, "Win the ")
+  expect not band_says(tab, "NO BAND: JUDGE IT YOURSELF")
 }
 
 // On a wide screen, these are the upper left, upper right, lower left and lower right.

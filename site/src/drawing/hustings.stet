@@ -1,5 +1,6 @@
 // The rock, and the track that the candidates walk round. The origin is the top of the rock.
 import math { pi, tau }
+import ../rules/coaching { Marker }
 import ../rules/dog { Dog }
 import ../rules/parade { Parade, changeover }
 import ../vector { Vector, polar, xy }
@@ -76,18 +77,18 @@ pub fn draw_track(pen: Pen, parade: Parade) {
   }
 }
 
+table advice(marker: Marker) -> Str {
+  :no_band  => "NO BAND: JUDGE IT YOURSELF"
+  :next_lap => "THE BAND COMES NEXT LAP"
+  :drawn(_) => "BLEAT WITH YOUR DOG ON THE BAND"
+}
+
 // A band on the track, where a dog is due on the rock in between `least` and `most`.
-pub fn draw_marker(pen: Pen, parade: Parade, stretch: (Int, Int)?) {
+pub fn draw_marker(pen: Pen, parade: Parade, marker: Marker) {
   pen.ink(0.85, width: 1.3)
-  advice = if stretch is none {
-    "THE BAND COMES NEXT LAP"
-  } else {
-    "BLEAT WITH YOUR DOG ON THE BAND"
-  }
+  pen.letter(advice(marker), xy(0.0, 284.0), size: 13.0)
 
-  pen.letter(advice, xy(0.0, 284.0), size: 13.0)
-
-  (least, most) = stretch else return
+  :drawn((least, most)) = marker else return
   rungs = (most - least) / 60
   shares =
     List.filled_by(rungs + 1, i => share_when_due_in(parade, least + (most - least) * i / rungs))

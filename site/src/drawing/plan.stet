@@ -1,6 +1,6 @@
 // The whole drawing, from the back to the front.
 import math { tau }
-import ../rules/coaching { marked_stretch }
+import ../rules/coaching { Marker }
 import ../rules/cry { you }
 import ../rules/dog { Dog }
 import ../rules/election { Election }
@@ -75,10 +75,8 @@ pub fn draw_herding(
 }
 
 // The help goes under everything else.
-pub fn draw_help(pen: Pen, sheet: Sheet, poll: Poll, backed: Dog, is_prompting: Bool) {
-  election = poll.election
-  stretch = marked_stretch(election, backed, poll.clock)
-  pen.at(sheet.rock(), scale: sheet.rock_scale(), () => draw_marker(pen, election.parade, stretch))
+pub fn draw_help(pen: Pen, sheet: Sheet, election: Election, marker: Marker, is_prompting: Bool) {
+  pen.at(sheet.rock(), scale: sheet.rock_scale(), () => draw_marker(pen, election.parade, marker))
   if not is_prompting { return }
 
   // Rays burst from you while the button says "Now!".

@@ -1,9 +1,11 @@
 // The help that a player gets at first, and again after losing.
+import ./band { tally, wins_on, wins_with }
 import ./bleat { Bleat, votes_for }
 import ./career { Career }
 import ./dog { Dog }
-import ./election { Election, cycle, tick }
+import ./election { cycle, tick }
 import ./poll { Poll }
+import ./sitting { Sitting }
 import ./verdict { Verdict, judge }
 
 // A marker on the track shows where your dog should be. A prompt also says when to press.
@@ -14,54 +16,50 @@ pub fn help_for(career: Career) -> Help {
   if career.venue() is :farmyard | :parish or career.setbacks == 1 { :marker } else { :unaided }
 }
 
-// The least and the most time before a dog's next turn at which it's worth bleating. A cue comes
-// only every other lap, since the heads differ between the two, so on the other lap this is none.
-pub fn marked_stretch(election: Election, dog: Dog, time: Int) -> (Int, Int)? {
-  (parade, place) = (election.parade, Int(dog))
-  cue = election.cues[place] * tick
-  most = parade.until_turn(place, cue)
-  next_turn = time + parade.until_turn(place, time)
-  if (next_turn - (cue + most)) % cycle(parade) != 0 { return none }
-  (most - election.spans[place] * tick, most)
+// What the track shows. A stretch is the least and the most time before your dog's next turn.
+pub type Marker = no_band | next_lap | drawn((Int, Int))
+
+pub fn marker_for(sitting: Sitting) -> Marker {
+  claim (result == :no_band) == (sitting.band is none)
+
+  (parade, time) = (sitting.poll.election.parade, sitting.poll.clock)
+  band = sitting.band else return :no_band
+  stretch = band.stretch(parade, sitting.backed, time) else return :next_lap
+  :drawn(stretch)
 }
 
-// A first bleat wins whenever your dog is on the band.
-pub proof fn the_band_never_misleads(election: Election, dog: Dog, time: Int) {
-  require election.parade.dogs.has(dog) and 0 <= time < cycle(election.parade)
-
-  claim if election.bleat_at(time) returns bleat {
-    if is_marked(election, dog, time) { judge(bleat.votes, election.quota) == :mandate(dog) }
+fn is_on_the_band(sitting: Sitting) -> Bool {
+  // Your dog is on it for all of its ticks, as far as the dog's next turn, and for no others.
+  claim if sitting.poll.flight is none and sitting.band is some(band) {
+    into = sitting.poll.clock - band.first * tick
+    result
+      == (0 <= into < band.span * tick
+        and into < sitting.poll.election.parade.until_turn(Int(sitting.backed), band.first * tick))
   }
 
-  // An empty band won't do.
-  claim if time == election.cues[Int(dog)] * tick { is_marked(election, dog, time) }
-
-  // The band covers just the ticks of the dog's span, as far as its next turn.
-  (parade, place) = (election.parade, Int(dog))
-  prove place < parade.dogs.size and parade.dogs[place] == dog
-  (cue, span) = (election.cues[place], election.spans[place])
-  prove cue >= 0 and span >= 20 and (cue + span) * tick <= cycle(parade)
-  prove is_marked(election, dog, time)
-    == (cue * tick <= time < (cue + span) * tick
-      and time - cue * tick < parade.until_turn(place, cue * tick))
+  :drawn((least, most)) = marker_for(sitting) else return false
+  least < sitting.poll.election.parade.until_turn(Int(sitting.backed), sitting.poll.clock) <= most
 }
 
 // This is a proof, and the page never calls it. Whichever breath it is, a bleat with your dog on
 // the band wins it a mandate as soon as it's counted.
-pub fn the_band_holds_for_every_breath(take poll: Poll, backed: Dog, count_for: Size) -> Bool {
-  proved require poll.can_bleat() and poll.election.parade.dogs.has(backed)
+pub fn the_band_never_misleads(sitting: Sitting, count_for: Size) -> Bool {
+  proved require sitting.poll.can_bleat()
   claim result
 
-  if not is_marked(poll.election, backed, poll.clock) { return true }
-  proof the_band_never_misleads(poll.election, backed, poll.clock)
-  poll.bleat()
-  poll.advance(count_for)
-  poll.flight is not none or poll.verdict() == Verdict.mandate(backed)
-}
-
-fn is_marked(election: Election, dog: Dog, time: Int) -> Bool {
-  (least, most) = marked_stretch(election, dog, time) else return false
-  least < election.parade.until_turn(Int(dog), time) <= most
+  if not is_on_the_band(sitting) { return true }
+  (before, backed) = (sitting.poll, sitting.backed)
+  prove wins_on(before.election, before.counted, backed, before.clock / tick)
+  bleated = before.after_bleat()
+  bleat = copy bleated.flight else return false
+  prove bleat == before.election.bleat_at(before.clock / tick * tick)
+  prove wins_with(before.election.quota, before.counted, bleat, backed)
+  after = bleated.after(count_for)
+  if after.flight is not none { return true }
+  prove after.counted == before.counted + [bleat]
+  prove every rival: Dog { after.tally(rival) == tally(before.counted, bleat, rival) }
+  prove after.has_mandate_for(backed)
+  after.verdict() == Verdict.mandate(backed)
 }
 
 const reaction_time = 300

@@ -1,15 +1,17 @@
+import ./band { find_band }
 import ./career { Mandate }
 import ./venue { Venue }
-import ./election { each_election }
+import ./election { Election, each_election }
 
 test "in every election, each dog can be elected by following the marker, or the prompt" {
   set_time_limit(2m)
   election = each_election()
   parade = election.parade
   for i, dog in parade.dogs {
+    band = find_band(election, [], dog) else panic("a first bleat always has a band")
     var winning_ticks = 0
     for time in 0..cycle(parade) by tick {
-      (least, most) = marked_stretch(election, dog, time) else continue
+      (least, most) = band.stretch(parade, dog, time) else continue
 
       // The band is all on the track, and not where a dog is jumping or standing.
       expect 400 <= least and most <= parade.lap() - parade.turn
@@ -91,10 +93,11 @@ test "help still comes back, and goes again, once parliament is carried" {
   expect helps == [:marker, :prompt, :unaided] and career.total_breaths() == 6
 }
 
-fn is_on_the_band(poll: Poll, dog: Dog) -> Bool {
-  (least, most) = marked_stretch(poll.election, dog, poll.clock) else return false
-  parade = poll.election.parade
-  least < parade.lap() - parade.since_turn(Int(dog), poll.clock) <= most
+fn backing(dog: Dog, venue: Venue, incumbent: Dog) -> Sitting {
+  mandates = List.filled(Int(venue), Mandate { dog, breaths: 1 })
+  var sitting = Sitting(Career { mandates, incumbent })
+  sitting.back(dog)
+  sitting
 }
 
 // At each of these times, most of your neighbors have just looked up.
@@ -103,14 +106,42 @@ test "the band doesn't ask for a bleat that loses, or that elects a rival" {
     (Venue.senate, Dog.puppy, 10_000, some(Verdict.mandate(:collie))),
     (Venue.farmyard, Dog.old_dog, 9400, none),
   )
-  poll = Poll(Election(venue, incumbent)).after(time)
-  expect poll.after_bleat().after(20_000).verdict() == result
-  expect not is_on_the_band(poll, :old_dog)
+  var sitting = backing(:old_dog, venue, incumbent)
+  sitting.advance(time)
+  expect sitting.poll.after_bleat().after(20_000).verdict() == result
+  expect not is_on_the_band(sitting)
 }
 
 test "once the old dog has 12 votes, the puppy's band leaves out a moment that elects the old dog" {
-  poll = Poll(Election(:paddock, Dog.collie)).after_bleat().after(20_600)
-  expect votes_for(poll.votes(), Dog.old_dog) == 12
-  expect poll.after_bleat().after(20_000).verdict() == Verdict.mandate(:old_dog)
-  expect not is_on_the_band(poll, :puppy)
+  var sitting = backing(:puppy, :paddock, :collie)
+  sitting.bleat()
+  sitting.advance(20_600)
+  expect votes_for(sitting.poll.votes(), Dog.old_dog) == 12
+  expect sitting.poll.after_bleat().after(20_000).verdict() == Verdict.mandate(:old_dog)
+  expect not is_on_the_band(sitting)
+
+  // The usual band is from 20.5 s until 21.5 s.
+  for time in 20_600..22_000 by 10 {
+    expect is_on_the_band(sitting) == (20_640 <= time < 21_500)
+    sitting.advance(10)
+  }
+}
+
+test "a chance of 0.12 s has no band on either lap, but still wins, and the next poll has a band" {
+  var sitting = backing(:old_dog, :farmyard, :puppy)
+  sitting.advance(2000)
+  sitting.bleat()
+  expect marker_for(sitting) == :next_lap
+  for wait in [7200, 6800] {
+    sitting.advance(wait)
+    expect marker_for(sitting) == :no_band
+  }
+
+  expect votes_for(sitting.poll.votes(), Dog.puppy) == 15
+  sitting.bleat()
+  sitting.advance(20_000)
+  expect sitting.poll.verdict() == Verdict.mandate(:old_dog)
+  sitting.hand_over()
+  expect sitting.band is not none
+    and sitting.band == find_band(sitting.poll.election, [], sitting.backed)
 }

@@ -50,7 +50,7 @@ fn moved(election: Election, bleat: Bleat, move: Move) -> Bleat {
   election.bleat_at((bleat.start + move * tenth).floor_mod(cycle(election.parade)))
 }
 
-fn votes_after(earlier: [Bleat], bleat: Bleat) -> List<Vote> {
+pub fn votes_after(earlier: [Bleat], bleat: Bleat) -> List<Vote> {
   claim every dog: Dog? {
     result.count(vote => vote.dog == dog)
       == earlier.sum(other => other.votes.count(vote => vote.dog == dog))

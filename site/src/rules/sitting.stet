@@ -1,4 +1,5 @@
 // One election of your career: its poll, the dog that you back, and what its result does for you.
+import ./band { Band, find_band, is_the_band }
 import ./career { Career }
 import ./dog { Dog }
 import ./election { Election }
@@ -6,13 +7,15 @@ import ./poll { Poll }
 import ./recount { Recount }
 
 // `opening` is the career as it stood when this poll opened. `recounts` has one for each bleat of
-// the latest poll in which you finished any, which may be the poll before this one.
+// the latest poll in which you finished any, which may be the poll before this one. The band
+// takes up to 50 bleats to find, so it's kept.
 pub type Sitting {
   pub readonly opening: Career,
   pub readonly career: Career,
   pub readonly poll: Poll,
   pub readonly backed: Dog,
   pub readonly recounts: List<Recount>,
+  pub readonly band: Band?,
 }
   // It's held at the venue that you've reached, in the formation of the last winner.
   claim @poll.election.venue == @opening.venue() and @poll.election.incumbent == @opening.incumbent
@@ -43,6 +46,8 @@ pub type Sitting {
       and @recounts[i].election == @poll.election
       and @recounts[i].backed == @backed
   }
+  // The band is for the dog that you back, and allows for every finished bleat.
+  claim is_the_band(@band, @poll.election, @poll.counted, @backed)
 
 pub fn Sitting.new(career: Career) -> Sitting {
   claim result.career == career and result.backed == career.favorite()
@@ -54,13 +59,9 @@ pub fn Sitting.new(career: Career) -> Sitting {
 fn open(take career: Career, backed: Dog, take recounts: List<Recount>) -> Sitting {
   proved require career.venue().parade().dogs.has(backed)
 
-  Sitting {
-    opening: career,
-    career,
-    poll: Poll(Election(career.venue(), career.incumbent).raised_to(career.quota())),
-    backed,
-    recounts,
-  }
+  poll = Poll(Election(career.venue(), career.incumbent).raised_to(career.quota()))
+  band = find_band(poll.election, poll.counted, backed)
+  Sitting { opening: career, career, poll, backed, recounts, band }
 }
 
 // Your first bleat commits you, or you could simply back whoever was winning.
@@ -71,7 +72,9 @@ pub fn Sitting.back(edit self, dog: Dog) {
   claim @backed == if is_free and @poll.election.parade.dogs.has(dog) { dog } else { old @backed }
   claim @poll == old @poll and @opening == old @opening and @recounts == old @recounts
 
-  if @can_choose() and @poll.election.parade.dogs.has(dog) { @backed = dog }
+  if not @can_choose() or not @poll.election.parade.dogs.has(dog) { return }
+  @backed = dog
+  @band = find_band(@poll.election, @poll.counted, dog)
 }
 
 pub fn Sitting.bleat(edit self) {
@@ -92,6 +95,7 @@ pub fn Sitting.advance(edit self, elapsed: Size) {
 
   if @poll.counted.size == 1 { @recounts.clear() }
   @recounts.push(Recount(@poll, @backed))
+  @band = find_band(@poll.election, @poll.counted, @backed)
   if @poll.verdict() is some(verdict) { @career.record(verdict, @backed, @poll.breaths_spent()) }
 }
 
