@@ -119,6 +119,31 @@ fn band_says(tab: BrowserTab, words: Str) -> Bool {
     and not has_ink_between(tab, end + xy(3.0, 0.0), end + xy(14.0, 0.0))
 }
 
+// ON THE BAND is lettered on a white plate, and this looks at both ends of that.
+fn is_lit(tab: BrowserTab) -> Bool {
+  box = tab.bounding_box(css("#field"))
+  sheet = Sheet(xy(box.width, box.height))
+  [-86.0, 86.0].all(x => whiteness(tab, sheet.rock() + xy(x, 284.0) * sheet.rock_scale()) > 240)
+}
+
+test "the band isn't lit while it's only between the collie's legs, and goes out as you bleat" {
+  set_time_limit(3m)
+  tab = open_county_court(1, incumbent: Dog.old_dog)
+  tab.click("Back the Collie")
+  tab.set_frame_rate(10)
+  for pause in [9900ms, 200ms] {
+    wait(pause)
+    expect not is_lit(tab) and band_says(tab, "BLEAT WHEN THE BAND LIGHTS UP")
+  }
+
+  wait(200ms)
+  expect is_lit(tab)
+  tab.press("space")
+  wait(100ms)
+  expect not is_lit(tab) and band_says(tab, "BLEAT WHEN THE BAND LIGHTS UP")
+  hear(tab, "The baas have it! Your Collie has a mandate, with 48 votes.")
+}
+
 test "when the votes that are in leave too short a chance, there's no band until the next poll" {
   set_time_limit(3m)
   tab = open_election(:farmyard, Dog.puppy)

@@ -16,9 +16,9 @@ pub fn open_game(saved: Str? = none, has_touch: Bool = false) -> BrowserTab {
 }
 
 // Three venues are carried, so help comes only with setbacks. The dachshund's chance is at 4.4 s.
-pub fn open_county_court(setbacks: Size) -> BrowserTab {
+pub fn open_county_court(setbacks: Size, incumbent: Dog? = none) -> BrowserTab {
   mandates = Dog.all[..3].map(dog => Mandate { dog, breaths: 1 })
-  open_game(saved: `{"career":` + json.encode(Career { mandates, setbacks }) + "}")
+  open_game(saved: `{"career":` + json.encode(Career { mandates, incumbent, setbacks }) + "}")
 }
 
 pub fn open_election(venue: Venue, incumbent: Dog?, has_touch: Bool = false) -> BrowserTab {
