@@ -1,10 +1,11 @@
+import math { tau }
 import test_tabs { BrowserTab, css, wait }
 import ./drawing/hustings { step_of }
 import ./drawing/pen { width_of }
 import ./playing { bleat_at, hear, open_county_court, open_election, open_game }
 import ./rules/dog { Dog }
 import ./rules/venue { Venue }
-import ./vector { Vector }
+import ./vector { Vector, polar }
 
 with test_tabs
 
@@ -142,6 +143,58 @@ test "the band isn't lit while it's only between the collie's legs, and goes out
   wait(100ms)
   expect not is_lit(tab) and band_says(tab, "BLEAT WHEN THE BAND LIGHTS UP")
   hear(tab, "The baas have it! Your Collie has a mandate, with 48 votes.")
+}
+
+test "through a whole poll, the band is lit just when your dog is on it and you can bleat" {
+  set_time_limit(5m)
+  tab = open_election(:paddock, Dog.collie)
+  tab.click("Back the Puppy")
+  bleat_at(tab, [0s])
+
+  // The puppy crosses its usual band from 2.5 s, while this bleat is in the air, and from 20.5 s.
+  for time in 100..=39_000 by 100 {
+    wait(100ms)
+    expect is_lit(tab) == (20_640 <= time < 21_500 or time >= 38_640)
+  }
+
+  tab.press("?")
+  wait(100ms)
+  expect not is_lit(tab)
+  tab.press("escape")
+  wait(100ms)
+  expect is_lit(tab)
+}
+
+test "a second bleat on the lit band wins the puppy its mandate" {
+  set_time_limit(3m)
+  tab = open_election(:paddock, Dog.collie)
+  tab.click("Back the Puppy")
+  bleat_at(tab, [0s])
+  wait(21s)
+  expect is_lit(tab)
+  tab.press("space")
+  hear(tab, "The baas have it! Your Puppy")
+  expect playing.tallies(tab)[1..] == ["12/14", "21/14"]
+}
+
+test "the shortest band lights up on both sides of the dog that hides it, even on a phone" {
+  set_time_limit(5m)
+  (width, height) = each((1280, 800), (390, 844), (844, 390))
+  tab = open_county_court(1, incumbent: Dog.old_dog)
+  tab.resize(width, height, pixel_ratio: 2.0)
+  tab.click("Back the Collie")
+  box = tab.bounding_box(css("#field"))
+  sheet = Sheet(xy(box.width, box.height))
+  middle = step_of(Venue.county.parade(), 0, 10_340).place - xy(0.0, 18.0)
+
+  // These are on both sides of the dog, clear of the lettering above it and below it.
+  points = [-1.0, 0.0, 1.0, 7.0, 8.0, 9.0].map(ray => middle + polar(60.0, ray * tau / 16.0))
+  wait(10s)
+  for is_on_it in [false, true, false] {
+    white = points.count(point => whiteness(tab, sheet.rock() + point * sheet.rock_scale()) > 240)
+    expect is_lit(tab) == is_on_it and white == if is_on_it { 6 } else { 0 }
+    wait(400ms)
+  }
 }
 
 test "when the votes that are in leave too short a chance, there's no band until the next poll" {
