@@ -35,6 +35,8 @@ and a grazer lets it die. The dogs' track is marked in seconds, for judging the 
   of the senate's barns, and to two of parliament's and its dome.
 - At first a band on the track and a "Now!" on the button show when to bleat. They go as you rise,
   and come back if you lose. The band is there on every other lap, when the heads are right for it.
+- The band lights up, over the words ON THE BAND, just while your dog's middle is on it and you can
+  bleat. While it's unlit they read BLEAT WHEN THE BAND LIGHTS UP.
 - After each finished bleat, the band shrinks to the longest unbroken run of its usual moments at
   which a bleat would win your dog a mandate, or the earliest such run on a tie. If that's under
   0.4 s there's no band, and on both laps its words read NO BAND: JUDGE IT YOURSELF. Being behind
@@ -131,7 +133,9 @@ A poll:
   Until then you can bleat whenever no bleat is in the air, and afterward the result never changes.
 - The winner has more votes than every other dog, and a dog that does is the winner.
 - A bleat at a "Now!", or up to 0.3 s after one, wins your dog a mandate. One just before may lose.
-- A bleat with your dog on the band wins it a mandate, whichever breath it is.
+- A bleat while the band is lit wins your dog a mandate, whichever breath it is.
+- While you can bleat, the band is lit at just its own moments, as far as your dog's next turn. That
+  every band ends before that turn, and that the page tells it when you can bleat, are only tested.
 - A first bleat always has its usual band, of at least 0.4 s. After that, the band is the longest
   unbroken run of the usual moments that win, counting every finished bleat, and the earliest on a
   tie. There's none just when no such run lasts 0.4 s.

@@ -40,7 +40,7 @@ pub live can_choose = @sitting.can_choose()
 pub live can_recount = @poll.flight is none and not @recounts.is_empty()
 
 pub live help = help_for(@career)
-pub live marker = marker_for(@sitting)
+pub live marker = marker_for(@sitting, @can_bleat)
 pub live is_prompting = @help == :prompt and @can_bleat and is_the_moment(@poll, @backed)
 
 pub live commentary = match @phase {

@@ -80,18 +80,32 @@ pub fn draw_track(pen: Pen, parade: Parade) {
 table advice(marker: Marker) -> Str {
   :no_band  => "NO BAND: JUDGE IT YOURSELF"
   :next_lap => "THE BAND COMES NEXT LAP"
-  :drawn(_) => "BLEAT WITH YOUR DOG ON THE BAND"
+  :unlit(_) => "BLEAT WHEN THE BAND LIGHTS UP"
+  :lit(_)   => "ON THE BAND"
 }
 
-// A band on the track, where a dog is due on the rock in between `least` and `most`.
+const advice_place = xy(0.0, 284.0)
+
 pub fn draw_marker(pen: Pen, parade: Parade, marker: Marker) {
   pen.ink(0.85, width: 1.3)
-  pen.letter(advice(marker), xy(0.0, 284.0), size: 13.0)
+  if marker is :lit(stretch) {
+    draw_lit_band(pen, shares_of(parade, stretch))
+    pen.placard(advice(marker), advice_place, 22.0)
+    return
+  }
 
-  :drawn((least, most)) = marker else return
+  pen.letter(advice(marker), advice_place, size: 13.0)
+  if marker is :unlit(stretch) { draw_band(pen, shares_of(parade, stretch)) }
+}
+
+// Where the rungs go, on a band for a dog that's due on the rock in between `least` and `most`.
+fn shares_of(parade: Parade, stretch: (Int, Int)) -> List<F64> {
+  (least, most) = stretch
   rungs = (most - least) / 60
-  shares =
-    List.filled_by(rungs + 1, i => share_when_due_in(parade, least + (most - least) * i / rungs))
+  List.filled_by(rungs + 1, i => share_when_due_in(parade, least + (most - least) * i / rungs))
+}
+
+fn draw_band(pen: Pen, shares: [F64]) {
   for side in [-7.0, 7.0] {
     pen.line(shares.map(share => on_track(share, outward: side)))
   }
@@ -99,6 +113,23 @@ pub fn draw_marker(pen: Pen, parade: Parade, marker: Marker) {
   for share in shares {
     pen.line([on_track(share, outward: -7.0), on_track(share, outward: 7.0)])
   }
+}
+
+// A dog can hide the band itself, so rays burst from it that are too long for any dog to cover.
+fn draw_lit_band(pen: Pen, shares: [F64]) {
+  pen.ink(1.0, width: 2.0)
+  pen.filled(
+    shares.map(share => on_track(share, outward: -11.0))
+      + shares.reversed().map(share => on_track(share, outward: 11.0))
+  )
+
+  pen.ink(1.0, width: 7.0)
+  pen.at(on_track(shares[shares.size / 2]) - xy(0.0, 18.0), () => {
+    for ray in 0..16 {
+      angle = F64(ray) * tau / 16.0
+      pen.line([polar(54.0, angle), polar(if ray % 2 == 0 { 80.0 } else { 68.0 }, angle)])
+    }
+  })
 }
 
 // The dog that's `away` is out herding.

@@ -91,6 +91,13 @@ pub fn Pen.shape(self, outline: Path2D, wash: F64 = 0.0) {
   @context.stroke(outline)
 }
 
+pub fn Pen.filled(self, corners: [Vector]) {
+  outline = Path2D()
+  for corner in corners { outline.line_to(corner.x, corner.y) }
+  outline.close_path()
+  @shape(outline, wash: 1.0)
+}
+
 // These two take SVG path data.
 pub fn Pen.solid(self, path: Str, wash: F64 = 0.0) { @shape(Path2D(path), wash: wash) }
 pub fn Pen.sketch(self, path: Str) { @context.stroke(Path2D(path)) }
@@ -134,6 +141,26 @@ pub fn Pen.letter(self, text: Str, center: Vector, size: F64 = 12.0, weight: Int
 
 // Every letter of the typeface is about 0.6 of its size across.
 pub fn width_of(text: Str, size: F64) -> F64 { 0.6 * size * F64(text.char_count()) }
+
+// Blue letters on a white plate, which has a margin of bare paper.
+pub fn Pen.placard(self, text: Str, center: Vector, size: F64) {
+  height = max(size, @least_text).round()
+  half = xy(width_of(text, height), height) / 2.0 + xy(height, 3.0)
+  @context.save()
+  @context.global_alpha = 1.0
+  @context.clear_rect(
+    center.x - half.x - 4.0,
+    center.y - half.y - 4.0,
+    2.0 * half.x + 8.0,
+    2.0 * half.y + 8.0,
+  )
+  @context.fill_style = white
+  @context.fill_rect(center.x - half.x, center.y - half.y, 2.0 * half.x, 2.0 * half.y)
+  @context.font = "700 {height}px {typeface}"
+  @context.fill_style = paper
+  @context.fill_text(text, center.x, center.y)
+  @context.restore()
+}
 
 // Rubs out whatever is drawn where these words will go.
 pub fn Pen.make_room(self, text: Str, center: Vector, size: F64) {

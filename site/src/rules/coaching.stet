@@ -17,37 +17,34 @@ pub fn help_for(career: Career) -> Help {
 }
 
 // What the track shows. A stretch is the least and the most time before your dog's next turn.
-pub type Marker = no_band | next_lap | drawn((Int, Int))
+pub type Marker = no_band | next_lap | unlit((Int, Int)) | lit((Int, Int))
 
-pub fn marker_for(sitting: Sitting) -> Marker {
+pub fn marker_for(sitting: Sitting, can_bleat: Bool) -> Marker {
   claim (result == :no_band) == (sitting.band is none)
 
-  (parade, time) = (sitting.poll.election.parade, sitting.poll.clock)
-  band = sitting.band else return :no_band
-  stretch = band.stretch(parade, sitting.backed, time) else return :next_lap
-  :drawn(stretch)
-}
-
-fn is_on_the_band(sitting: Sitting) -> Bool {
-  // Your dog is on it for all of its ticks, as far as the dog's next turn, and for no others.
-  claim if sitting.poll.flight is none and sitting.band is some(band) {
+  // It's lit for all of the band's ticks, as far as your dog's next turn, and for no others.
+  claim if result is :lit(_) { can_bleat }
+  claim if can_bleat and sitting.poll.flight is none and sitting.band is some(band) {
     into = sitting.poll.clock - band.first * tick
-    result
+    (result is :lit(_))
       == (0 <= into < band.span * tick
         and into < sitting.poll.election.parade.until_turn(Int(sitting.backed), band.first * tick))
   }
 
-  :drawn((least, most)) = marker_for(sitting) else return false
-  least < sitting.poll.election.parade.until_turn(Int(sitting.backed), sitting.poll.clock) <= most
+  (parade, dog, time) = (sitting.poll.election.parade, sitting.backed, sitting.poll.clock)
+  band = sitting.band else return :no_band
+  (least, most) = band.stretch(parade, dog, time) else return :next_lap
+  is_on_it = least < parade.until_turn(Int(dog), time) <= most
+  if is_on_it and can_bleat { :lit((least, most)) } else { :unlit((least, most)) }
 }
 
-// This is a proof, and the page never calls it. Whichever breath it is, a bleat with your dog on
-// the band wins it a mandate as soon as it's counted.
+// This is a proof, and the page never calls it. Whichever breath it is, a bleat while the band is
+// lit wins your dog a mandate as soon as it's counted.
 pub fn the_band_never_misleads(sitting: Sitting, count_for: Size) -> Bool {
   proved require sitting.poll.can_bleat()
   claim result
 
-  if not is_on_the_band(sitting) { return true }
+  if marker_for(sitting, true) is not :lit(_) { return true }
   (before, backed) = (sitting.poll, sitting.backed)
   prove wins_on(before.election, before.counted, backed, before.clock / tick)
   bleated = before.after_bleat()

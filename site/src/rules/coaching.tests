@@ -100,6 +100,8 @@ fn backing(dog: Dog, venue: Venue, incumbent: Dog) -> Sitting {
   sitting
 }
 
+fn is_on_the_band(sitting: Sitting) -> Bool { marker_for(sitting, true) is :lit(_) }
+
 // At each of these times, most of your neighbors have just looked up.
 test "the band doesn't ask for a bleat that loses, or that elects a rival" {
   (venue, incumbent, time, result) = each<(Venue, Dog, Int, Verdict?)>(
@@ -131,10 +133,10 @@ test "a chance of 0.12 s has no band on either lap, but still wins, and the next
   var sitting = backing(:old_dog, :farmyard, :puppy)
   sitting.advance(2000)
   sitting.bleat()
-  expect marker_for(sitting) == :next_lap
+  expect marker_for(sitting, true) == :next_lap
   for wait in [7200, 6800] {
     sitting.advance(wait)
-    expect marker_for(sitting) == :no_band
+    expect marker_for(sitting, true) == :no_band
   }
 
   expect votes_for(sitting.poll.votes(), Dog.puppy) == 15
