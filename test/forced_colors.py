@@ -30,6 +30,9 @@ FRAMES = """{
   };
 }"""
 
+# A button's icon follows the theme, as its words would.
+DRAWN = ":is(canvas, svg, progress):not(button *)"
+
 BOXES = """selector => [...document.querySelectorAll(selector)].map(element => {
   const box = element.getBoundingClientRect();
   const [x, y] = [Math.ceil(box.left), Math.ceil(box.top)];
@@ -145,14 +148,28 @@ def faults(browser, screen, selector, count):
 def tour(browser, address):
     browser.new_game(address)
     browser.play(6400)
-    yield from faults(browser, "the field", "#field", 1)
+    yield from faults(browser, "a new game", DRAWN, 7)
+
+    browser.click("#bleat")
+    browser.play(7000)
+    yield from faults(browser, "a mandate", DRAWN, 7)
+
+    browser.click("[aria-label='The record']")
+    yield from faults(browser, "the record", f"dialog {DRAWN}", 1)
+
+    browser.click("dialog button")
+    yield from faults(browser, "starting over", f"dialog {DRAWN}", 0)
 
     browser.new_game(address)
     browser.play(1000)
     browser.click("#bleat")
     browser.play(5000)
     browser.click(".demand")
-    yield from faults(browser, "the recount", "#exhibit, .strip, .key svg", 7)
+    yield from faults(browser, "the recount", f"dialog {DRAWN}", 7)
+
+    browser.click("dialog .primary")
+    browser.click("[aria-label='How to play']")
+    yield from faults(browser, "the notes", f"dialog {DRAWN}", 0)
 
 
 def main():
