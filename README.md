@@ -5,7 +5,7 @@ distant rock while your sheepdog is standing on it. The winner herds everyone in
 order, and that's the next election. It's all drafted in white on blueprint blue, on a 2D canvas.
 
     stet run --watch    # serves the page, and prints its address
-    stet test           # the page tests need Chromium
+    stet test --scripts # the page tests need Chromium, and the script needs Python too
     stet release        # writes the site to site/dist
 
 It's written in Stet, whose pages are experimental. It has been tried only in Chromium.
@@ -47,6 +47,9 @@ and a grazer lets it die. The dogs' track is marked in seconds, for judging the 
 **M** mutes, and **?** opens the notes. Each result is saved in the browser, and a reload starts the
 present election afresh. So does a different career saved by another tab, which this one then
 takes up and never writes over, unless you start over or both save within a few milliseconds.
+
+With forced colors, light or dark, everything that's drawn keeps its white ink on blue paper. Text and
+buttons follow the theme.
 
 The notes and the record open at their tops, and keep their buttons in view while the rest scrolls.
 Enter or Space closes either as it opens.

@@ -184,3 +184,15 @@ dialog button.primary { background: #fff; color: var(--paper) }
 @media (max-width: 350px) {
   .clerk { font-size: 0.68rem }
 }
+
+/* A high-contrast theme would take away the paper, and leave the ink white. */
+@media (forced-colors: active) {
+  canvas, svg:not(button *), progress, figcaption {
+    forced-color-adjust: none;
+    background-color: var(--paper) !important;
+  }
+
+  /* Their ink goes right to their edges. */
+  svg:not(button *), progress { outline: 2px solid var(--paper) }
+  .ladder .carried::before { background: CanvasText }
+}

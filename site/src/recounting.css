@@ -101,6 +101,10 @@ li b { margin-left: auto }
 .key svg { flex: none; width: 1.2em; fill: none; stroke: #fff; stroke-width: 3; stroke-linejoin: round }
 .solid { fill: #fff }
 
+@media (forced-colors: active) {
+  .bleats [aria-pressed="true"] { background: Highlight; color: HighlightText }
+}
+
 @media (max-width: 820px), (max-height: 520px) {
   .recount { width: 100vw; height: 100dvh; border: 0; box-shadow: none }
   header { padding: 0 0 0 0.75rem }
