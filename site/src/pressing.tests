@@ -1,4 +1,4 @@
-import test_tabs { BrowserTab, css, wait }
+import test_tabs { BrowserTab, css, role, wait }
 import ./playing { breaths_left, hear, open_game, tallies }
 
 with test_tabs
@@ -121,4 +121,27 @@ test "letting go never bleats, even if the press came when you couldn't" {
   hear(tab, "Nobody seconded you")
   let_go(tab, press)
   expect breaths_left(tab) == "2 breaths"
+}
+
+test "Space opens the record once you've tabbed to it, and bleats once that's closed" {
+  set_time_limit(3m)
+  tab = open_game()
+  for key in ["tab", "tab", "space"] { tab.press(key) }
+  expect tab.is_visible("The record so far") and breaths_left(tab) == "3 breaths"
+  for key in ["escape", "space"] { tab.press(key) }
+  expect tab.count(css("dialog")) == 0 and breaths_left(tab) == "2 breaths"
+}
+
+test "holding Space on Mute mutes at once, and for good" {
+  set_time_limit(3m)
+  tab = open_game()
+  tab.press("tab")
+  tab.key_down("space")
+  for _ in 0..3 {
+    expect tab.is_visible(role(:button, "Unmute"))
+    tab.key_repeat("space")
+  }
+
+  tab.key_up("space")
+  expect tab.is_visible(role(:button, "Unmute")) and breaths_left(tab) == "3 breaths"
 }
