@@ -145,3 +145,67 @@ test "holding Space on Mute mutes at once, and for good" {
   tab.key_up("space")
   expect tab.is_visible(role(:button, "Unmute")) and breaths_left(tab) == "3 breaths"
 }
+
+fn tab_to(tab: BrowserTab, target: Str, key: Str = "tab") {
+  for _ in 0..12 {
+    tab.press(key)
+    if tab.is_focused(target) { return }
+  }
+
+  panic("the keyboard can't reach {target}")
+}
+
+// Each button but Bleat either opens a dialog or mutes.
+fn buttons_worked(tab: BrowserTab) -> Int {
+  tab.count(css("dialog")) + tab.count(role(:button, "Unmute"))
+}
+
+test "a key works any button that you've tabbed to, once however long it's held, and never bleats" {
+  set_time_limit(5m)
+  key = each("space", "enter")
+  tab = open_game()
+  wait(1s)
+  tab.press("space")
+  hear(tab, "Nobody seconded you")
+  for i in 1..=tab.count(css(".tools button")) {
+    button = css(".tools button:nth-child({i})")
+    for was_clicked in [false, true] {
+      if was_clicked {
+        tab.click(button)
+        tab.press(if tab.count(css("dialog")) == 1 { "escape" } else { "m" })
+      }
+
+      tab.focus("Bleat")
+      tab_to(tab, button, key: "shift+tab")
+      tab.key_down(key)
+      for _ in 0..3 { tab.key_repeat(key) }
+      tab.key_up(key)
+      expect buttons_worked(tab) == 1 and breaths_left(tab) == "2 breaths"
+      tab.press(if tab.count(css("dialog")) == 1 { "escape" } else { "m" })
+    }
+  }
+}
+
+test "Space bleats after a click or a tap on a tool, even one that you'd tabbed to" {
+  set_time_limit(5m)
+  is_tap = each(false, true)
+  tab = open_game()
+  for name in ["The record", "How to play", "Mute"] {
+    button = role(:button, name)
+    tab_to(tab, button)
+    if is_tap { tab.tap(button) } else { tab.click(button) }
+    if name != "Mute" { tab.press("escape") }
+    tab.press("space")
+    expect breaths_left(tab) == "2 breaths" and buttons_worked(tab) == Int(name == "Mute")
+    tab.reload()
+  }
+}
+
+test "leaving the window and coming back doesn't count as tabbing to Mute" {
+  set_time_limit(3m)
+  tab = open_game()
+  tab.click("Mute")
+  for event in ["blur", "focus"] { tab.fire_event(role(:button, "Unmute"), event) }
+  tab.press("space")
+  expect breaths_left(tab) == "2 breaths" and buttons_worked(tab) == 1
+}
