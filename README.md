@@ -44,6 +44,9 @@ and a grazer lets it die. The dogs' track is marked in seconds, for judging the 
 - Your score is the breaths of all the elections that you finished on the rise. Six is perfect.
 - A reload gives fresh breaths and a fresh choice of dog. The score is your own, and is on trust.
 
+Space works Mute, The record or How to play if you reached it by the keyboard, once a press, and then
+doesn't bleat. After a click or a tap on one, or after closing a dialog, Space bleats.
+
 **M** mutes, and **?** opens the notes. Each result is saved in the browser, and a reload starts the
 present election afresh. So does a different career saved by another tab, which this one then
 takes up and never writes over, unless you start over or both save within a few milliseconds.

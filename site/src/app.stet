@@ -14,6 +14,7 @@ import ./rules/dog { Dog }
 import ./rules/sitting { Sitting }
 import ./rules/venue { Venue }
 import ./speaker
+import ./tool { Tool }
 
 // Only the sitting records a result, and only starting over or another tab can cut one short.
 claim never uses Career.record except [Sitting.advance]
@@ -89,16 +90,12 @@ view Ladder() {
 view Tools() {
   <div class="tools">
     <RecountButton/>
-    <Tool label={if speaker.is_muted { "Unmute" } else { "Mute" }} on.click={speaker.toggle()}>
+    <Tool label={if speaker.is_muted { "Unmute" } else { "Mute" }} on.press={speaker.toggle()}>
       <Icon name={if speaker.is_muted { icons.volume_x } else { icons.volume_2 }}/>
     </Tool>
-    <Tool label="The record" on.click={game.show(:record)}><Icon name={icons.scroll_text}/></Tool>
-    <Tool label="How to play" on.click={game.show(:notes)}>
+    <Tool label="The record" opens_dialog={true} on.press={game.show(:record)}><Icon name={icons.scroll_text}/></Tool>
+    <Tool label="How to play" opens_dialog={true} on.press={game.show(:notes)}>
       <Icon name={icons.circle_question_mark}/>
     </Tool>
   </div>
-}
-
-view Tool(label: Str, children: view(), ...button) {
-  <button class="ghost icon" aria-label={label} data-tip={label} ...>children()</button>
 }
