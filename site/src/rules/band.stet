@@ -38,8 +38,6 @@ proof fn a_first_bleat_wins_on_the_usual_band(election: Election, dog: Dog, n: I
   require 0 <= n - election.cues[Int(dog)] < election.spans[Int(dog)]
   claim wins_on(election, [], dog, n)
 
-  prove Int(dog) < election.parade.dogs.size and election.parade.dogs[Int(dog)] == dog
-
   if election.bleat_at(n * tick) returns bleat {
     prove judge(bleat.votes, election.quota) == :mandate(dog)
     prove every rival: Dog { votes_for(bleat.votes, rival) == tally([], bleat, rival) }

@@ -55,7 +55,6 @@ pub fn the_band_never_misleads(sitting: Sitting, count_for: Size) -> Bool {
   if after.flight is not none { return true }
   prove after.counted == before.counted + [bleat]
   prove every rival: Dog { after.tally(rival) == tally(before.counted, bleat, rival) }
-  prove after.has_mandate_for(backed)
   after.verdict() == Verdict.mandate(backed)
 }
 
