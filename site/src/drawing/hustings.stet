@@ -127,7 +127,7 @@ fn draw_lit_band(pen: Pen, shares: [F64]) {
   pen.at(on_track(shares[shares.size / 2]) - xy(0.0, 18.0), () => {
     for ray in 0..16 {
       angle = F64(ray) * tau / 16.0
-      pen.line([polar(54.0, angle), polar(if ray % 2 == 0 { 80.0 } else { 68.0 }, angle)])
+      pen.line([polar(54.0, angle), polar(if ray % 2 == 0 { 74.0 } else { 66.0 }, angle)])
     }
   })
 }
