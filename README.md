@@ -27,7 +27,8 @@ and a grazer lets it die. The dogs' track is marked in seconds, for judging the 
   the flock rises a venue. There are six, from the paddock to parliament.
 - If your breaths run out, the leader takes office as a caretaker. A tie is held again.
 - A later bleat is sure of a chance to win only if your dog isn't behind. The poll stays open even
-  when your dog can no longer win it, since your last breath can still decide who herds next.
+  when your dog can no longer win it, since your last breath can still decide who herds next. The
+  clerk may then ask for votes that can't be had.
 - Barns echo a cry, and so does parliament's dome. Neither has a vote. The dome hears only at the
   middle of the field, where the arrow from its sign, ECHO DOME, points.
 - A building that no bleat can reach is closed. A closed barn is boarded up and says CLOSED. A closed
@@ -51,8 +52,8 @@ doesn't bleat. After a click or a tap on one, or after closing a dialog, Space b
 present election afresh. So does a different career saved by another tab, which this one then
 takes up and never writes over, unless you start over or both save within a few milliseconds.
 
-With forced colors, light or dark, everything that's drawn keeps its white ink on blue paper. Text and
-buttons follow the theme.
+With forced colors, light or dark, everything that's drawn keeps its white ink on blue paper. Text
+and buttons follow the theme.
 
 The notes and the record open at their tops, and keep their buttons in view while the rest scrolls.
 Enter or Space closes either as it opens.
@@ -74,11 +75,8 @@ flock adds none, and takes none away.
   a raised quota, all the heads stay up longer, by the fewest tenths of a second that give every dog
   one. That happens in the Collie's rings from 50, the Poodle's flower from 52 and the Puppy's spiral
   from 56. They're usually up for 1.1 s, and at 60 that becomes 1.8 s, 2 s and 1.3 s. Nothing else
-  about the flock changes.
-
-**For the owner:** the longer heads weren't asked for. They're how both the rising quota and the
-spec's "every candidate can win" are kept. The other way would be to leave the flocks alone, and stop
-the quota at 48 in the rings, 50 in the flower and 54 in the spiral.
+  about the flock changes, so the flower is easier at a raised quota than at 48.
+- You may be given the same dog after each further term.
 
 ### Early or late
 
@@ -110,6 +108,15 @@ wins, the clerk adds "No real chance came within 2s."
   place of AS BLEATED. Picking a bleat undoes the move. Either one goes to the end of the bleat.
 - The tallies and the mandate are those after the bleat shown, counting only the real bleats before
   it. A strip shows all 41 moments, which of them win, the real one and the one shown.
+
+### Known limits
+
+- A record that's left open can show the old dog's portrait beside the new dog's name, if Back takes
+  up a career that another tab has replaced.
+- The cards' portraits go blank if the browser's graphics are reset. The field is drawn again.
+- A browser font of 20 px or more can push the tools past the right edge, as in the county court at
+  1280 by 800. The page scrolls sideways to them.
+- A tab that's still on an older version of the game isn't allowed for, and can erase further terms.
 
 ## The rules that it keeps
 
@@ -200,33 +207,38 @@ these are only tested:
   quota changes only how long the heads stay up, by no more than it has to.
 - What the page does with the rules: the controls, passing on the time, declaring a closed poll,
   showing the tallies, the quota and the further terms, and its words. That includes when help is
-  offered, where the band is drawn, and that it lasts at least 0.4 s. It also includes that a press
-  bleats once, as it goes down, that the drawing and the clerk show just the closed buildings as
-  closed, and where a dialog opens.
+  offered, where the band is drawn, and that it's drawn lit. It also includes that a press bleats
+  once, as it goes down, that the drawing and the clerk show just the closed buildings as closed,
+  and where a dialog opens.
+- That no press that opens, works or closes a dialog, or works Mute, spends a breath. That includes
+  the half second after a click closes a dialog, and what Space does on each tool.
+- That the drawings keep their colors when colors are forced, which test/forced_colors.py checks in
+  pictures of the built page.
 - What the page does with a recount: when it opens and is cleared, that no press gets through it to
   the game, the clerk's early or late, the key's counts, the tallies, the strip, the slider and Play.
   So is that it fits at 390 by 844 and 844 by 390, as the clerk's longest line does.
 - Saving, opening an older career, starting over, the best score, and keeping two tabs on one career.
 
 Bleats and their marks in all 72 elections are also compared with a slow model that calls none of the
-rules' code, as are a recount's 41 moves at the first two venues. A test pins the votes of every
-bleat that can be made at the usual quotas.
+rules' code, as are a recount's 41 moves at the first two venues, and the bands in five polls. A
+test pins the votes of every bleat that can be made at the usual quotas.
 
-Tests read back pixels for the heads, the sheep that have cried, the dog on the rock, the band, the
-plaque, the boards, the length of the buildings' signs, the shape of each sheep's mark, and what's
-drawn over YOUR DOG and THE ROCK. Another checks that the field's sign for the dome is clear of the
-sheep and the nearest labels. The rest of the drawing, including its words, was checked by eye. A
-test checks which noises are made, but nobody has listened to them.
+Tests read back pixels for the heads, the sheep that have cried, the dog on the rock, the band and
+its light, the plaque, the boards, the length of the buildings' signs and of the band's words, the
+shape of each sheep's mark, and what's drawn over YOUR DOG and THE ROCK. Another checks that the
+field's sign for the dome is clear of the sheep and the nearest labels. The rest of the drawing,
+including its words, was checked by eye. A test checks which noises are made, but nobody has
+listened to them.
 
 A pen, two mouse buttons at once, and sound starting after a first tap were checked by hand, with
 simulated input. No real screen reader has been tried.
 
 ## The code
 
-In site/src, rules/ has the proved rules, which are best read from cry.stet to bleat, election, poll,
-mark, recount, career and sitting. drawing/ draws them, game.stet holds the state, app.stet is the
-page, and recounting.stet is the recount's sheet. Where a claim or model.tests repeats a figure from
-the code, that's so that one slip can't change both.
+In site/src, rules/ has the proved rules, which are best read from cry.stet to bleat, election,
+poll, mark, recount, band, career, sitting and coaching. drawing/ draws them, game.stet holds the
+state, app.stet is the page, and recounting.stet is the recount's sheet. Where a claim or
+model.tests repeats a figure from the code, that's so that one slip can't change both.
 
 It uses Stet's look, icons, dialogs, tooltips and shortcuts. It leaves out extra/data_table, since
 the record, the key and the tallies are a few fixed lines with nothing to sort, and toasts, since

@@ -1,5 +1,8 @@
 # Reviews
 
+The owner has settled all that these two reviews raise. README.md gives the rules that came of it,
+and the known limits.
+
 ## 2027-01-08, after further terms (d812c71)
 
 **No bug found.** Five things are listed below for the owner to decide.
