@@ -19,7 +19,8 @@ and a grazer lets it die. The dogs' track is marked in seconds, for judging the 
   most, however long it's held. Letting go never bleats, and sliding off takes nothing back. Enter on
   the button and a screen reader's click bleat too.
 - For 0.5 s after a click or a tap closes a dialog, no click or tap bleats or backs another dog,
-  however long it's then held. Keys still work at once.
+  however long it's then held. Keys still work at once, and so does a screen reader's click that
+  looks like a key's.
 - You're given a dog to back. Until your first bleat, a card or a number key picks another.
 - You have three breaths an election, and their votes add up. Votes that find the rock bare, between
   two dogs, are spoiled.
@@ -75,7 +76,7 @@ flock adds none, and takes none away.
   a raised quota, all the heads stay up longer, by the fewest tenths of a second that give every dog
   one. That happens in the Collie's rings from 50, the Poodle's flower from 52 and the Puppy's spiral
   from 56. They're usually up for 1.1 s, and at 60 that becomes 1.8 s, 2 s and 1.3 s. Nothing else
-  about the flock changes, so the flower is easier at a raised quota than at 48.
+  about the flock changes. The longer heads make the flower easier from 52 than it is at 48.
 - You may be given the same dog after each further term.
 
 ### Early or late
