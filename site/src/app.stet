@@ -93,7 +93,9 @@ view Tools() {
     <Tool label={if speaker.is_muted { "Unmute" } else { "Mute" }} on.press={speaker.toggle()}>
       <Icon name={if speaker.is_muted { icons.volume_x } else { icons.volume_2 }}/>
     </Tool>
-    <Tool label="The record" opens_dialog={true} on.press={game.show(:record)}><Icon name={icons.scroll_text}/></Tool>
+    <Tool label="The record" opens_dialog={true} on.press={game.show(:record)}>
+      <Icon name={icons.scroll_text}/>
+    </Tool>
     <Tool label="How to play" opens_dialog={true} on.press={game.show(:notes)}>
       <Icon name={icons.circle_question_mark}/>
     </Tool>
