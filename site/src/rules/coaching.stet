@@ -54,8 +54,16 @@ pub fn the_band_never_misleads(sitting: Sitting, count_for: Size) -> Bool {
   after = bleated.after(count_for)
   if after.flight is not none { return true }
   prove after.counted == before.counted + [bleat]
-  prove every rival: Dog { after.tally(rival) == tally(before.counted, bleat, rival) }
+  prove every rival: Dog { after.tally(rival) == tally(before.counted, bleat, rival) } by {
+    the_last_bleat_adds_its_votes(after, before.counted, bleat, rival)
+  }
+
   after.verdict() == Verdict.mandate(backed)
+}
+
+proof fn the_last_bleat_adds_its_votes(poll: Poll, earlier: [Bleat], last: Bleat, dog: Dog) {
+  require poll.flight is none and poll.counted == earlier + [last]
+  claim poll.tally(dog) == tally(earlier, last, dog)
 }
 
 const reaction_time = 300
