@@ -2,7 +2,7 @@ import math { tau }
 import test_tabs { BrowserTab, css, wait }
 import ./drawing/hustings { step_of }
 import ./drawing/pen { width_of }
-import ./playing { bleat_at, hear, open_county_court, open_election, open_game }
+import ./playing { bleat_at, hear, open_election, open_game }
 import ./rules/dog { Dog }
 import ./rules/venue { Venue }
 import ./vector { Vector, polar }
@@ -101,7 +101,9 @@ test "the band is where the collie is at 6.2 s, which is a winning time" {
 test "past the parish, the band takes one setback and Now takes two" {
   set_time_limit(3m)
   setbacks = each(0..3)
-  tab = open_county_court(setbacks)
+
+  // You're given the dachshund, whose band starts at 4.4 s.
+  tab = open_election(:county, none, setbacks: setbacks)
   wait(1400ms)
   expect [-1.0, 0.0, 1.0].any(step => whiteness(tab, xy(938.0 + step, 186.0)) > 80)
     == (setbacks > 0)
@@ -129,7 +131,7 @@ fn is_lit(tab: BrowserTab) -> Bool {
 
 test "the band isn't lit while it's only between the collie's legs, and goes out as you bleat" {
   set_time_limit(3m)
-  tab = open_county_court(1, incumbent: Dog.old_dog)
+  tab = open_election(:county, Dog.old_dog, setbacks: 1)
   tab.click("Back the Collie")
   tab.set_frame_rate(10)
   for pause in [9900ms, 200ms] {
@@ -180,7 +182,7 @@ test "a second bleat on the lit band wins the puppy its mandate" {
 test "the shortest band lights up on both sides of the dog that hides it, even on a phone" {
   set_time_limit(5m)
   (width, height) = each((1280, 800), (390, 844), (844, 390))
-  tab = open_county_court(1, incumbent: Dog.old_dog)
+  tab = open_election(:county, Dog.old_dog, setbacks: 1)
   tab.resize(width, height, pixel_ratio: 2.0)
   tab.click("Back the Collie")
   box = tab.bounding_box(css("#field"))

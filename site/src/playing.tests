@@ -1,7 +1,7 @@
 // Helpers for the page tests.
 import json
 import test_tabs { BrowserTab, becomes_true, css, open_blank_tab, wait }
-import ./rules/career { Career, Mandate }
+import ./rules/career { Career, carrying }
 import ./rules/dog { Dog }
 import ./rules/election { Election, cycle, grace, tick }
 import ./rules/venue { Venue }
@@ -15,18 +15,17 @@ pub fn open_game(saved: Str? = none, has_touch: Bool = false) -> BrowserTab {
   tab
 }
 
-// Three venues are carried, so help comes only with setbacks. The dachshund's chance is at 4.4 s.
-pub fn open_county_court(setbacks: Size, incumbent: Dog? = none) -> BrowserTab {
-  mandates = Dog.all[..3].map(dog => Mandate { dog, breaths: 1 })
-  open_game(saved: `{"career":` + json.encode(Career { mandates, incumbent, setbacks }) + "}")
+pub fn open_career(career: Career, has_touch: Bool = false) -> BrowserTab {
+  open_game(saved: `{"career":` + json.encode(career) + "}", has_touch: has_touch)
 }
 
-pub fn open_election(venue: Venue, incumbent: Dog?, has_touch: Bool = false) -> BrowserTab {
-  mandates = Dog.all[..Int(venue)].map(dog => Mandate { dog, breaths: 1 })
-  open_game(
-    saved: `{"career":` + json.encode(Career { mandates, incumbent }) + "}",
-    has_touch: has_touch,
-  )
+pub fn open_election(
+  venue: Venue,
+  incumbent: Dog?,
+  setbacks: Size = 0,
+  has_touch: Bool = false,
+) -> BrowserTab {
+  open_career(Career { ..carrying(Int(venue)), incumbent, setbacks }, has_touch: has_touch)
 }
 
 // The middle of a dog's chance, with half a frame more since the game's clock lags by that.

@@ -1,8 +1,9 @@
 // Further terms, as they're played on the page.
-import json
 import test_tabs { BrowserTab, becomes_true, css, wait }
-import ./playing { bleat_at, breaths_left, clerk_says, hear, open_game, rise_through, tallies }
-import ./rules/career { Career, Mandate }
+import ./playing {
+  bleat_at, breaths_left, clerk_says, hear, open_career, open_game, rise_through, tallies,
+}
+import ./rules/career { Career, carrying }
 import ./rules/dog { Dog }
 
 with test_tabs
@@ -129,9 +130,8 @@ test "the mandate that raises the dome isn't a further term" {
 
 test "in the poodle's flower at 60, bleating when the button says Now still elects the collie" {
   set_time_limit(5m)
-  mandates = List.filled(6, Mandate { dog: :puppy, breaths: 1 })
-  career = Career { mandates, incumbent: Dog.poodle, setbacks: 2, further_terms: 6 }
-  tab = open_game(saved: `{"career":` + json.encode(career) + "}")
+  career = carrying(6, dog: Dog.puppy)
+  tab = open_career(Career { ..career, incumbent: Dog.poodle, setbacks: 2, further_terms: 6 })
   expect every_card_reads(tab, "0/60")
   expect becomes_true(24s, () => tab.texts(css("#bleat strong")) == ["Now!"])
   tab.click("Bleat")

@@ -1,3 +1,11 @@
+// A career that has carried this many venues, at a breath each. They were all for `dog`, or else
+// each was for the dog that you're given there.
+pub fn carrying(venues: Size, dog: Dog? = none) -> Career {
+  Career {
+    mandates: List.filled_by(venues, i => Mandate { dog: dog else Dog.all[i % 5], breaths: 1 }),
+  }
+}
+
 test "a rival or a caretaker takes office, but the flock stays where it is" {
   var career = Career {}
   career.record(:mandate(:puppy), :collie, 1)
@@ -26,7 +34,7 @@ test "following the favorites elects every dog on the way to parliament" {
 }
 
 test "only a mandate for your dog, after the one that raised the dome, is a further term" {
-  var career = Career { mandates: List.filled(5, Mandate { dog: :puppy, breaths: 1 }) }
+  var career = carrying(5, dog: Dog.puppy)
   var seen = List<(Size, Int)>()
   yours = Verdict.mandate(:collie)
   for verdict in [yours, yours, :mandate(:puppy), :caretaker(:collie), :hung, yours] {
@@ -39,7 +47,7 @@ test "only a mandate for your dog, after the one that raised the dome, is a furt
 }
 
 test "the quota stops at 60, and the terms go on counting" {
-  var career = Career { mandates: List.filled(6, Mandate { dog: :puppy, breaths: 1 }) }
+  var career = carrying(6, dog: Dog.puppy)
   var quotas = List<Int>()
   for _ in 0..8 {
     career.record(:mandate(:collie), :collie, 3)

@@ -1,5 +1,5 @@
 import ./band { find_band }
-import ./career { Mandate }
+import ./career { carrying }
 import ./venue { Venue }
 import ./election { Election, each_election }
 
@@ -73,17 +73,14 @@ test "the prompt allows for the votes that are already in" {
 
 test "help fades as you rise, and comes back after setbacks" {
   helps = [(0, 0), (1, 0), (2, 0), (3, 0), (3, 1), (3, 2)].map(((carried, setbacks)) => {
-    help_for(Career {
-      mandates: List.filled(carried, Mandate { dog: :puppy, breaths: 1 }),
-      setbacks,
-    })
+    help_for(Career { ..carrying(carried, dog: Dog.puppy), setbacks })
   })
 
   expect helps == [:prompt, :marker, :marker, :unaided, :marker, :prompt]
 }
 
 test "help still comes back, and goes again, once parliament is carried" {
-  var career = Career { mandates: List.filled(6, Mandate { dog: :puppy, breaths: 1 }) }
+  var career = carrying(6, dog: Dog.puppy)
   var helps = List<Help>()
   for verdict in [Verdict.hung, :mandate(:puppy), :mandate(:collie)] {
     career.record(verdict, :collie, 3)
@@ -94,8 +91,7 @@ test "help still comes back, and goes again, once parliament is carried" {
 }
 
 fn backing(dog: Dog, venue: Venue, incumbent: Dog) -> Sitting {
-  mandates = List.filled(Int(venue), Mandate { dog, breaths: 1 })
-  var sitting = Sitting(Career { mandates, incumbent })
+  var sitting = Sitting(Career { ..carrying(Int(venue), dog: dog), incumbent })
   sitting.back(dog)
   sitting
 }

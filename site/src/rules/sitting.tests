@@ -1,4 +1,4 @@
-import ./career { Mandate }
+import ./career { Mandate, carrying }
 import ./election { cycle, tick }
 import ./venue { Venue }
 import ./verdict { Verdict }
@@ -34,12 +34,9 @@ test "a mandate is recorded once, however long the stamp stays up" {
   expect sitting.poll.election.venue == :farmyard and sitting.backed == :old_dog
 }
 
-fn carrying(venues: Size) -> Career {
-  Career { mandates: List.filled(venues, Mandate { dog: :poodle, breaths: 1 }) }
-}
-
 test "a further term raises the next poll's quota, and not its own or its recount's" {
-  var sitting = Sitting(Career { ..carrying(6), incumbent: Dog.dachshund, further_terms: 1 })
+  var sitting =
+    Sitting(Career { ..carrying(6, dog: Dog.poodle), incumbent: Dog.dachshund, further_terms: 1 })
   sitting.back(:dachshund)
   sitting.advance(2500)
   sitting.bleat()
@@ -64,7 +61,7 @@ test "so is one that has reached parliament, or raised the dome" (steps: [Step; 
 }
 
 fn check_against_a_plain_count(steps: [Step], venues: Size) {
-  var sitting = Sitting(carrying(venues)), pledged = Dog.collie
+  var sitting = Sitting(carrying(venues, dog: Dog.poodle)), pledged = Dog.collie
   var breaths = venues, carried = List.filled(venues, Dog.poodle), incumbent: Dog? = none
   var terms = 0, quota = Venue.all[min(venues, 5)].quota
   var (bleated_in, backed_then) = (sitting.poll, Dog.collie)
