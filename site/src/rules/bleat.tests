@@ -1,14 +1,14 @@
-import ./ground { Point }
-import ./voice { Kind, Rhythm }
-
-fn at(x: Int, kind: Kind) -> Voice { Voice { place: Point { x, y: 0 }, kind, reach: 100 } }
+import ./voice { Kind, Rhythm, voice_at }
 
 fn sheep(up_for: Int) -> Kind { :sheep(Rhythm { period: 1000, rises_at: 0, up_for }) }
 
 const two_dogs = Parade { dogs: [:collie, :puppy], turn: 3400 }
 
 test "a vote from behind you lands later, and can go to the next dog" {
-  voices = [at(0, :you), at(100, sheep(1000)), at(-100, sheep(1000)), at(-50, sheep(1000))]
+  voices = [
+    voice_at(0, :you), voice_at(100, sheep(1000)), voice_at(-100, sheep(1000)),
+    voice_at(-50, sheep(1000)),
+  ]
   expect Bleat(voices, two_dogs, 0).votes == [
     Vote { voter: 0, lands_at: 2800, dog: Dog.collie },
     Vote { voter: 1, lands_at: 2800, dog: Dog.collie },
@@ -18,6 +18,9 @@ test "a vote from behind you lands later, and can go to the next dog" {
 }
 
 test "barns and grazing sheep have no vote, and an echo gives nobody a second one" {
-  voices = [at(0, :you), at(30, :barn), at(60, sheep(0)), at(90, sheep(1000)), at(10, :dome)]
+  voices = [
+    voice_at(0, :you), voice_at(30, :barn), voice_at(60, sheep(0)), voice_at(90, sheep(1000)),
+    voice_at(10, :dome),
+  ]
   expect Bleat(voices, two_dogs, 0).votes.map(vote => vote.voter) == [0, 3]
 }

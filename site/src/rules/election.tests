@@ -1,7 +1,6 @@
 import ./bleat { votes_for }
-import ./ground { Point }
 import ./model { slow_votes }
-import ./voice { Kind }
+import ./voice { Kind, in_a_row }
 
 // Every formation at every venue, and at each of the quotas that parliament's can be raised to.
 pub fn each_election() -> Election {
@@ -107,15 +106,8 @@ test "a raised quota keeps the same flock, whose heads stay up only as much long
   }
 }
 
-// These stand in a row, and each is in earshot only of the next.
 fn closed_in_a_row(kinds: [Kind]) -> List<Bool> {
-  row = List.filled_by(kinds.size, i => Voice {
-    place: Point { x: 100 * i, y: 0 },
-    kind: kinds[i],
-    reach: 100,
-  })
-
-  find_closed(row, Venue.paddock.parade())
+  find_closed(in_a_row(kinds), Venue.paddock.parade())
 }
 
 // Its head is up for one tick of the paddock's cycle.

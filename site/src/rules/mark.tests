@@ -1,8 +1,7 @@
 import ./election { each_election, tick }
-import ./ground { Point }
 import ./model { slow_marks }
 import ./venue { Venue }
-import ./voice { Kind, Rhythm }
+import ./voice { Kind, Rhythm, in_a_row }
 
 fn key(election: Election, time: Int) -> List<Size> {
   found = marks(election, time, :collie)
@@ -28,13 +27,7 @@ test "parliament's buildings have no mark" {
 
 test "a grazer that only an echo came to was grazing, and the sheep beyond it was never reached" {
   grazer = Kind.sheep(Rhythm { period: 1000, rises_at: 0, up_for: 0 })
-  kinds = [Kind.you, :barn, grazer, grazer]
-  row = List.filled_by(4, i => Voice {
-    place: Point { x: 100 * i, y: 0 },
-    kind: kinds[i],
-    reach: 100,
-  })
-
+  row = in_a_row([:you, :barn, grazer, grazer])
   bleat = Bleat(row, Venue.paddock.parade(), 300)
   expect List.filled_by(4, i => mark_of(row, bleat, :old_dog, i))
     == [Mark.your_dog, none, Mark.grazing, Mark.unreached]
