@@ -2,21 +2,13 @@ import math { tau }
 import test_tabs { BrowserTab, css, wait }
 import ./drawing/hustings { step_of }
 import ./drawing/pen { width_of }
+import ./looking { field_of }
 import ./playing { bleat_at, hear, open_election, open_game }
 import ./rules/dog { Dog }
 import ./rules/venue { Venue }
 import ./vector { Vector, polar }
 
 with test_tabs
-
-// How much white there is at a point of the drawing, from 0 to 255. Bare paper has about 20.
-fn whiteness(tab: BrowserTab, point: Vector) -> Int {
-  box = tab.bounding_box(css("#field"))
-  sheet = Sheet(xy(box.width, box.height))
-  pixel = sheet.origin + point * sheet.scale
-  color = tab.color_at(css("#field"), pixel.x, pixel.y)
-  color.r * color.a / 255
-}
 
 test "the page fits a phone, either way up, and a tap on the field bleats" {
   (width, height) = each((360, 700), (844, 390))
@@ -28,7 +20,8 @@ test "the page fits a phone, either way up, and a tap on the field bleats" {
   expect button.y + button.height <= F64(height) + 0.5
 
   // The collie is on the rock, which is above the flock on an upright phone.
-  expect whiteness(tab, if width < height { xy(0.0, -580.0) } else { xy(700.0, -35.0) }) == 255
+  expect field_of(tab).whiteness(if width < height { xy(0.0, -580.0) } else { xy(700.0, -35.0) })
+    == 255
   tab.tap(css("#field"))
   expect playing.breaths_left(tab) == "2 breaths"
 }
@@ -38,13 +31,15 @@ const neighbor = xy(-151.0, 62.0)
 const raised_head = xy(-173.0, 48.0)
 const far_sheep = xy(248.0, 31.0)
 
-fn is_marked(tab: BrowserTab, sheep: Vector) -> Bool { whiteness(tab, sheep + xy(0.0, 9.0)) > 70 }
+fn is_marked(tab: BrowserTab, sheep: Vector) -> Bool {
+  field_of(tab).whiteness(sheep + xy(0.0, 9.0)) > 70
+}
 
 test "a head is drawn raised only while the sheep is listening" {
   tab = open_game()
   for (pause, is_up) in [(2300ms, false), (700ms, true), (1200ms, true), (600ms, false)] {
     wait(pause)
-    expect (whiteness(tab, raised_head) == 255) == is_up
+    expect (field_of(tab).whiteness(raised_head) == 255) == is_up
   }
 }
 
@@ -66,7 +61,7 @@ test "each dog is drawn on the rock in its turn" {
   points = [xy(670.0, -60.0), xy(653.0, -40.0), xy(692.0, -26.0)]
   for covered in [[true, false, true], [false, true, true], [false, false, true]] {
     wait(1400ms)
-    expect points.map(point => whiteness(tab, point) > 240) == covered
+    expect points.map(point => field_of(tab).whiteness(point) > 240) == covered
     wait(1600ms)
   }
 }
@@ -76,9 +71,9 @@ test "the plaque covers the rock's shading only once a vote has landed" {
   wait(6400ms)
   tab.press("space")
   wait(3400ms)
-  expect whiteness(tab, xy(653.0, 21.0)) > 30
+  expect field_of(tab).whiteness(xy(653.0, 21.0)) > 30
   wait(600ms)
-  expect whiteness(tab, xy(653.0, 21.0)) == 20
+  expect field_of(tab).whiteness(xy(653.0, 21.0)) == 20
 }
 
 test "the band is where the collie is at 6.2 s, which is a winning time" {
@@ -88,13 +83,14 @@ test "the band is where the collie is at 6.2 s, which is a winning time" {
 
   // Each of these looks across the place where the band's outer edge would be.
   for (x, y, is_band) in [(785.0, 242.0, true), (615.0, 242.0, false), (900.0, 214.0, false)] {
-    expect [-1.0, 0.0, 1.0].any(step => whiteness(tab, xy(x, y + step)) > 80) == is_band
+    expect [-1.0, 0.0, 1.0].any(step => field_of(tab).whiteness(xy(x, y + step)) > 80) == is_band
   }
 
   // On the next lap your neighbors are grazing as the collie passes, so the band sits that one out.
   for is_band in [false, true] {
     wait(9s)
-    expect [-1.0, 0.0, 1.0].any(step => whiteness(tab, xy(785.0, 242.0 + step)) > 80) == is_band
+    expect [-1.0, 0.0, 1.0].any(step => field_of(tab).whiteness(xy(785.0, 242.0 + step)) > 80)
+      == is_band
   }
 }
 
@@ -105,7 +101,7 @@ test "past the parish, the band takes one setback and Now takes two" {
   // You're given the dachshund, whose band starts at 4.4 s.
   tab = open_election(:county, none, setbacks: setbacks)
   wait(1400ms)
-  expect [-1.0, 0.0, 1.0].any(step => whiteness(tab, xy(938.0 + step, 186.0)) > 80)
+  expect [-1.0, 0.0, 1.0].any(step => field_of(tab).whiteness(xy(938.0 + step, 186.0)) > 80)
     == (setbacks > 0)
   wait(3400ms)
   expect tab.texts(css("#bleat strong")) == [if setbacks == 2 { "Now!" } else { "Bleat" }]
@@ -124,9 +120,7 @@ fn band_says(tab: BrowserTab, words: Str) -> Bool {
 
 // ON THE BAND is lettered on a white plate, and this looks at both ends of that.
 fn is_lit(tab: BrowserTab) -> Bool {
-  box = tab.bounding_box(css("#field"))
-  sheet = Sheet(xy(box.width, box.height))
-  [-86.0, 86.0].all(x => whiteness(tab, sheet.rock() + xy(x, 284.0) * sheet.rock_scale()) > 240)
+  [-86.0, 86.0].all(x => field_of(tab).whiteness_by_rock(xy(x, 284.0)) > 240)
 }
 
 test "the band isn't lit while it's only between the collie's legs, and goes out as you bleat" {
@@ -185,15 +179,13 @@ test "the shortest band lights up on both sides of the dog that hides it, even o
   tab = open_election(:county, Dog.old_dog, setbacks: 1)
   tab.resize(width, height, pixel_ratio: 2.0)
   tab.click("Back the Collie")
-  box = tab.bounding_box(css("#field"))
-  sheet = Sheet(xy(box.width, box.height))
   middle = step_of(Venue.county.parade(), 0, 10_340).place - xy(0.0, 18.0)
 
   // These are on both sides of the dog, clear of the lettering above it and below it.
   points = [-1.0, 0.0, 1.0, 7.0, 8.0, 9.0].map(ray => middle + polar(60.0, ray * tau / 16.0))
   wait(10s)
   for is_on_it in [false, true, false] {
-    white = points.count(point => whiteness(tab, sheet.rock() + point * sheet.rock_scale()) > 240)
+    white = points.count(point => field_of(tab).whiteness_by_rock(point) > 240)
     expect is_lit(tab) == is_on_it and white == if is_on_it { 6 } else { 0 }
     wait(400ms)
   }
@@ -221,7 +213,7 @@ test "when the votes that are in leave too short a chance, there's no band until
 const barns = [xy(-245.0, -235.0), xy(245.0, -235.0), xy(-245.0, 235.0), xy(245.0, 235.0)]
 
 fn has_ink_between(tab: BrowserTab, from: Vector, to: Vector) -> Bool {
-  9.any_below(step => whiteness(tab, from.toward(to, F64(step) / 8.0)) > 120)
+  9.any_below(step => field_of(tab).whiteness(from.toward(to, F64(step) / 8.0)) > 120)
 }
 
 test "only the barns that no bleat can reach are boarded up, and lose the lettering ECHO BARN" {
@@ -261,7 +253,8 @@ test "the dome over the flock has a sign, which is longer if it's closed, and po
 
 // The most white that there is on a line, at about every pixel of it.
 fn most_white(tab: BrowserTab, from: Vector, to: Vector) -> Int {
-  List.filled_by(61, step => whiteness(tab, from.toward(to, F64(step) / 60.0))).max() else 0
+  List.filled_by(61, step => field_of(tab).whiteness(from.toward(to, F64(step) / 60.0))).max()
+    else 0
 }
 
 test "neither the fence nor a column strikes through YOUR DOG" {
@@ -300,5 +293,5 @@ test "on an upright phone, the swelling word stops short of THE ROCK" {
 }
 
 fn is_broad_stroke(tab: BrowserTab, point: Vector) -> Bool {
-  [-6.0, -3.0, 0.0, 3.0, 6.0].all(down => whiteness(tab, point + xy(0.0, down)) == 255)
+  [-6.0, -3.0, 0.0, 3.0, 6.0].all(down => field_of(tab).whiteness(point + xy(0.0, down)) == 255)
 }

@@ -1,5 +1,6 @@
 import test_tabs { BoundingBox, BrowserTab, css, wait }
 import ./drawing/marking { mark_scale }
+import ./looking { exhibit_of }
 import ./playing {
   bleat_at, breaths_left, clerk_says, field, hear, open_election, open_game, tallies,
 }
@@ -20,21 +21,13 @@ fn advice(tab: BrowserTab) -> Text { tab.texts(css(".advice")).join("") }
 fn returns(tab: BrowserTab) -> Text { tab.texts(css(".returns li")).join(", ") }
 fn finding(tab: BrowserTab) -> Text { tab.texts(css(".finding")).join("") }
 
-fn sheet_of(tab: BrowserTab) -> Sheet {
-  box = tab.bounding_box(css("#exhibit"))
-  Sheet.close_up(xy(box.width, box.height))
-}
-
-fn is_white(tab: BrowserTab, sheet: Sheet, point: Vector) -> Bool {
-  pixel = sheet.origin + point * sheet.scale
-  color = tab.color_at(css("#exhibit"), pixel.x, pixel.y)
-  color.r * color.a / 255 > 215
-}
+// An inked line is at least this white, and a penciled one isn't.
+const inked_white = 216
 
 // Reads each sheep's mark off the drawing, by its shape. It's none for one that isn't inked yet.
 fn drawn_marks(tab: BrowserTab, election: Election) -> List<Mark?> {
   wait(100ms)
-  sheet = sheet_of(tab)
+  exhibit = exhibit_of(tab)
   shapes: List<(Mark, List<Vector>)> = [
     (:your_dog, [xy(0.0, 0.0), xy(0.0, 8.0), xy(-7.0, 0.0)]),
     (:spoiled, [xy(0.0, 0.0), xy(6.0, 6.0), xy(-6.0, 6.0)]),
@@ -43,11 +36,12 @@ fn drawn_marks(tab: BrowserTab, election: Election) -> List<Mark?> {
     (:rival, [xy(0.0, -11.0), xy(-6.0, -1.0), xy(0.0, 10.0)]),
   ]
 
-  scale = mark_scale(sheet, election)
+  scale = mark_scale(exhibit.sheet, election)
   election.voices[..election.venue.sheep].map(sheep => {
+    place = exhibit.sheet.place(sheep.place)
     shapes
       .first_where(((_, points)) => {
-        points.all(point => is_white(tab, sheet, sheet.place(sheep.place) + point * scale))
+        points.all(point => exhibit.whiteness(place + point * scale) >= inked_white)
       })
       .map(((mark, _)) => mark)
   })
@@ -129,13 +123,14 @@ test "the slider starts with only you crying, and the puppy on the rock" {
 
   // These are in the collie's head, the old dog's low muzzle and every dog's chest. The last is
   // where a neighbor's head is until 8 s.
-  sheet = sheet_of(tab)
+  exhibit = exhibit_of(tab)
+  sheet = exhibit.sheet
   on_the_rock = [xy(-30.0, -60.0), xy(-47.0, -40.0), xy(-8.0, -26.0)]
   points = on_the_rock.map(point => sheet.rock() + point * sheet.rock_scale()) + [xy(-173.0, 48.0)]
-  expect points.map(point => is_white(tab, sheet, point)) == [false, false, true, true]
+  expect points.map(point => exhibit.whiteness(point) >= inked_white) == [false, false, true, true]
   tab.type(slider, "50")
   wait(200ms)
-  expect points.map(point => is_white(tab, sheet, point)) == [true, false, true, false]
+  expect points.map(point => exhibit.whiteness(point) >= inked_white) == [true, false, true, false]
 }
 
 test "Play runs from the start at half speed, until its end or until you touch a control" {
