@@ -62,20 +62,6 @@ test "a bleat can be late for a moment before the poll opened" {
   expect clerk_says(tab).ends_with("You were 1.7s late.")
 }
 
-test "pressing again, or holding the key, spends only one breath" {
-  set_time_limit(3m)
-  tab = open_game()
-  wait(1200ms)
-  tab.key_down("space")
-  tab.click(css("#field"))
-  wait(5s)
-  tab.key_repeat("space")
-  tab.key_up("space")
-  expect breaths_left(tab) == "2 breaths"
-  tab.click(css("#field"))
-  expect breaths_left(tab) == "1 breath"
-}
-
 test "you can change dogs until your first bleat" {
   set_time_limit(3m)
   tab = open_game()
@@ -172,48 +158,6 @@ test "bleating when the button says Now wins, for whichever dog you back" {
   tab.click("Bleat")
   expect tab.texts(css("#bleat strong")) == ["Bleat"]
   hear(tab, "The baas have it! Your {name}")
-}
-
-test "the notes open from the keyboard, and closing them costs no breath" {
-  tab = open_game()
-  tab.press("?")
-  expect tab.is_visible("General notes") and tab.has_text(css("dialog"), "demands a recount.")
-  expect tab.has_text(css("dialog"), "is a further term, and raises the quota by 2, up to 60.")
-  tab.press("space")
-  expect tab.count(css("dialog")) == 0 and breaths_left(tab) == "3 breaths"
-}
-
-test "muting is remembered, and Space still bleats afterward" {
-  tab = open_game()
-  tab.click("Mute")
-  tab.press("space")
-  expect breaths_left(tab) == "2 breaths" and tab.is_visible("Unmute")
-  tab.reload()
-  expect tab.is_visible("Unmute")
-  tab.press("m")
-  expect tab.is_visible("Mute")
-}
-
-test "holding M mutes, and doesn't unmute again" {
-  tab = open_game()
-  tab.key_down("m")
-  tab.key_repeat("m")
-  tab.key_up("m")
-  expect tab.is_visible("Unmute")
-}
-
-test "a key that's held does no more than its first press did" {
-  set_time_limit(5m)
-  key = each("space", "enter", "m", "2")
-  tab = open_game()
-  tab.focus("Bleat")
-  wait(1200ms)
-  tab.key_down(key)
-  wait(6s)
-  (said, left, is_muted) = (clerk_says(tab), breaths_left(tab), tab.is_visible("Unmute"))
-  tab.key_repeat(key)
-  tab.key_up(key)
-  expect (clerk_says(tab), breaths_left(tab), tab.is_visible("Unmute")) == (said, left, is_muted)
 }
 
 test "pressing things at random breaks nothing" {

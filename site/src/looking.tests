@@ -1,4 +1,4 @@
-// Helpers for the page tests that read a drawing back.
+// Helpers for the page tests that look at what it shows.
 import test_tabs { BrowserTab, css }
 import ./drawing/sheet { Sheet }
 import ./vector { Vector, xy }
@@ -30,4 +30,10 @@ pub fn Drawing.whiteness(self, point: Vector) -> Int {
 // The same, for a point that's measured from the top of the rock, at the rock's scale.
 pub fn Drawing.whiteness_by_rock(self, point: Vector) -> Int {
   @whiteness(@sheet.rock() + point * @sheet.rock_scale())
+}
+
+// Whether the open dialog shows all of the target, from its top to its bottom.
+pub fn is_in_view(tab: BrowserTab, target: Str) -> Bool {
+  (frame, box) = (tab.bounding_box(css("dialog")), tab.bounding_box(target))
+  0.0 <= frame.y <= box.y and box.y + box.height <= frame.y + frame.height
 }

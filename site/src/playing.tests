@@ -1,6 +1,7 @@
 // Helpers for the page tests.
 import json
-import test_tabs { BrowserTab, becomes_true, css, open_blank_tab, wait }
+import test_tabs { BrowserTab, becomes_true, css, open_blank_tab, role, wait }
+import ./game { Overlay }
 import ./rules/career { Career, carrying }
 import ./rules/dog { Dog }
 import ./rules/election { Election, cycle, grace, tick }
@@ -57,6 +58,27 @@ pub fn bleat_at(tab: BrowserTab, times: [Duration]) {
     wait(time - now)
     tab.press("space")
     now = time
+  }
+}
+
+// A new game, once the last of these bleats is finished.
+pub fn after_bleats(times: [Duration]) -> BrowserTab {
+  tab = open_game()
+  bleat_at(tab, times)
+  wait(5500ms)
+  tab
+}
+
+pub fn open_dialog(tab: BrowserTab, overlay: Overlay) {
+  match overlay {
+    :notes => tab.click(role(:button, "How to play"))
+    :record => tab.click(role(:button, "The record"))
+    :dissolution => for button in ["The record", "Start over"] { tab.click(role(:button, button)) }
+    :recount => {
+      tab.press("space")
+      wait(6s)
+      tab.press("r")
+    }
   }
 }
 

@@ -1,5 +1,10 @@
-import test_tabs { BrowserTab, css, role, wait }
-import ./playing { breaths_left, hear, open_game, tallies }
+// When a press bleats, and when it mustn't. What only a key can do is in keys.tests.
+import test_tabs { BrowserTab, css, wait }
+import ./playing {
+  after_bleats, breaths_left, hear, open_dialog, open_election, open_game, rise_through, tallies,
+}
+import ./rules/dog { Dog }
+import ./vector { Vector, xy }
 
 with test_tabs
 
@@ -123,89 +128,189 @@ test "letting go never bleats, even if the press came when you couldn't" {
   expect breaths_left(tab) == "2 breaths"
 }
 
-test "Space opens the record once you've tabbed to it, and bleats once that's closed" {
+test "pressing again, or holding the key, spends only one breath" {
   set_time_limit(3m)
   tab = open_game()
-  for key in ["tab", "tab", "space"] { tab.press(key) }
-  expect tab.is_visible("The record so far") and breaths_left(tab) == "3 breaths"
-  for key in ["escape", "space"] { tab.press(key) }
-  expect tab.count(css("dialog")) == 0 and breaths_left(tab) == "2 breaths"
-}
-
-test "holding Space on Mute mutes at once, and for good" {
-  set_time_limit(3m)
-  tab = open_game()
-  tab.press("tab")
+  wait(1200ms)
   tab.key_down("space")
-  for _ in 0..3 {
-    expect tab.is_visible(role(:button, "Unmute"))
-    tab.key_repeat("space")
-  }
-
+  tab.click(css("#field"))
+  wait(5s)
+  tab.key_repeat("space")
   tab.key_up("space")
-  expect tab.is_visible(role(:button, "Unmute")) and breaths_left(tab) == "3 breaths"
+  expect breaths_left(tab) == "2 breaths"
+  tab.click(css("#field"))
+  expect breaths_left(tab) == "1 breath"
 }
 
-fn tab_to(tab: BrowserTab, target: Str, key: Str = "tab") {
-  for _ in 0..12 {
-    tab.press(key)
-    if tab.is_focused(target) { return }
-  }
+type Pointer = mouse | finger
 
-  panic("the keyboard can't reach {target}")
-}
-
-// Each button but Bleat either opens a dialog or mutes.
-fn buttons_worked(tab: BrowserTab) -> Int {
-  tab.count(css("dialog")) + tab.count(role(:button, "Unmute"))
-}
-
-test "a key works any button that you've tabbed to, once however long it's held, and never bleats" {
-  set_time_limit(5m)
-  key = each("space", "enter")
-  tab = open_game()
-  wait(1s)
-  tab.press("space")
-  hear(tab, "Nobody seconded you")
-  for i in 1..=tab.count(css(".tools button")) {
-    button = css(".tools button:nth-child({i})")
-    for was_clicked in [false, true] {
-      if was_clicked {
-        tab.click(button)
-        tab.press(if tab.count(css("dialog")) == 1 { "escape" } else { "m" })
-      }
-
-      tab.focus("Bleat")
-      tab_to(tab, button, key: "shift+tab")
-      tab.key_down(key)
-      for _ in 0..3 { tab.key_repeat(key) }
-      tab.key_up(key)
-      expect buttons_worked(tab) == 1 and breaths_left(tab) == "2 breaths"
-      tab.press(if tab.count(css("dialog")) == 1 { "escape" } else { "m" })
+// Presses whatever is at this point of the window.
+fn press_at(tab: BrowserTab, pointer: Pointer, point: Vector, held: Duration = 0s) {
+  layer = css(if tab.count(css("dialog")) == 0 { "html" } else { "dialog" })
+  box = tab.bounding_box(layer)
+  (x, y) = (point.x - box.x, point.y - box.y)
+  match pointer {
+    :mouse => {
+      tab.point_at(layer, x, y)
+      tab.pointer_down()
+      wait(held)
+      tab.pointer_up()
+    }
+    :finger => {
+      tab.finger_down(layer, x, y)
+      wait(held)
+      tab.finger_up()
     }
   }
 }
 
-test "Space bleats after a click or a tap on a tool, even one that you'd tabbed to" {
+fn middle_of(tab: BrowserTab, target: Str) -> Vector {
+  box = tab.bounding_box(target)
+  xy(box.x + box.width / 2.0, box.y + box.height / 2.0)
+}
+
+fn press_twice(tab: BrowserTab, pointer: Pointer, button: Str) {
+  point = middle_of(tab, button)
+  press_at(tab, pointer, point)
+  wait(120ms)
+  press_at(tab, pointer, point)
+}
+
+test "a double click on Dissolve leaves the new career its three breaths" {
+  set_time_limit(3m)
+  tab = open_election(:farmyard, Dog.collie)
+  open_dialog(tab, :dissolution)
+  wait(1s)
+  press_twice(tab, :mouse, "Dissolve")
+  expect breaths_left(tab) == "3 breaths"
+  wait(6s)
+  expect tallies(tab) == ["0/14", "0/14", "0/14"]
+}
+
+test "a double click or tap on Keep bleating, Understood or Cancel doesn't bleat" {
   set_time_limit(5m)
-  is_tap = each(false, true)
+  (width, height) = each((1280, 800), (390, 844), (844, 390))
   tab = open_game()
-  for name in ["The record", "How to play", "Mute"] {
-    button = role(:button, name)
-    tab_to(tab, button)
-    if is_tap { tab.tap(button) } else { tab.click(button) }
-    if name != "Mute" { tab.press("escape") }
-    tab.press("space")
-    expect breaths_left(tab) == "2 breaths" and buttons_worked(tab) == Int(name == "Mute")
+  tab.resize(width, height)
+  for pointer in Pointer.all {
+    for (overlay, button) in [
+      (game.Overlay.record, "Keep bleating"),
+      (game.Overlay.notes, "Understood"),
+      (game.Overlay.dissolution, "Cancel"),
+    ] {
+      open_dialog(tab, overlay)
+      wait(600ms)
+      press_twice(tab, pointer, button)
+      expect tab.count(css("dialog")) == 0 and breaths_left(tab) == "3 breaths"
+      wait(600ms)
+    }
+  }
+}
+
+test "a double tap on Close doesn't bleat" {
+  set_time_limit(3m)
+  tab = after_bleats([1s])
+  for (width, height) in [(1280, 800), (390, 844), (844, 390)] {
+    tab.resize(width, height)
+    tab.tap("Recount")
+    close = tab.bounding_box("Close")
+    tab.tap("Close")
+    expect tab.count(css("dialog")) == 0 and breaths_left(tab) == "2 breaths"
+    expect not tab.bounding_boxes(css("#field, #bleat")).any(box => box.overlaps(close))
+  }
+}
+
+// A button's label, or none for a press outside the dialog.
+table ways_out(overlay: game.Overlay) -> List<Text?> {
+  :notes       => ["Understood", none]
+  :record      => ["Keep bleating", none]
+  :dissolution => ["Cancel", none, "Dissolve"]
+  :recount     => ["Close", none]
+}
+
+// The farmyard's poll has just opened with the old dog backed, and every dialog can be opened.
+fn open_farmyard() -> BrowserTab {
+  tab = open_game()
+  rise_through(tab, 1)
+  hear(tab, "Win the Old Dog")
+  tab
+}
+
+fn open_and_close(tab: BrowserTab, overlay: game.Overlay, pointer: Pointer, way_out: Text?) {
+  if overlay == :recount { tab.press("r") } else { open_dialog(tab, overlay) }
+  wait(600ms)
+  press_at(tab, pointer, way_out.map(button => middle_of(tab, button)) else xy(4.0, 4.0))
+  expect tab.count(css("dialog")) == 0
+}
+
+test "for 0.5 s after a pointer closes any dialog, no press bleats or backs a dog, even if held" {
+  set_time_limit(10m)
+  pointer = each(Pointer.mouse, Pointer.finger)
+  tab = open_farmyard()
+  points = ["Bleat", css("#field"), "Back the Puppy"].map(target => middle_of(tab, target))
+
+  // Dissolve comes after the recount, since it clears that.
+  for overlay in reverse game.Overlay.all {
+    for way_out in ways_out(overlay) {
+      open_and_close(tab, overlay, pointer, way_out)
+      for pause in [0s, 490ms] {
+        wait(pause)
+        for point in points { press_at(tab, pointer, point) }
+        expect breaths_left(tab) == "3 breaths" and not tab.is_checked("Back the Puppy")
+      }
+
+      wait(600ms)
+    }
+  }
+
+  for point in points {
+    for held in [200ms, 3s] {
+      open_and_close(tab, :notes, pointer, "Understood")
+      wait(490ms)
+      press_at(tab, pointer, point, held: held)
+      expect breaths_left(tab) == "3 breaths" and not tab.is_checked("Back the Puppy")
+    }
+  }
+
+  open_and_close(tab, :notes, pointer, "Understood")
+  wait(510ms)
+  for point in reverse points { press_at(tab, pointer, point) }
+  expect breaths_left(tab) == "2 breaths" and tab.is_checked("Back the Puppy")
+}
+
+test "keys work at once after a click closes a dialog, and so do clicks after a key closes one" {
+  set_time_limit(5m)
+  tab = open_game()
+  for key in ["space", "enter"] {
+    open_and_close(tab, :notes, :mouse, "Understood")
+    tab.press("2")
+    expect tab.is_checked("Back the Old Dog")
+    tab.press_in("Back the Old Dog", "right")
+    expect tab.is_checked("Back the Puppy")
+    tab.press_in("Bleat", key)
+    expect breaths_left(tab) == "2 breaths"
+    tab.reload()
+  }
+
+  for key in ["space", "enter", "escape"] {
+    tab.press("?")
+    tab.press(key)
+    for target in ["Back the Puppy", css("#field")] { tab.click(target) }
+    expect tab.is_checked("Back the Puppy") and breaths_left(tab) == "2 breaths"
     tab.reload()
   }
 }
 
-test "leaving the window and coming back doesn't count as tabbing to Mute" {
+test "a click on the field 0.7 s after one on Understood bleats, and so does Space straight away" {
   set_time_limit(3m)
   tab = open_game()
-  tab.click("Mute")
-  for event in ["blur", "focus"] { tab.fire_event(role(:button, "Unmute"), event) }
-  tab.press("space")
-  expect breaths_left(tab) == "2 breaths" and buttons_worked(tab) == 1
+  open_and_close(tab, :notes, :mouse, "Understood")
+  if each(true, false) {
+    wait(700ms)
+    tab.click(css("#field"))
+  } else {
+    tab.press("space")
+  }
+
+  expect breaths_left(tab) == "2 breaths"
 }

@@ -2,7 +2,7 @@ import test_tabs { BoundingBox, BrowserTab, css, wait }
 import ./drawing/marking { mark_scale }
 import ./looking { exhibit_of }
 import ./playing {
-  bleat_at, breaths_left, clerk_says, field, hear, open_election, open_game, tallies,
+  after_bleats, bleat_at, breaths_left, clerk_says, field, hear, open_election, open_game, tallies,
 }
 import ./rules/dog { Dog }
 import ./rules/election { Election }
@@ -53,14 +53,6 @@ fn true_marks(election: Election, time: Int) -> List<Mark?> {
 }
 
 const paddock = Election(:paddock, none)
-
-// A new game, once the last of these bleats is finished.
-fn after_bleats(times: [Duration]) -> BrowserTab {
-  tab = open_game()
-  bleat_at(tab, times)
-  wait(5500ms)
-  tab
-}
 
 test "moving a bleat shows what it would have got, and changes nothing" {
   set_time_limit(3m)
@@ -307,36 +299,6 @@ test "a bleat moves 2 s either way and no further, from the keyboard" {
 
   tab.press("escape")
   expect breaths_left(tab) == "2 breaths"
-}
-
-test "no key that opens or closes it bleats, however long it's held" {
-  set_time_limit(3m)
-  tab = after_bleats([1s])
-  for held in ["space", "enter"] {
-    for button in ["Recount", "Close"] {
-      tab.focus(button)
-      tab.key_down(held)
-      tab.key_repeat(held)
-      tab.key_up(held)
-      expect is_open(tab) == (button == "Recount") and breaths_left(tab) == "2 breaths"
-    }
-  }
-
-  tab.press("space")
-  expect breaths_left(tab) == "1 breath"
-}
-
-test "a double tap on Close doesn't bleat" {
-  set_time_limit(3m)
-  tab = after_bleats([1s])
-  for (width, height) in [(1280, 800), (390, 844), (844, 390)] {
-    tab.resize(width, height)
-    tab.tap("Recount")
-    close = tab.bounding_box("Close")
-    tab.tap("Close")
-    expect not is_open(tab) and breaths_left(tab) == "2 breaths"
-    expect not tab.bounding_boxes(css("#field, #bleat")).any(box => box.overlaps(close))
-  }
 }
 
 test "starting over clears it, and so does another tab's career, even while it's open" {
