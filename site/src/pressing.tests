@@ -8,6 +8,47 @@ import ./vector { Vector, xy }
 
 with test_tabs
 
+type Pointer = mouse | finger
+
+// A pointer on whatever is at a point of the window, or keys on the Bleat button.
+type Press = at(Pointer, Vector) | keys(List<Text>)
+
+fn hold(tab: BrowserTab, press: Press) {
+  match press {
+    :at(pointer, point) => {
+      layer = css(if tab.count(css("dialog")) == 0 { "html" } else { "dialog" })
+      box = tab.bounding_box(layer)
+      (x, y) = (point.x - box.x, point.y - box.y)
+      if pointer == :finger { return tab.finger_down(layer, x, y) }
+      tab.point_at(layer, x, y)
+      tab.pointer_down()
+    }
+    :keys(keys) => {
+      tab.focus("Bleat")
+      for key in keys { tab.key_down(key) }
+    }
+  }
+}
+
+fn let_go(tab: BrowserTab, press: Press) {
+  match press {
+    :at(:mouse, _) => tab.pointer_up()
+    :at(:finger, _) => tab.finger_up()
+    :keys(keys) => for key in reverse keys { tab.key_up(key) }
+  }
+}
+
+fn press_at(tab: BrowserTab, pointer: Pointer, point: Vector, held: Duration = 0s) {
+  hold(tab, :at(pointer, point))
+  wait(held)
+  let_go(tab, :at(pointer, point))
+}
+
+fn middle_of(tab: BrowserTab, target: Str) -> Vector {
+  box = tab.bounding_box(target)
+  xy(box.x + box.width / 2.0, box.y + box.height / 2.0)
+}
+
 test "the mouse bleats as it goes down, and not half a second later when it comes up" {
   set_time_limit(3m)
   tab = open_game()
@@ -54,7 +95,7 @@ test "a click with no press, as a screen reader sends, bleats even after a press
   target = css(each("#bleat", "#field"))
   tab = open_game()
   wait(1s)
-  hold(tab, :mouse(target))
+  hold(tab, :at(:mouse, middle_of(tab, target)))
   tab.point_at(css("h1"), 5.0, 5.0)
   tab.pointer_up()
   wait(5s)
@@ -63,38 +104,13 @@ test "a click with no press, as a screen reader sends, bleats even after a press
   expect breaths_left(tab) == "1 breath"
 }
 
-// The mouse or a finger on a target, or keys on the Bleat button.
-type Press = mouse(Text) | finger(Text) | keys(List<Text>)
-
-fn hold(tab: BrowserTab, press: Press) {
-  match press {
-    :mouse(target) => {
-      tab.hover(target)
-      tab.pointer_down()
-    }
-    :finger(target) => tab.finger_down(target, 50.0, 50.0)
-    :keys(keys) => {
-      tab.focus("Bleat")
-      for key in keys { tab.key_down(key) }
-    }
-  }
-}
-
-fn let_go(tab: BrowserTab, press: Press) {
-  match press {
-    :mouse(_) => tab.pointer_up()
-    :finger(_) => tab.finger_up()
-    :keys(keys) => for key in reverse keys { tab.key_up(key) }
-  }
-}
-
-fn ways_to_bleat() -> List<Press> {
-  (button, field) = (css("#bleat"), css("#field"))
+fn ways_to_bleat(tab: BrowserTab) -> List<Press> {
+  (button, field) = (middle_of(tab, css("#bleat")), middle_of(tab, css("#field")))
   [
-    :mouse(button),
-    :mouse(field),
-    :finger(button),
-    :finger(field),
+    :at(:mouse, button),
+    :at(:mouse, field),
+    :at(:finger, button),
+    :at(:finger, field),
     :keys(["space"]),
     :keys(["enter"]),
   ]
@@ -102,8 +118,9 @@ fn ways_to_bleat() -> List<Press> {
 
 test "every way to bleat spends one breath as it goes down, however long it's held" {
   set_time_limit(5m)
-  press = ways_to_bleat()[each(0..ways_to_bleat().size)]
   tab = open_game()
+  presses = ways_to_bleat(tab)
+  press = presses[each(0..presses.size)]
   wait(1s)
   hold(tab, press)
   expect breaths_left(tab) == "2 breaths"
@@ -117,9 +134,9 @@ test "every way to bleat spends one breath as it goes down, however long it's he
 
 test "letting go never bleats, even if the press came when you couldn't" {
   set_time_limit(5m)
-  presses = ways_to_bleat() + [Press.keys(["shift", "space"])]
-  press = presses[each(0..presses.size)]
   tab = open_game()
+  presses = ways_to_bleat(tab) + [Press.keys(["shift", "space"])]
+  press = presses[each(0..presses.size)]
   wait(1s)
   tab.press("space")
   hold(tab, press)
@@ -140,33 +157,6 @@ test "pressing again, or holding the key, spends only one breath" {
   expect breaths_left(tab) == "2 breaths"
   tab.click(css("#field"))
   expect breaths_left(tab) == "1 breath"
-}
-
-type Pointer = mouse | finger
-
-// Presses whatever is at this point of the window.
-fn press_at(tab: BrowserTab, pointer: Pointer, point: Vector, held: Duration = 0s) {
-  layer = css(if tab.count(css("dialog")) == 0 { "html" } else { "dialog" })
-  box = tab.bounding_box(layer)
-  (x, y) = (point.x - box.x, point.y - box.y)
-  match pointer {
-    :mouse => {
-      tab.point_at(layer, x, y)
-      tab.pointer_down()
-      wait(held)
-      tab.pointer_up()
-    }
-    :finger => {
-      tab.finger_down(layer, x, y)
-      wait(held)
-      tab.finger_up()
-    }
-  }
-}
-
-fn middle_of(tab: BrowserTab, target: Str) -> Vector {
-  box = tab.bounding_box(target)
-  xy(box.x + box.width / 2.0, box.y + box.height / 2.0)
 }
 
 fn press_twice(tab: BrowserTab, pointer: Pointer, button: Str) {
