@@ -1,5 +1,7 @@
+import ./rules/career { carrying }
 import ./rules/election { tick }
 import ./rules/ground { middle, travel_time }
+import ./rules/sitting { Sitting }
 
 fn after_a_bleat_at(time: Size, backed: Dog) -> Text {
   var poll = Poll(Election(:paddock, none))
@@ -66,4 +68,43 @@ test "a cry that's short of a raised quota died in the grass, though it would ha
   huddles = Poll(Election(:parliament, Dog.old_dog).raised_to(60))
   expect commentary(huddles.after_bleat().after(20_000), :collie)
     .starts_with("The cry died in the grass after 56 sheep.")
+}
+
+// The bleats of a new game, and the two lines of the stamp that they lead to.
+pub fn each_stamp() -> (List<Duration>, Text, Text) {
+  each<(List<Duration>, Text, Text)>(
+    ([6400ms], "THE BAAS HAVE IT", "COLLIE ELECTED · 26 VOTES"),
+    ([2900ms], "WRONG DOG", "PUPPY ELECTED · 26 VOTES"),
+    ([1200ms, 8800ms, 15_800ms], "CARETAKER ONLY", "OLD DOG ELECTED · 2 VOTES"),
+    ([1200ms, 12s, 33_800ms], "A HUNG FLOCK", "REVISE AND RESUBMIT"),
+  )
+}
+
+test "each kind of result has its own stamp" {
+  (times, heading, small_print) = each_stamp()
+  var poll = Poll(Election(:paddock, none)), now = 0s
+  for time in times {
+    poll = poll.after((time - now).ms()).after_bleat()
+    now = time
+  }
+
+  poll.advance(20_000)
+  stamp = declare(poll.verdict() else panic("the poll is still open"), poll, :collie)
+  expect stamp.heading.upper_ascii() == heading and stamp.small_print.upper_ascii() == small_print
+}
+
+test "as each venue opens, you're told your dog, its quota and what's new there" {
+  var sitting = Sitting(carrying(0))
+  for expected in [
+    "Win the Old Dog 20 votes. A barn has no vote, but it throws a cry back, a long way and a moment late.",
+    "Win the Puppy 26 votes. More sheep now graze out of step, on principle. Bleat early in the wave.",
+    "Win the Dachshund 33 votes. Match the delay on the drawing to the seconds on the track. Later votes trail yours.",
+    "Win the Poodle 40 votes. The senators look up only briefly, and the dogs don't linger.",
+  ] {
+    sitting.advance((sitting.band?.first else panic("a first bleat has a band")) * tick)
+    sitting.bleat()
+    sitting.advance(20_000)
+    sitting.hand_over()
+    expect commentary(sitting.poll, sitting.backed) == expected
+  }
 }

@@ -1,6 +1,7 @@
 import test_tabs { css, wait }
 import ./looking { is_in_view }
-import ./playing { open_dialog, open_game }
+import ./playing { open_career, open_dialog, open_game }
+import ./rules/career { carrying }
 
 with test_tabs
 
@@ -38,4 +39,20 @@ test "every dialog opens at its top in any window, and scrolls to its last line 
 
     tab.press("escape")
   }
+}
+
+test "the record's honor goes by the breaths that the dome took" {
+  set_time_limit(3m)
+  (breaths, title) = each(
+    (7, "Keeper of the Woolsack"),
+    (10, "Keeper of the Woolsack"),
+    (11, "Leader of the Baackbench"),
+    (19, "Minister for Persistence"),
+  )
+  var career = carrying(6)
+  career.mandates[5].breaths = breaths - 5
+  tab = open_career(career)
+  tab.click("The record")
+  expect tab.texts(css(".total"))
+    == ["You raised a parliament on {breaths} breaths, and are appointed {title}."]
 }

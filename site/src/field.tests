@@ -1,10 +1,14 @@
 import math { tau }
 import test_tabs { BrowserTab, css, wait }
+import ./clerk { each_stamp }
+import ./drawing/flock { sheep_scale }
 import ./drawing/hustings { step_of }
 import ./drawing/pen { width_of }
 import ./looking { field_of }
-import ./playing { bleat_at, hear, open_election, open_game }
+import ./playing { bleat_at, hear, open_career, open_election, open_game }
+import ./rules/career { Career, carrying }
 import ./rules/dog { Dog }
+import ./rules/election { Election }
 import ./rules/venue { Venue }
 import ./vector { Vector, polar }
 
@@ -111,6 +115,28 @@ test "past the parish, the band takes one setback and Now takes two" {
   expect tab.texts(css("#bleat strong")) == ["Bleat"]
 }
 
+// How many of the seven rays behind you and under you are drawn, in the first election. The others
+// are too near YOU, your head or a neighbor's.
+fn rays_from_you(tab: BrowserTab) -> Int {
+  (field, paddock) = (field_of(tab), Election(:paddock, none))
+  (yours, radius) = (field.sheet.place(paddock.voices[0].place), 35.0 * sheep_scale(paddock))
+  angles = List.filled_by(7, ray => F64(ray + 4) * tau / 16.0)
+  angles.count(angle => field.whiteness(yours + polar(radius, angle)) > 200)
+}
+
+test "rays burst from you while the button says Now, and are gone in the frame after you bleat" {
+  set_time_limit(3m)
+  tab = open_game()
+  tab.set_frame_rate(10)
+  wait(5s)
+  expect rays_from_you(tab) == 0
+  wait(1400ms)
+  expect tab.texts(css("#bleat strong")) == ["Now!"] and rays_from_you(tab) == 7
+  tab.press("space")
+  wait(100ms)
+  expect rays_from_you(tab) == 0
+}
+
 // The words under the track are told apart by where they end, since each has its own length.
 fn band_says(tab: BrowserTab, words: Str) -> Bool {
   end = xy(700.0 + width_of(words, 13.0) / 2.0, 284.0)
@@ -171,6 +197,21 @@ test "a second bleat on the lit band wins the puppy its mandate" {
   tab.press("space")
   hear(tab, "The baas have it! Your Puppy")
   expect playing.tallies(tab)[1..] == ["12/14", "21/14"]
+}
+
+test "after the dome, one setback brings back the band without Now, and a bleat on it wins" {
+  set_time_limit(3m)
+  tab = open_career(Career { ..carrying(6), incumbent: Dog.poodle, setbacks: 1, further_terms: 6 })
+  tab.click("Back the Collie")
+  wait(7400ms)
+  tab.set_frame_rate(100)
+  wait(200ms)
+  expect not is_lit(tab)
+  wait(245ms)
+  expect is_lit(tab) and tab.texts(css("#bleat strong")) == ["Bleat"]
+  tab.press("space")
+  tab.set_frame_rate(5)
+  hear(tab, "The baas have it! Your Collie has a mandate, with 77 votes.")
 }
 
 test "the shortest band lights up on both sides of the dog that hides it, even on a phone" {
@@ -294,4 +335,21 @@ test "on an upright phone, the swelling word stops short of THE ROCK" {
 
 fn is_broad_stroke(tab: BrowserTab, point: Vector) -> Bool {
   [-6.0, -3.0, 0.0, 3.0, 6.0].all(down => field_of(tab).whiteness(point + xy(0.0, down)) == 255)
+}
+
+// Whether a line of the stamp, which is tilted, ends just where these words would.
+fn stamp_says(tab: BrowserTab, words: Str, down: F64, size: F64) -> Bool {
+  (along, below) = (polar(1.0, -0.11), polar(1.0, tau / 4.0 - 0.11))
+  end = along * (width_of(words, size) / 2.0) + below * down
+  most_white(tab, end - along * (0.6 * size), end) > 120
+    and most_white(tab, end + along * 3.0, end + along * (0.6 * size)) <= 20
+}
+
+test "the stamp comes down with the result's heading over its small print" {
+  set_time_limit(5m)
+  (times, heading, small_print) = each_stamp()
+  tab = open_game()
+  bleat_at(tab, times)
+  wait(6s)
+  expect stamp_says(tab, heading, -16.0, 46.0) and stamp_says(tab, small_print, 38.0, 20.0)
 }

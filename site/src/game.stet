@@ -56,6 +56,10 @@ fn with_advice(remark: Str) -> Text {
 }
 
 pub fn bleat() {
+  // Each bleat sounds your own baa, once.
+  claim after Sitting.bleat() returned _ { speaker.play(:your_baa) called }
+  claim speaker.play.calls.size == Sitting.bleat.calls.size
+
   if not @can_bleat { return }
   @sitting.bleat()
   speaker.play(:your_baa)

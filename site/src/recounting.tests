@@ -149,6 +149,38 @@ test "Play runs from the start at half speed, until its end or until you touch a
   }
 }
 
+test "Play waits while the tab is hidden, and goes on from there" {
+  set_time_limit(3m)
+  tab = after_bleats([7500ms])
+  tab.press("r")
+  tab.set_frame_rate(60)
+  tab.click("Play")
+  wait(2050ms)
+  expect time_shown(tab) == "1.0s"
+  tab.hide()
+  wait(1m)
+  tab.show()
+  wait(20ms)
+  expect time_shown(tab) == "1.1s"
+  wait(2s)
+  expect time_shown(tab) == "2.1s"
+}
+
+test "under a caretaker's stamp, each of the three bleats has its own tallies and its own miss" {
+  set_time_limit(3m)
+  tab = after_bleats([1200ms, 8800ms, 15_800ms])
+  expect clerk_says(tab).starts_with("The Old Dog scrapes in")
+  tab.press("r")
+  for (bleat, votes, miss) in [
+    ("Bleat 1", "Collie ★ 0/14, Old Dog 1/14, Puppy 0/14", "No real chance came within 2s."),
+    ("Bleat 2", "Collie ★ 0/14, Old Dog 2/14, Puppy 0/14", "You were 1.5s late."),
+    ("Bleat 3", "Collie ★ 1/14, Old Dog 2/14, Puppy 0/14", "You were 0.7s early."),
+  ] {
+    tab.click(bleat)
+    expect returns(tab) == votes and advice(tab) == miss and finding(tab) == "No dog had a mandate."
+  }
+}
+
 test "a closed poll's bleats can each be recounted, until you reload" {
   set_time_limit(3m)
   tab = after_bleats([7400ms, 13_600ms])

@@ -143,3 +143,14 @@ test "a chance of 0.12 s has no band on either lap, but still wins, and the next
   expect sitting.band is not none
     and sitting.band == find_band(sitting.poll.election, [], sitting.backed)
 }
+
+test "in the poodle's flower at 60, the collie's band is lit from 7.64 s until 8.46 s, and only then" {
+  career = Career { ..carrying(6), incumbent: Dog.poodle, setbacks: 1, further_terms: 6 }
+  expect help_for(career) == :marker
+  var sitting = Sitting(career)
+  sitting.back(:collie)
+  for time in 0..cycle(sitting.poll.election.parade) by 10 {
+    expect is_on_the_band(sitting) == (7640 <= time < 8460)
+    sitting.advance(10)
+  }
+}
