@@ -1,10 +1,9 @@
 // The band on the track, which marks moments at which a bleat would win your dog a mandate.
-import ./bleat { Bleat, votes_for }
+import ./bleat { Bleat, all_votes, votes_for }
 import ./dog { Dog }
 import ./election { Election, cycle, grace, tick }
 import ./parade { Parade }
-import ./recount { votes_after }
-import ./verdict { judge }
+import ./verdict { judge, mandate_after }
 
 // It covers `span` ticks from the `first`. The usual band is a dog's cue and span.
 pub data Band { first: Int, span: Int }
@@ -23,14 +22,6 @@ pub spec fn wins_with(quota: Int, counted: [Bleat], last: Bleat, dog: Dog) -> Bo
 // Whether a bleat on tick number `n`, after those that are `counted`, wins this dog a mandate.
 pub spec fn wins_on(election: Election, counted: [Bleat], dog: Dog, n: Int) -> Bool {
   if election.bleat_at(n * tick) returns bleat { wins_with(election.quota, counted, bleat, dog) }
-}
-
-fn would_win(quota: Int, counted: [Bleat], bleat: Bleat, dog: Dog) -> Bool {
-  claim result == wins_with(quota, counted, bleat, dog)
-
-  votes = votes_after(counted, bleat)
-  prove every rival: Dog { votes_for(votes, rival) == tally(counted, bleat, rival) }
-  judge(votes, quota) == :mandate(dog)
 }
 
 proof fn a_first_bleat_wins_on_the_usual_band(election: Election, dog: Dog, n: Int) {
@@ -87,6 +78,7 @@ pub fn find_band(election: Election, counted: [Bleat], dog: Dog) -> Band? {
     return Band { first: cue, span }
   }
 
+  votes_in = all_votes(counted)
   var longest = Band { first: cue, span: 0 }, first = cue
   for n in cue..cue + span {
     invariant cue <= first <= n and n - first <= longest.span
@@ -100,7 +92,7 @@ pub fn find_band(election: Election, counted: [Bleat], dog: Dog) -> Band? {
       }
     }
 
-    if not would_win(election.quota, counted, election.bleat_at(n * tick), dog) {
+    if mandate_after(votes_in, election.bleat_at(n * tick), election.quota) != dog {
       first = n + 1
     } else if n + 1 - first > longest.span {
       longest = Band { first, span: n + 1 - first }

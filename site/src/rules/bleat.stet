@@ -70,6 +70,15 @@ pub fn Bleat.last_landing(self) -> Int {
   @votes.map(vote => vote.lands_at).max() else panic("you always vote")
 }
 
+pub fn all_votes(bleats: [Bleat]) -> List<Vote> {
+  claim every dog: Dog? {
+    result.count(vote => vote.dog == dog)
+      == bleats.sum(bleat => bleat.votes.count(vote => vote.dog == dog))
+  }
+
+  bleats.flat_map(bleat => bleat.votes)
+}
+
 // Pass none to count the spoiled votes.
 pub fn votes_for(votes: [Vote], dog: Dog?) -> Size {
   claim result == votes.filter(vote => vote.dog == dog).size

@@ -1,12 +1,12 @@
 // The help that a player gets at first, and again after losing.
 import ./band { tally, wins_on, wins_with }
-import ./bleat { Bleat, votes_for }
+import ./bleat { Bleat }
 import ./career { Career }
 import ./dog { Dog }
 import ./election { cycle, tick }
 import ./poll { Poll }
 import ./sitting { Sitting }
-import ./verdict { Verdict, judge }
+import ./verdict { Verdict, mandate_after }
 
 // A marker on the track shows where your dog should be. A prompt also says when to press.
 pub type Help = unaided | marker | prompt
@@ -73,8 +73,11 @@ const reaction_time = 300
 pub fn is_the_moment(poll: Poll, backed: Dog) -> Bool {
   claim result == every ticks in 0..=15 { would_win(poll, backed, bleat_after(poll, ticks)) }
 
+  votes_in = poll.votes()
   for ticks in 0..=reaction_time / tick {
-    if not would_win(poll, backed, bleat_after(poll, ticks)) { return false }
+    if mandate_after(votes_in, bleat_after(poll, ticks), poll.election.quota) != backed {
+      return false
+    }
   }
 
   true
@@ -84,15 +87,10 @@ fn bleat_after(poll: Poll, ticks: Int) -> Bleat {
   poll.election.bleat_at((poll.clock + ticks * tick) % cycle(poll.election.parade))
 }
 
-fn would_win(poll: Poll, backed: Dog, bleat: Bleat) -> Bool {
-  claim result
-    == (tally_with(poll, bleat, backed) >= poll.election.quota and every rival: Dog {
-      rival == backed or tally_with(poll, bleat, rival) < tally_with(poll, bleat, backed)
-    })
-
-  votes = poll.votes() + bleat.votes
-  prove every dog: Dog { votes_for(votes, dog) == tally_with(poll, bleat, dog) }
-  judge(votes, poll.election.quota) == :mandate(backed)
+spec fn would_win(poll: Poll, backed: Dog, bleat: Bleat) -> Bool {
+  tally_with(poll, bleat, backed) >= poll.election.quota and every rival: Dog {
+    rival == backed or tally_with(poll, bleat, rival) < tally_with(poll, bleat, backed)
+  }
 }
 
 spec fn tally_with(poll: Poll, bleat: Bleat, dog: Dog) -> Int {

@@ -1,7 +1,9 @@
 import ./band { find_band }
+import ./bleat { votes_for }
 import ./career { carrying }
-import ./venue { Venue }
 import ./election { Election, each_election }
+import ./venue { Venue }
+import ./verdict { judge }
 
 test "in every election, each dog can be elected by following the marker, or the prompt" {
   set_time_limit(2m)

@@ -1,5 +1,5 @@
 // An election while it's being held: the clock, your breaths, and the votes so far.
-import ./bleat { Bleat, Vote }
+import ./bleat { Bleat, Vote, all_votes }
 import ./dog { Dog }
 import ./election { Election, cycle, every_candidate_can_win, tick }
 import ./verdict { Verdict, judge }
@@ -58,15 +58,6 @@ pub fn Poll.votes(self) -> List<Vote> {
   claim every dog: Dog? { result.count(vote => vote.dog == dog) == @tally(dog) }
 
   all_votes(@counted) + (@flight?.landed_by(@clock) else [])
-}
-
-pub fn all_votes(bleats: [Bleat]) -> List<Vote> {
-  claim every dog: Dog? {
-    result.count(vote => vote.dog == dog)
-      == bleats.sum(bleat => bleat.votes.count(vote => vote.dog == dog))
-  }
-
-  bleats.flat_map(bleat => bleat.votes)
 }
 
 // A mandate closes the poll early. Otherwise it stays open while you have breath.

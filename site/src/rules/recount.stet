@@ -1,10 +1,10 @@
 // A finished bleat, looked at again: what it would have got a little earlier, or a little later.
-import ./bleat { Bleat, Vote, votes_for }
+import ./bleat { Bleat, Vote, all_votes, votes_for }
 import ./dog { Dog }
 import ./election { Election, cycle }
 import ./mark { Mark, are_true, marks }
-import ./poll { Poll, all_votes }
-import ./verdict { Verdict, judge }
+import ./poll { Poll }
+import ./verdict { Verdict, mandate_after }
 
 // A bleat is moved by whole tenths of a second. A positive move makes it later.
 pub const longest_move = 20
@@ -27,7 +27,9 @@ pub type Recount {
   // Until it's moved, it's the very bleat that was counted.
   claim moved(@election, @bleat, 0) == @bleat
   claim @wins.size == 41 and every i in 0..41 {
-    @wins[i] == (mandate_after(@election, @earlier, moved(@election, @bleat, i - 20)) == @backed)
+    @wins[i]
+      == (mandate_after(all_votes(@earlier), moved(@election, @bleat, i - 20), @election.quota)
+        == @backed)
   }
 
 // The recount of the poll's latest finished bleat.
@@ -38,8 +40,9 @@ pub fn Recount.new(poll: Poll, backed: Dog) -> Recount {
 
   (election, last) = (poll.election, poll.counted.size - 1)
   (earlier, bleat) = (poll.counted[..last], poll.counted[last])
+  votes_in = all_votes(earlier)
   wins = List.filled_by(2 * longest_move + 1, i => {
-    mandate_after(election, earlier, moved(election, bleat, i - longest_move)) == backed
+    mandate_after(votes_in, moved(election, bleat, i - longest_move), election.quota) == backed
   })
 
   Recount { election, backed, earlier, bleat, wins }
@@ -48,21 +51,6 @@ pub fn Recount.new(poll: Poll, backed: Dog) -> Recount {
 // The clock goes round, so a moment before the poll opened is one near the end of the cycle.
 fn moved(election: Election, bleat: Bleat, move: Move) -> Bleat {
   election.bleat_at((bleat.start + move * tenth).floor_mod(cycle(election.parade)))
-}
-
-pub fn votes_after(earlier: [Bleat], bleat: Bleat) -> List<Vote> {
-  claim every dog: Dog? {
-    result.count(vote => vote.dog == dog)
-      == earlier.sum(other => other.votes.count(vote => vote.dog == dog))
-        + bleat.votes.count(vote => vote.dog == dog)
-  }
-
-  all_votes(earlier) + bleat.votes
-}
-
-fn mandate_after(election: Election, earlier: [Bleat], bleat: Bleat) -> Dog? {
-  verdict = judge(votes_after(earlier, bleat), election.quota)
-  if verdict is :mandate(dog) { dog } else { none }
 }
 
 pub fn Recount.moved(self, move: Move) -> Bleat {
@@ -98,13 +86,13 @@ pub spec fn Recount.has_mandate_for(self, move: Move, dog: Dog) -> Bool {
 pub fn Recount.votes(self, move: Move) -> List<Vote> {
   claim every dog: Dog? { result.count(vote => vote.dog == dog) == @tally(move, dog) }
 
-  votes_after(@earlier, @moved(move))
+  all_votes(@earlier) + @moved(move).votes
 }
 
 pub fn Recount.mandate(self, move: Move) -> Dog? {
   claim every dog: Dog { (result == dog) == @has_mandate_for(move, dog) }
 
-  mandate_after(@election, @earlier, @moved(move))
+  mandate_after(all_votes(@earlier), @moved(move), @election.quota)
 }
 
 pub fn Recount.would_win(self, move: Move) -> Bool {

@@ -1,5 +1,5 @@
 // What a count of the votes decides.
-import ./bleat { Vote, votes_for }
+import ./bleat { Bleat, Vote, votes_for }
 import ./dog { Dog }
 
 // A caretaker came first but fell short of the quota. In a hung election nobody came first.
@@ -40,4 +40,23 @@ pub fn judge(votes: [Vote], quota: Int) -> Verdict {
 
   first = leader(votes) else return :hung
   if votes_for(votes, first) >= quota { :mandate(first) } else { :caretaker(first) }
+}
+
+// Who would have a mandate, if one more bleat were added to the votes that are in. The band, "Now!"
+// and the recount all ask this, and each has claims of its own about the answer.
+pub fn mandate_after(votes_in: [Vote], bleat: Bleat, quota: Int) -> Dog? {
+  claim every dog: Dog {
+    (result == dog)
+      == (total(votes_in, bleat, dog) >= quota and every rival: Dog {
+        rival == dog or total(votes_in, bleat, rival) < total(votes_in, bleat, dog)
+      })
+  }
+
+  votes = votes_in + bleat.votes
+  prove every dog: Dog { votes_for(votes, dog) == total(votes_in, bleat, dog) }
+  if judge(votes, quota) is :mandate(dog) { dog } else { none }
+}
+
+spec fn total(votes_in: [Vote], bleat: Bleat, dog: Dog) -> Int {
+  votes_in.count(vote => vote.dog == dog) + bleat.votes.count(vote => vote.dog == dog)
 }
