@@ -44,7 +44,7 @@ pub fn inaugurate(election: Election, backed: Dog) -> Text {
 pub fn describe(election: Election) -> Text {
   order = election.incumbent?.order else "no particular order"
   "The {election.venue.title}: {election.venue.sheep} sheep in {order}."
-    + " The rock is {election.delay_in_seconds()} away."
+    + " The rock is {delay_in_seconds(election)} away."
 }
 
 pub fn commentary(poll: Poll, backed: Dog) -> Text {
@@ -123,3 +123,8 @@ fn moment(move: Move) -> Text {
 }
 
 pub fn in_seconds(tenths: Int) -> Text { "{tenths / 10}.{tenths % 10}s" }
+
+// How long your own voice takes to get to the rock, to the nearest tenth of a second.
+pub fn delay_in_seconds(election: Election) -> Text {
+  "{(F64(election.delay()) / 1000.0).to_fixed(1)}s"
+}

@@ -1,5 +1,5 @@
 import ./rules/career { carrying }
-import ./rules/election { tick }
+import ./rules/clock { tick }
 import ./rules/ground { middle, travel_time }
 import ./rules/sitting { Sitting }
 

@@ -3,8 +3,10 @@ import json
 import test_tabs { BrowserTab, becomes_true, css, open_blank_tab, role, wait }
 import ./game { Overlay }
 import ./rules/career { Career, carrying }
+import ./rules/clock { cycle, tick }
 import ./rules/dog { Dog }
-import ./rules/election { Election, cycle, grace, tick }
+import ./rules/election { Election }
+import ./rules/fairness { grace }
 import ./rules/venue { Venue }
 
 pub fn open_game(saved: Str? = none, has_touch: Bool = false) -> BrowserTab {

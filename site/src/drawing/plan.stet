@@ -1,5 +1,6 @@
 // The whole drawing, from the back to the front.
 import math { tau }
+import ../clerk { delay_in_seconds }
 import ../rules/coaching { Marker }
 import ../rules/cry { you }
 import ../rules/dog { Dog }
@@ -128,5 +129,5 @@ fn draw_delay(pen: Pen, sheet: Sheet, election: Election) {
   })
 
   pen.ink(0.9, width: 0.9)
-  pen.dimension(from, to, "{election.delay_in_seconds()} AS THE BAA FLIES", size: 14.0)
+  pen.dimension(from, to, "{delay_in_seconds(election)} AS THE BAA FLIES", size: 14.0)
 }

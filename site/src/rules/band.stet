@@ -1,7 +1,9 @@
 // The band on the track, which marks moments at which a bleat would win your dog a mandate.
 import ./bleat { Bleat, all_votes, votes_for }
+import ./clock { cycle, tick }
 import ./dog { Dog }
-import ./election { Election, cycle, grace, tick }
+import ./election { Election }
+import ./fairness { grace }
 import ./parade { Parade }
 import ./verdict { judge, mandate_after }
 

@@ -2,8 +2,8 @@
 import ./band { tally, wins_on, wins_with }
 import ./bleat { Bleat }
 import ./career { Career }
+import ./clock { cycle, tick }
 import ./dog { Dog }
-import ./election { cycle, tick }
 import ./poll { Poll }
 import ./sitting { Sitting }
 import ./verdict { Verdict, mandate_after }

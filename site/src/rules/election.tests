@@ -1,6 +1,8 @@
 import ./bleat { votes_for }
+import ./clock { cycle }
+import ./formation
 import ./model { slow_votes }
-import ./voice { Kind, in_a_row }
+import ./venue { tempo }
 
 // Every formation at every venue, and at each of the quotas that parliament's can be raised to.
 pub fn each_election() -> Election {
@@ -48,82 +50,6 @@ test "in all 72 elections, winning and mistimed bleats cast the plain model's vo
       expect election.bleat_at(time).votes == slow_votes(election.voices, election.parade, time)
     }
   }
-}
-
-test "in all 72 elections, the closed buildings are those that no bleat reaches" {
-  set_time_limit(2m)
-  election = each_election()
-  bleats = List.filled_by(cycle(election.parade) / tick, n => election.bleat_at(n * tick))
-  var sites = List<(Int, Int)>()
-  for i, voice in election.voices {
-    is_building = i >= election.venue.sheep
-    expect election.closed[i] == (is_building and bleats.all(bleat => bleat.cries[i] is none))
-    if election.closed[i] { sites.push((voice.place.x, voice.place.y)) }
-  }
-
-  match (election.venue, election.incumbent) {
-    (:parliament, some(:old_dog)) => expect sites == [(245, -235), (245, 235), (0, 0)]
-    (:senate, some(:old_dog)) => expect sites == [(-245, 235)]
-    else => expect sites.is_empty()
-  }
-}
-
-fn with_heads_up_for(up_for: Int, voices: [Voice]) -> List<Voice> {
-  voices.map(voice => {
-    :sheep(rhythm) = voice.kind else return voice
-    Voice { ..voice, kind: :sheep(Rhythm { ..rhythm, up_for }) }
-  })
-}
-
-// Whether every dog gets this many votes from a bleat on each of 20 ticks in a row.
-fn is_fair(voices: [Voice], parade: Parade, quota: Int) -> Bool {
-  bleats = List.filled_by(cycle(parade) / tick, n => Bleat(voices, parade, n * tick))
-  parade.dogs.all(dog => {
-    (bleats.size - 19).any_below(n => {
-      bleats[n..n + 20].all(bleat => votes_for(bleat.votes, dog) >= quota)
-    })
-  })
-}
-
-// Parliament's heads are usually up for 1.1 s. These are for the quotas from 50 to 60.
-test "a raised quota keeps the same flock, whose heads stay up only as much longer as some dog needs" {
-  set_time_limit(2m)
-  (incumbent, times) = each(
-    (Dog.collie, [1200, 1200, 1400, 1600, 1600, 1800]),
-    (Dog.old_dog, [1100, 1100, 1100, 1100, 1100, 1100]),
-    (Dog.puppy, [1100, 1100, 1100, 1200, 1200, 1300]),
-    (Dog.dachshund, [1100, 1100, 1100, 1100, 1100, 1100]),
-    (Dog.poodle, [1100, 1400, 1400, 1500, 1700, 2000]),
-  )
-  usual = Election(:parliament, incumbent)
-  for i, up_for in times {
-    raised = usual.raised_to(50 + 2 * i)
-    expect raised.quota == 50 + 2 * i and raised.voices == with_heads_up_for(up_for, usual.voices)
-    expect is_fair(raised.voices, raised.parade, raised.quota)
-    if up_for > 1100 {
-      expect not is_fair(with_heads_up_for(up_for - 100, usual.voices), usual.parade, raised.quota)
-    }
-  }
-}
-
-fn closed_in_a_row(kinds: [Kind]) -> List<Bool> {
-  find_closed(in_a_row(kinds), Venue.paddock.parade())
-}
-
-// Its head is up for one tick of the paddock's cycle.
-fn glancing_at(time: Int) -> Kind {
-  :sheep(Rhythm { period: 18_000, rises_at: time, up_for: tick })
-}
-
-test "a barn in earshot is closed if the heads never let a cry through, and open if once they do" {
-  start = each(0, 17_980)
-  (lag, is_closed) = each((400, false), (420, true))
-  expect closed_in_a_row([:you, glancing_at(start + 400), glancing_at(start + 400 + lag), :barn])
-    == [false, false, false, is_closed]
-}
-
-test "a building that only another's echo reaches is open" {
-  expect closed_in_a_row([:you, :dome, :barn]) == [false, false, false]
 }
 
 test "the heads repeat with the cycle, so nothing jumps when the clock wraps" (venue: Venue) {

@@ -1,4 +1,5 @@
-import ./election { each_election, tick }
+import ./clock { tick }
+import ./election { each_election }
 import ./model { slow_marks }
 import ./venue { Venue }
 import ./voice { Kind, Rhythm, in_a_row }

@@ -1,7 +1,8 @@
 // An election while it's being held: the clock, your breaths, and the votes so far.
 import ./bleat { Bleat, Vote, all_votes }
+import ./clock { cycle, tick }
 import ./dog { Dog }
-import ./election { Election, cycle, every_candidate_can_win, tick }
+import ./election { Election, every_candidate_can_win }
 import ./verdict { Verdict, judge }
 
 pub const breaths = 3

@@ -1,7 +1,8 @@
 // A finished bleat, looked at again: what it would have got a little earlier, or a little later.
 import ./bleat { Bleat, Vote, all_votes, votes_for }
+import ./clock { cycle }
 import ./dog { Dog }
-import ./election { Election, cycle }
+import ./election { Election }
 import ./mark { Mark, are_true, marks }
 import ./poll { Poll }
 import ./verdict { Verdict, mandate_after }

@@ -1,5 +1,5 @@
 import ./career { Mandate, carrying }
-import ./election { cycle, tick }
+import ./clock { cycle, tick }
 import ./venue { Venue }
 import ./verdict { Verdict }
 
