@@ -48,7 +48,7 @@ fn draw(canvas: HTMLCanvasElement) {
   match game.phase {
     :polling => {
       if game.help != :unaided {
-        draw_help(pen, sheet, game.poll.election, game.marker, game.is_prompting)
+        draw_help(pen, sheet, game.poll.election, game.backed, game.band_light, game.is_prompting)
       }
 
       draw_poll(pen, sheet, game.poll, game.backed)

@@ -3,7 +3,7 @@ import ./clerk { Declaration }
 import ./minutes
 import ./noises
 import ./rules/career { Career }
-import ./rules/coaching { help_for, is_the_moment, marker_for }
+import ./rules/coaching { help_for, is_the_moment }
 import ./rules/dog { Dog }
 import ./rules/election { Election }
 import ./rules/sitting { Sitting }
@@ -40,7 +40,7 @@ pub live can_choose = @sitting.can_choose()
 pub live can_recount = @poll.flight is none and not @recounts.is_empty()
 
 pub live help = help_for(@career)
-pub live marker = marker_for(@sitting, @can_bleat)
+pub live band_light = coaching.band_light(@sitting, @can_bleat)
 pub live is_prompting = @help == :prompt and @can_bleat and is_the_moment(@poll, @backed)
 
 pub live commentary = match @phase {

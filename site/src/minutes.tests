@@ -1,6 +1,6 @@
 import test_tabs { becomes_true, css, wait }
 import ./playing {
-  breaths_left, clerk_says, cue_for, field, hear, open_game, rise_through, tallies,
+  breaths_left, clerk_says, field, hear, open_game, rise_through, tallies, time_on_band,
 }
 import ./rules/career { Mandate }
 import ./rules/dog { Dog }
@@ -29,7 +29,7 @@ test "carrying parliament shows the record, and starting over keeps only your be
   set_time_limit(5m)
   (earlier_best, new_best) = each((30, 18), (9, 9))
   tab = open_game(saved: nearly_done(earlier_best))
-  wait(cue_for(Election(:parliament, Dog.poodle), :collie))
+  wait(time_on_band(Election(:parliament, Dog.poodle), :collie))
   tab.press("space")
   expect becomes_true(25s, () => tab.is_visible("The dome is up"))
   expect tab.texts(css(".record li")) == [
@@ -74,7 +74,7 @@ test "the game waits behind a dialog, and starting over drops a bleat that's in 
 test "starting over under the last mandate's stamp leaves nothing of it but the best score" {
   set_time_limit(5m)
   tab = open_game(saved: nearly_done(30))
-  wait(cue_for(Election(:parliament, Dog.poodle), :collie))
+  wait(time_on_band(Election(:parliament, Dog.poodle), :collie))
   tab.press("space")
   hear(tab, "The baas have it!")
   for button in ["The record", "Start over", "Dissolve"] { tab.click(button) }

@@ -3,10 +3,9 @@ import json
 import test_tabs { BrowserTab, becomes_true, css, open_blank_tab, role, wait }
 import ./game { Overlay }
 import ./rules/career { Career, carrying }
-import ./rules/clock { cycle, tick }
+import ./rules/clock { cycle }
 import ./rules/dog { Dog }
-import ./rules/election { Election }
-import ./rules/fairness { grace }
+import ./rules/election { Election, band_start }
 import ./rules/venue { Venue }
 
 pub fn open_game(saved: Str? = none, has_touch: Bool = false) -> BrowserTab {
@@ -31,9 +30,9 @@ pub fn open_election(
   open_career(Career { ..carrying(Int(venue)), incumbent, setbacks }, has_touch: has_touch)
 }
 
-// The middle of a dog's chance, with half a frame more since the game's clock lags by that.
-pub fn cue_for(election: Election, dog: Dog) -> Duration {
-  Duration.from_ms((election.cues[Int(dog)] + grace / 2) * tick + 100)
+// This is 0.2 s into a dog's usual band, and half a frame more since the game's clock lags by that.
+pub fn time_on_band(election: Election, dog: Dog) -> Duration {
+  Duration.from_ms(band_start(election, dog) + 200 + 100)
 }
 
 // From a new game, carries this many venues at a breath each, up to the start of the last herding.
@@ -41,10 +40,12 @@ pub fn rise_through(tab: BrowserTab, venues: Size) {
   var incumbent: Dog? = none
   for i, venue in Venue.all[..venues] {
     (election, dog) = (Election(venue, incumbent), Dog.all[i % 5])
-    cue = cue_for(election, dog)
+    time = time_on_band(election, dog)
 
-    // A cue that passes during the herding comes round again.
-    wait(if i > 0 and cue < 5400ms { cue + Duration.from_ms(cycle(election.parade)) } else { cue })
+    // A band that passes during the herding comes round again.
+    wait(
+      if i > 0 and time < 5400ms { time + Duration.from_ms(cycle(election.parade)) } else { time }
+    )
     tab.press("space")
     expect becomes_true(20s, () => clerk_says(tab).starts_with("The {dog.title} takes office"))
     incumbent = dog

@@ -1,6 +1,7 @@
 // The rock, and the track that the candidates walk round. The origin is the top of the rock.
 import math { pi, tau }
-import ../rules/coaching { Marker }
+import ../rules/band { Band }
+import ../rules/coaching { BandLight }
 import ../rules/dog { Dog }
 import ../rules/parade { Parade, changeover }
 import ../vector { Vector, polar, xy }
@@ -77,54 +78,52 @@ pub fn draw_track(pen: Pen, parade: Parade) {
   }
 }
 
-table advice(marker: Marker) -> Str {
+table band_words(light: BandLight) -> Str {
   :no_band  => "NO BAND: JUDGE IT YOURSELF"
   :next_lap => "THE BAND COMES NEXT LAP"
   :unlit(_) => "BLEAT WHEN THE BAND LIGHTS UP"
   :lit(_)   => "ON THE BAND"
 }
 
-const advice_place = xy(0.0, 284.0)
+const band_words_place = xy(0.0, 284.0)
 
-pub fn draw_marker(pen: Pen, parade: Parade, marker: Marker) {
+pub fn draw_band(pen: Pen, parade: Parade, backed: Dog, light: BandLight) {
   pen.ink(0.85, width: 1.3)
-  if marker is :lit(stretch) {
-    draw_lit_band(pen, shares_of(parade, stretch))
-    pen.placard(advice(marker), advice_place, 22.0)
+  if light is :lit(band) {
+    draw_lit_band(pen, rungs_of(band, parade, backed))
+    pen.placard(band_words(light), band_words_place, 22.0)
     return
   }
 
-  pen.letter(advice(marker), advice_place, size: 13.0)
-  if marker is :unlit(stretch) { draw_band(pen, shares_of(parade, stretch)) }
+  pen.letter(band_words(light), band_words_place, size: 13.0)
+  if light is :unlit(band) { draw_unlit_band(pen, rungs_of(band, parade, backed)) }
 }
 
-// Where the rungs go, on a band for a dog that's due on the rock in between `least` and `most`.
-fn shares_of(parade: Parade, stretch: (Int, Int)) -> List<F64> {
-  (least, most) = stretch
-  rungs = (most - least) / 60
-  List.filled_by(rungs + 1, i => share_when_due_in(parade, least + (most - least) * i / rungs))
+// How far round the track each of the band's rungs is.
+fn rungs_of(band: Band, parade: Parade, dog: Dog) -> List<F64> {
+  (least, most) = (band.shortest_wait(parade, dog), band.longest_wait(parade, dog))
+  gaps = (most - least) / 60
+  List.filled_by(gaps + 1, i => share_when_due_in(parade, least + (most - least) * i / gaps))
 }
 
-fn draw_band(pen: Pen, shares: [F64]) {
-  for side in [-7.0, 7.0] {
-    pen.line(shares.map(share => on_track(share, outward: side)))
-  }
+fn draw_unlit_band(pen: Pen, rungs: [F64]) {
+  for side in [-7.0, 7.0] { pen.line(rungs.map(share => on_track(share, outward: side))) }
 
-  for share in shares {
+  for share in rungs {
     pen.line([on_track(share, outward: -7.0), on_track(share, outward: 7.0)])
   }
 }
 
 // A dog can hide the band itself, so rays burst from it that are too long for any dog to cover.
-fn draw_lit_band(pen: Pen, shares: [F64]) {
+fn draw_lit_band(pen: Pen, rungs: [F64]) {
   pen.ink(1.0, width: 2.0)
   pen.filled(
-    shares.map(share => on_track(share, outward: -11.0))
-      + shares.reversed().map(share => on_track(share, outward: 11.0))
+    rungs.map(share => on_track(share, outward: -11.0))
+      + rungs.reversed().map(share => on_track(share, outward: 11.0))
   )
 
   pen.ink(1.0, width: 7.0)
-  pen.at(on_track(shares[shares.size / 2]) - xy(0.0, 18.0), () => {
+  pen.at(on_track(rungs[rungs.size / 2]) - xy(0.0, 18.0), () => {
     for ray in 0..16 {
       angle = F64(ray) * tau / 16.0
       pen.line([polar(54.0, angle), polar(if ray % 2 == 0 { 74.0 } else { 66.0 }, angle)])

@@ -1,7 +1,7 @@
 // The whole drawing, from the back to the front.
 import math { tau }
 import ../clerk { delay_in_seconds }
-import ../rules/coaching { Marker }
+import ../rules/coaching { BandLight }
 import ../rules/cry { you }
 import ../rules/dog { Dog }
 import ../rules/election { Election }
@@ -13,7 +13,7 @@ import ./buildings { draw_capitol, draw_echoes }
 import ./flock { draw_detail, draw_flock, point_you_out, sheep_scale }
 import ./herding { draw_drove, draw_guide, draw_herder }
 import ./hustings {
-  draw_marker, draw_parade, draw_rock, draw_track, name_the_rock, point_out_your_dog,
+  draw_band, draw_parade, draw_rock, draw_track, name_the_rock, point_out_your_dog,
 }
 import ./marking { draw_marks }
 import ./pen { Pen, ease }
@@ -76,8 +76,19 @@ pub fn draw_herding(
 }
 
 // The help goes under everything else.
-pub fn draw_help(pen: Pen, sheet: Sheet, election: Election, marker: Marker, is_prompting: Bool) {
-  pen.at(sheet.rock(), scale: sheet.rock_scale(), () => draw_marker(pen, election.parade, marker))
+pub fn draw_help(
+  pen: Pen,
+  sheet: Sheet,
+  election: Election,
+  backed: Dog,
+  light: BandLight,
+  is_prompting: Bool,
+) {
+  pen.at(
+    sheet.rock(),
+    scale: sheet.rock_scale(),
+    () => draw_band(pen, election.parade, backed, light),
+  )
   if not is_prompting { return }
 
   // Rays burst from you while the button says "Now!".

@@ -1,25 +1,26 @@
 // The help that a player gets at first, and again after losing.
-import ./band { tally, wins_on, wins_with }
+import ./band { Band }
 import ./bleat { Bleat }
 import ./career { Career }
 import ./clock { cycle, tick }
 import ./dog { Dog }
 import ./poll { Poll }
+import ./shrinking { tally, wins_on, wins_with }
 import ./sitting { Sitting }
 import ./verdict { Verdict, mandate_after }
 
-// A marker on the track shows where your dog should be. A prompt also says when to press.
-pub type Help = unaided | marker | prompt
+// The band shows where your dog should be. A prompt adds "Now!", which says when to press.
+pub type Help = unaided | band | prompt
 
 pub fn help_for(career: Career) -> Help {
   if career.venue() == :paddock or career.setbacks >= 2 { return :prompt }
-  if career.venue() is :farmyard | :parish or career.setbacks == 1 { :marker } else { :unaided }
+  if career.venue() is :farmyard | :parish or career.setbacks == 1 { :band } else { :unaided }
 }
 
-// What the track shows. A stretch is the least and the most time before your dog's next turn.
-pub type Marker = no_band | next_lap | unlit((Int, Int)) | lit((Int, Int))
+// Whether the band is on the track for this lap, and if so whether it's lit.
+pub type BandLight = no_band | next_lap | unlit(Band) | lit(Band)
 
-pub fn marker_for(sitting: Sitting, can_bleat: Bool) -> Marker {
+pub fn band_light(sitting: Sitting, can_bleat: Bool) -> BandLight {
   claim (result == :no_band) == (sitting.band is none)
 
   // It's lit for all of the band's ticks, as far as your dog's next turn, and for no others.
@@ -33,9 +34,10 @@ pub fn marker_for(sitting: Sitting, can_bleat: Bool) -> Marker {
 
   (parade, dog, time) = (sitting.poll.election.parade, sitting.backed, sitting.poll.clock)
   band = sitting.band else return :no_band
-  (least, most) = band.stretch(parade, dog, time) else return :next_lap
-  is_on_it = least < parade.until_turn(Int(dog), time) <= most
-  if is_on_it and can_bleat { :lit((least, most)) } else { :unlit((least, most)) }
+  if not band.is_on_this_lap(parade, dog, time) { return :next_lap }
+  wait = parade.until_turn(Int(dog), time)
+  is_on_it = band.shortest_wait(parade, dog) < wait <= band.longest_wait(parade, dog)
+  if is_on_it and can_bleat { :lit(band) } else { :unlit(band) }
 }
 
 // This is a proof, and the page never calls it. Whichever breath it is, a bleat while the band is
@@ -44,7 +46,7 @@ pub fn the_band_never_misleads(sitting: Sitting, count_for: Size) -> Bool {
   proved require sitting.poll.can_bleat()
   claim result
 
-  if marker_for(sitting, true) is not :lit(_) { return true }
+  if band_light(sitting, true) is not :lit(_) { return true }
   (before, backed) = (sitting.poll, sitting.backed)
   prove wins_on(before.election, before.counted, backed, before.clock / tick)
   bleated = before.after_bleat()

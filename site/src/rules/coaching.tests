@@ -1,19 +1,20 @@
-import ./band { find_band }
 import ./bleat { votes_for }
 import ./career { carrying }
-import ./election { Election, each_election }
+import ./election { Election, band_start, each_election }
+import ./shrinking { find_band }
 import ./venue { Venue }
 import ./verdict { judge }
 
-test "in every election, each dog can be elected by following the marker, or the prompt" {
+test "in every election, each dog can be elected by following the band, or the prompt" {
   set_time_limit(2m)
   election = each_election()
   parade = election.parade
   for i, dog in parade.dogs {
     band = find_band(election, [], dog) else panic("a first bleat always has a band")
+    (least, most) = (band.shortest_wait(parade, dog), band.longest_wait(parade, dog))
     var winning_ticks = 0
     for time in 0..cycle(parade) by tick {
-      (least, most) = band.stretch(parade, dog, time) else continue
+      if not band.is_on_this_lap(parade, dog, time) { continue }
 
       // The band is all on the track, and not where a dog is jumping or standing.
       expect 400 <= least and most <= parade.lap() - parade.turn
@@ -25,7 +26,7 @@ test "in every election, each dog can be elected by following the marker, or the
     expect winning_ticks * tick >= 400
 
     var poll = Poll(election)
-    poll.advance(election.cues[i] * tick)
+    poll.advance(band_start(election, dog))
     expect parade.dogs.filter(other => is_the_moment(poll, other)) == [dog]
   }
 }
@@ -78,7 +79,7 @@ test "help fades as you rise, and comes back after setbacks" {
     help_for(Career { ..carrying(carried, dog: Dog.puppy), setbacks })
   })
 
-  expect helps == [:prompt, :marker, :marker, :unaided, :marker, :prompt]
+  expect helps == [:prompt, :band, :band, :unaided, :band, :prompt]
 }
 
 test "help still comes back, and goes again, once parliament is carried" {
@@ -89,7 +90,7 @@ test "help still comes back, and goes again, once parliament is carried" {
     helps.push(help_for(career))
   }
 
-  expect helps == [:marker, :prompt, :unaided] and career.total_breaths() == 6
+  expect helps == [:band, :prompt, :unaided] and career.total_breaths() == 6
 }
 
 fn backing(dog: Dog, venue: Venue, incumbent: Dog) -> Sitting {
@@ -98,7 +99,7 @@ fn backing(dog: Dog, venue: Venue, incumbent: Dog) -> Sitting {
   sitting
 }
 
-fn is_on_the_band(sitting: Sitting) -> Bool { marker_for(sitting, true) is :lit(_) }
+fn is_on_the_band(sitting: Sitting) -> Bool { band_light(sitting, true) is :lit(_) }
 
 // At each of these times, most of your neighbors have just looked up.
 test "the band doesn't ask for a bleat that loses, or that elects a rival" {
@@ -131,10 +132,10 @@ test "a chance of 0.12 s has no band on either lap, but still wins, and the next
   var sitting = backing(:old_dog, :farmyard, :puppy)
   sitting.advance(2000)
   sitting.bleat()
-  expect marker_for(sitting, true) == :next_lap
+  expect band_light(sitting, true) == :next_lap
   for wait in [7200, 6800] {
     sitting.advance(wait)
-    expect marker_for(sitting, true) == :no_band
+    expect band_light(sitting, true) == :no_band
   }
 
   expect votes_for(sitting.poll.votes(), Dog.puppy) == 15
@@ -148,7 +149,7 @@ test "a chance of 0.12 s has no band on either lap, but still wins, and the next
 
 test "in the poodle's flower at 60, the collie's band is lit from 7.64 s until 8.46 s, and only then" {
   career = Career { ..carrying(6), incumbent: Dog.poodle, setbacks: 1, further_terms: 6 }
-  expect help_for(career) == :marker
+  expect help_for(career) == :band
   var sitting = Sitting(career)
   sitting.back(:collie)
   for time in 0..cycle(sitting.poll.election.parade) by 10 {

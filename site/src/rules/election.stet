@@ -1,11 +1,12 @@
 // An election is a flock in formation, its buildings and a parade, in which every dog can win.
+import ./band { Band }
 import ./bleat { Bleat }
 import ./clock { tick }
 import ./cry { you }
 import ./dog { Dog }
 import ./drafting { draft_flock, redraft_for }
 import ./earshot { find_closed, is_never_reached }
-import ./fairness { find_cues, is_cue }
+import ./fairness { find_usual_bands, is_winning }
 import ./ground { rock, travel_time }
 import ./parade { Parade }
 import ./venue { Venue }
@@ -15,25 +16,24 @@ import ./voice { Voice }
 // The page waits while these are tried, so a venue that needs more should be made easier.
 const most_drafts = 4
 
-// Each dog has a cue, and a span, which is how many ticks from its cue are known to win.
-// `closed` says, for each voice, whether it's a closed building.
+// `usual_bands` has one for each dog of the parade. `closed` says, for each voice, whether it's a
+// closed building.
 pub type Election {
   pub readonly venue: Venue,
   pub readonly incumbent: Dog?,
   pub readonly quota: Int,
   pub readonly voices: List<Voice>,
   pub readonly parade: Parade,
-  pub readonly cues: List<Int>,
-  pub readonly spans: List<Int>,
+  usual_bands: List<Band>,
   pub readonly closed: List<Bool>,
 }
-  claim @voices.size > 0 and @cues.size == @parade.dogs.size and @spans.size == @cues.size
+  claim @voices.size > 0 and @usual_bands.size == @parade.dogs.size
   claim @parade == @venue.parade()
   // None of the venue's candidates is left off the ballot.
   claim every dog: Dog { @parade.dogs.has(dog) == (Int(dog) < @venue.dogs) }
   // Every candidate can win, with the right timing.
-  claim every i in 0..@cues.size {
-    is_cue(@voices, @parade, @quota, @parade.dogs[i], @cues[i], @spans[i])
+  claim every i in 0..@usual_bands.size {
+    is_winning(@voices, @parade, @quota, @parade.dogs[i], @usual_bands[i])
   }
   // A building is closed exactly when no bleat can reach it.
   claim @closed.size == @voices.size
@@ -43,12 +43,18 @@ pub type Election {
 
 pub fn Election.bleat_at(self, time: Int) -> Bleat { Bleat(@voices, @parade, time / tick * tick) }
 
-pub proof fn every_candidate_can_win(election: Election, place: Size, time: Int) {
-  require place < election.parade.dogs.size
-  require election.cues[place] * tick <= time < election.cues[place] * tick + 400
+// The dog's band until a bleat is finished.
+pub fn Election.usual_band(self, dog: Dog) -> Band {
+  require @parade.dogs.has(dog)
 
-  claim judge(election.bleat_at(time).votes, election.quota)
-    == :mandate(election.parade.dogs[place])
+  @usual_bands[Int(dog)]
+}
+
+pub proof fn every_candidate_can_win(election: Election, dog: Dog, time: Int) {
+  require election.parade.dogs.has(dog)
+  require 0 <= time - election.usual_band(dog).first * tick < 400
+
+  claim judge(election.bleat_at(time).votes, election.quota) == :mandate(dog)
 }
 
 // How long your own voice takes to get to the rock.
@@ -80,7 +86,7 @@ pub fn Election.raised_to(take self, quota: Int) -> Election {
 // Every election is made here. It's none if these voices leave some dog without a chance.
 fn certify(venue: Venue, incumbent: Dog?, quota: Int, take voices: List<Voice>) -> Election? {
   parade = venue.parade()
-  (cues, spans) = try find_cues(voices, parade, quota)
+  usual_bands = try find_usual_bands(voices, parade, quota)
   closed = find_closed(voices, parade)
-  Election { venue, incumbent, quota, voices, parade, cues, spans, closed }
+  Election { venue, incumbent, quota, voices, parade, usual_bands, closed }
 }

@@ -11,6 +11,9 @@ pub fn each_election() -> Election {
   election.raised_to(each(48, 50, 52, 54, 56, 58, 60))
 }
 
+// The first moment of a dog's usual band.
+pub fn band_start(election: Election, dog: Dog) -> Int { election.usual_band(dog).first * tick }
+
 fn wins(election: Election, dog: Dog, time: Int) -> Bool {
   votes_for(election.bleat_at(time).votes, dog) >= election.quota
 }
@@ -28,9 +31,9 @@ test "all 72 elections can be drafted, and are worth playing" {
       and election.voices[i].reach == venue.earshot
   }
 
-  for i, dog in election.parade.dogs {
-    // A bleat at any time in the 0.4 s after the cue wins.
-    for late in 0..400 by 19 { expect wins(election, dog, election.cues[i] * tick + late) }
+  for dog in election.parade.dogs {
+    // A bleat at any time in the first 0.4 s of its band wins.
+    for late in 0..400 by 19 { expect wins(election, dog, band_start(election, dog) + late) }
 
     // A bleat at any old time usually doesn't.
     tries = List.filled_by(cycle(election.parade) / 700, n => n * 700)
@@ -38,15 +41,18 @@ test "all 72 elections can be drafted, and are worth playing" {
   }
 
   // The buildings are near enough to take part.
-  echoes = election.cues.flat_map(cue => election.bleat_at(cue * tick).cries[venue.sheep..].list())
+  echoes = election.parade.dogs.flat_map(dog => {
+    election.bleat_at(band_start(election, dog)).cries[venue.sheep..].list()
+  })
+
   expect venue == :paddock or echoes.any(cry => cry is not none)
 }
 
 test "in all 72 elections, winning and mistimed bleats cast the plain model's votes" {
   set_time_limit(2m)
   election = each_election()
-  for cue in election.cues {
-    for time in [cue * tick, cue * tick + 1200] {
+  for dog in election.parade.dogs {
+    for time in [band_start(election, dog), band_start(election, dog) + 1200] {
       expect election.bleat_at(time).votes == slow_votes(election.voices, election.parade, time)
     }
   }

@@ -1,5 +1,4 @@
-import ./clock { tick }
-import ./election { each_election }
+import ./election { band_start, each_election }
 import ./model { slow_marks }
 import ./venue { Venue }
 import ./voice { Kind, Rhythm, in_a_row }
@@ -38,9 +37,9 @@ test "a grazer that only an echo came to was grazing, and the sheep beyond it wa
 test "in all 72 elections, winning and mistimed bleats have the plain model's marks" {
   set_time_limit(2m)
   election = each_election()
-  for place, dog in election.parade.dogs {
+  for dog in election.parade.dogs {
     for late in [0, 700, 1200] {
-      time = election.cues[place] * tick + late
+      time = band_start(election, dog) + late
       expect marks(election, time, dog) == slow_marks(election.voices, election.parade, time, dog)
     }
   }

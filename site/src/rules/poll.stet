@@ -134,7 +134,7 @@ pub fn Poll.advance(edit self, elapsed: Size) {
     @flight = none
   }
 
-  // The clock goes round, so a cue that you've missed always comes again.
+  // The clock goes round, so a chance that you've missed always comes again.
   @clock = @clock.floor_mod(cycle(@election.parade))
 }
 
@@ -152,28 +152,21 @@ pub fn Poll.after(take self, elapsed: Size) -> Poll {
 // This is a proof, and the page never calls it. Whatever the clock says, a candidate who isn't
 // behind has a chance within one cycle, and before your first bleat that's all of them. The chance
 // lasts 0.4 s, and a bleat in it wins a mandate as soon as it's counted.
-pub fn a_missed_chance_comes_round(
-  take poll: Poll,
-  place: Size,
-  late: Size,
-  count_for: Size,
-) -> Bool {
-  proved require poll.can_bleat() and place < poll.election.parade.dogs.size and late < 400
-  proved require every rival: Dog {
-    poll.tally(rival) <= poll.tally(poll.election.parade.dogs[place])
-  }
+pub fn a_missed_chance_comes_round(take poll: Poll, dog: Dog, late: Size, count_for: Size) -> Bool {
+  proved require poll.can_bleat() and poll.election.parade.dogs.has(dog) and late < 400
+  proved require every rival: Dog { poll.tally(rival) <= poll.tally(dog) }
 
   claim result
 
   election = copy poll.election
-  (dog, cue) = (election.parade.dogs[place], election.cues[place] * tick)
-  wait = cue - poll.clock + (if cue < poll.clock { cycle(election.parade) } else { 0 })
+  start = election.usual_band(dog).first * tick
+  wait = start - poll.clock + (if start < poll.clock { cycle(election.parade) } else { 0 })
   if not (0 <= wait < cycle(election.parade)) { return false }
   spec before = poll
   poll.advance(wait + late)
-  prove poll.clock == cue + late
+  prove poll.clock == start + late
   prove every rival: Dog { poll.tally(rival) == before.tally(rival) }
-  proof every_candidate_can_win(election, place, cue + late)
+  proof every_candidate_can_win(election, dog, start + late)
   poll.bleat()
   bleat = copy poll.flight else return false
   prove judge(bleat.votes, election.quota) == :mandate(dog)

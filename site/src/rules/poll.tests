@@ -1,18 +1,18 @@
+import ./election { band_start, each_election }
 import ./model { slow_votes }
-import ./election { each_election }
 
 test "in all 72 elections, every dog can win with one breath, however long you've waited" {
   set_time_limit(2m)
   election = each_election()
-  for place, cue in election.cues {
+  for dog in election.parade.dogs {
     for (cycles, frame) in [(0, 16), (1, 16), (2, 250), (7, 1_000_000)] {
-      time = cycles * cycle(election.parade) + cue * tick
+      time = cycles * cycle(election.parade) + band_start(election, dog)
       var poll = Poll(election)
       for gone in 0..time by frame { poll.advance(min(frame, time - gone)) }
       poll.bleat()
       expect poll.votes().is_empty() and poll.verdict() is none
       poll.advance(20_000)
-      expect poll.verdict() == Verdict.mandate(Dog.all[place])
+      expect poll.verdict() == Verdict.mandate(dog)
       expect poll.breaths_spent() == 1 and not poll.can_bleat()
 
       // The heads and the dogs are where they'd be if the clock hadn't gone round.

@@ -1,10 +1,11 @@
 // One election of your career: its poll, the dog that you back, and what its result does for you.
-import ./band { Band, find_band, is_the_band }
+import ./band { Band }
 import ./career { Career }
 import ./dog { Dog }
 import ./election { Election }
 import ./poll { Poll }
 import ./recount { Recount }
+import ./shrinking { find_band, is_the_band }
 
 // `opening` is the career as it stood when this poll opened. `recounts` has one for each bleat of
 // the latest poll in which you finished any, which may be the poll before this one. The band

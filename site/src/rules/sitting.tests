@@ -1,5 +1,6 @@
 import ./career { Mandate, carrying }
 import ./clock { cycle, tick }
+import ./election { band_start }
 import ./venue { Venue }
 import ./verdict { Verdict }
 
@@ -48,7 +49,7 @@ test "a further term raises the next poll's quota, and not its own or its recoun
   expect sitting.recounts[0].timing() == :won
 }
 
-type Step = back(Dog) | bleat | wait(u16) | play_out(u16) | take_the_cue(u8) | hand_over
+type Step = back(Dog) | bleat | wait(u16) | play_out(u16) | bleat_on_a_band(u8) | hand_over
 
 test "a career is the sum of the polls that closed, whatever is pressed" (steps: [Step; 24]) {
   set_time_limit(2m)
@@ -77,9 +78,10 @@ fn check_against_a_plain_count(steps: [Step], venues: Size) {
         sitting.bleat()
         sitting.advance(20_000)
       }
-      :take_the_cue(place) => {
-        (cues, length) = (copy sitting.poll.election.cues, cycle(sitting.poll.election.parade))
-        sitting.advance((cues[place % cues.size] * tick - sitting.poll.clock).floor_mod(length))
+      :bleat_on_a_band(place) => {
+        election = copy sitting.poll.election
+        start = band_start(election, Dog.all[place % election.venue.dogs])
+        sitting.advance((start - sitting.poll.clock).floor_mod(cycle(election.parade)))
         sitting.bleat()
         sitting.advance(20_000)
       }

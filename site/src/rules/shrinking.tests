@@ -3,18 +3,18 @@ import ./venue { Venue }
 
 // Tries every run of the usual ticks, the longest first and then the earliest.
 fn slow_band(election: Election, earlier: [Int], dog: Dog) -> Band? {
-  (cue, usual) = (election.cues[Int(dog)], election.spans[Int(dog)])
+  usual = election.usual_band(dog)
   before = earlier.flat_map(time => slow_votes(election.voices, election.parade, time))
-  wins = List.filled_by(usual, i => {
-    votes = before + slow_votes(election.voices, election.parade, (cue + i) * 20)
+  wins = List.filled_by(usual.span, i => {
+    votes = before + slow_votes(election.voices, election.parade, (usual.first + i) * 20)
     tallies = Dog.all.map(other => votes.count(vote => vote.dog == other))
     yours = tallies[Int(dog)]
     yours >= election.quota and tallies.count(tally => tally >= yours) == 1
   })
 
-  for span in reverse 20..=usual {
-    for from in 0..=usual - span {
-      if wins[from..from + span].all(it => it) { return Band { first: cue + from, span } }
+  for span in reverse 20..=usual.span {
+    for from in 0..=usual.span - span {
+      if wins[from..from + span].all(it => it) { return Band { first: usual.first + from, span } }
     }
   }
 
