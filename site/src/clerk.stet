@@ -86,8 +86,8 @@ fn review(bleat: Bleat, quota: Int, backed: Dog) -> Text {
   "{cast} sheep cried, but {if won == 0 { "none" } else { "only {won}" }} found your dog on the rock."
 }
 
-// What's added after a finished bleat. One that won needs no advice.
-pub fn advice(timing: Timing) -> Text? {
+// What's added after a finished bleat, unless it won.
+pub fn early_or_late(timing: Timing) -> Text? {
   match timing {
     :won => none
     :early(tenths) => "You were {in_seconds(tenths)} early."

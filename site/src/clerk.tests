@@ -21,7 +21,8 @@ expect after_a_bleat_at(13_800, :collie)
 expect after_a_bleat_at(13_800, :old_dog)
   == "26 sheep cried, but none found your dog on the rock. The Old Dog needs 14 more."
 
-expect advice(:early(20)) == "You were 2.0s early." and advice(:late(1)) == "You were 0.1s late."
+expect early_or_late(:early(20)) == "You were 2.0s early."
+  and early_or_late(:late(1)) == "You were 0.1s late."
 
 test "a tie above the quota keeps the poll open, and your dog has to beat it" {
   rings = Poll(Election(:paddock, Dog.collie))
@@ -56,9 +57,9 @@ test "the dome does what the clerk promises, in every formation" {
     }
   }
 
-  advice = commentary(Poll(election), :collie)
-  expect advice.ends_with("off the dome to everyone, 1.5s later.") == (stirred > 0)
-  expect advice.contains("The dome is closed") == (stirred == 0)
+  said = commentary(Poll(election), :collie)
+  expect said.ends_with("off the dome to everyone, 1.5s later.") == (stirred > 0)
+  expect said.contains("The dome is closed") == (stirred == 0)
 
   // The old dog's gap in the middle is too wide for any cry to get there.
   expect (stirred == 0) == (election.incumbent == Dog.old_dog)

@@ -44,15 +44,15 @@ pub live band_light = coaching.band_light(@sitting, @can_bleat)
 pub live is_prompting = @help == :prompt and @can_bleat and is_the_moment(@poll, @backed)
 
 pub live commentary = match @phase {
-  :polling => with_advice(clerk.commentary(@poll, @backed))
-  :declaring(declaration) => with_advice(declaration.speech)
+  :polling => with_early_or_late(clerk.commentary(@poll, @backed))
+  :declaring(declaration) => with_early_or_late(declaration.speech)
   :herding(_) => clerk.inaugurate(@poll.election, @backed)
 }
 
-fn with_advice(remark: Str) -> Text {
+fn with_early_or_late(remark: Str) -> Text {
   if @poll.counted.is_empty() or @poll.flight is not none { return remark }
-  advice = clerk.advice(@recounts[@recounts.size - 1].timing()) else return remark
-  "{remark} {advice}"
+  miss = clerk.early_or_late(@recounts[@recounts.size - 1].timing()) else return remark
+  "{remark} {miss}"
 }
 
 pub fn bleat() {

@@ -70,7 +70,7 @@ figcaption {
 }
 
 .findings > * { grid-column: 1 / -1 }
-.advice, .finding { font-weight: 700; text-align: center }
+.early-or-late, .finding { font-weight: 700; text-align: center }
 
 /* It always has room for two lines, so that the buttons don't move under a finger. */
 .finding { min-height: 2.5em }

@@ -137,7 +137,9 @@ pub view RecountSheet(recounts: List<Recount>) {
         <span>{seconds}</span>
       </div>
       <div class="findings">
-        <p class="advice">{clerk.advice(@recount.timing()) else "The baas had it."}</p>
+        <p class="early-or-late">
+          {clerk.early_or_late(@recount.timing()) else "The baas had it."}
+        </p>
         <Strip recount={@recount} shown={@move}/>
         // At the strip's ends these are only marked as disabled, so that they keep the focus.
         <div class="moves">

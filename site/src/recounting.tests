@@ -17,7 +17,7 @@ fn time_shown(tab: BrowserTab) -> Text { tab.texts(css(".replay span")).join("")
 fn is_open(tab: BrowserTab) -> Bool { tab.count(css("dialog")) == 1 }
 fn key(tab: BrowserTab) -> Text { tab.texts(css(".key b")).join(", ") }
 fn lettering(tab: BrowserTab) -> Text { tab.texts(css("dialog h3")).join("") }
-fn advice(tab: BrowserTab) -> Text { tab.texts(css(".advice")).join("") }
+fn early_or_late(tab: BrowserTab) -> Text { tab.texts(css(".early-or-late")).join("") }
 fn returns(tab: BrowserTab) -> Text { tab.texts(css(".returns li")).join(", ") }
 fn finding(tab: BrowserTab) -> Text { tab.texts(css(".finding")).join("") }
 
@@ -58,7 +58,7 @@ test "moving a bleat shows what it would have got, and changes nothing" {
   set_time_limit(3m)
   tab = after_bleats([7500ms])
   tab.click("Recount")
-  expect lettering(tab) == "AS BLEATED" and advice(tab) == "You were 0.2s late."
+  expect lettering(tab) == "AS BLEATED" and early_or_late(tab) == "You were 0.2s late."
   expect tab.texts(css(".key li"))
     == ["For your dog 2", "For a rival 0", "Spoiled 3", "Grazing 6", "Never reached 15"]
   expect finding(tab) == "No dog had a mandate."
@@ -68,7 +68,7 @@ test "moving a bleat shows what it would have got, and changes nothing" {
   expect lettering(tab) == "PROPOSED" and key(tab) == "11, 0, 4, 9, 2"
   expect finding(tab) == "0.1s earlier, no dog would have a mandate."
   tab.click("Earlier")
-  expect key(tab) == "17, 0, 1, 7, 1" and advice(tab) == "You were 0.2s late."
+  expect key(tab) == "17, 0, 1, 7, 1" and early_or_late(tab) == "You were 0.2s late."
   expect finding(tab) == "0.2s earlier, your Collie would have a mandate."
   expect drawn_marks(tab, paddock) == true_marks(paddock, 7300)
   expect tab.texts(css("figcaption")) == ["PROPOSED"]
@@ -177,7 +177,9 @@ test "under a caretaker's stamp, each of the three bleats has its own tallies an
     ("Bleat 3", "Collie ★ 1/14, Old Dog 2/14, Puppy 0/14", "You were 0.7s early."),
   ] {
     tab.click(bleat)
-    expect returns(tab) == votes and advice(tab) == miss and finding(tab) == "No dog had a mandate."
+    expect returns(tab) == votes
+      and early_or_late(tab) == miss
+      and finding(tab) == "No dog had a mandate."
   }
 }
 
@@ -193,7 +195,7 @@ test "a closed poll's bleats can each be recounted, until you reload" {
 
   tab.click("Bleat 1")
   expect lettering(tab) == "AS BLEATED" and key(tab) == "11, 0, 4, 9, 2"
-  expect advice(tab) == "You were 0.1s late."
+  expect early_or_late(tab) == "You were 0.1s late."
   expect returns(tab) == "Collie ★ 11/14, Old Dog 0/14, Puppy 0/14"
   for button in ["Later", "Bleat 1"] { tab.click(button) }
   expect lettering(tab) == "AS BLEATED"
@@ -233,7 +235,7 @@ test "there's no recount before a bleat or during one, and the game waits behind
   expect clerk_says(tab).ends_with("No real chance came within 2s.")
 
   tab.press("r")
-  expect key(tab) == "0, 1, 0, 5, 20" and advice(tab) == "No real chance came within 2s."
+  expect key(tab) == "0, 1, 0, 5, 20" and early_or_late(tab) == "No real chance came within 2s."
   expect tab.count(css(".wins")) == 0 and tab.name_of(css(".strip")) == "Winning moments: none."
   tab.click("Play")
   tab.tap(css("#exhibit"))
@@ -252,7 +254,7 @@ test "a win is neither early nor late, and its recount lasts until you bleat in 
   tab = after_bleats([6400ms])
   hear(tab, "Win the Old Dog 20 votes.")
   tab.press("r")
-  expect key(tab) == "26, 0, 0, 0, 0" and advice(tab) == "The baas had it."
+  expect key(tab) == "26, 0, 0, 0, 0" and early_or_late(tab) == "The baas had it."
   expect finding(tab) == "Your Collie had a mandate."
   expect drawn_marks(tab, paddock) == true_marks(paddock, 6400)
 
