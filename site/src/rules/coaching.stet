@@ -7,7 +7,7 @@ import ./dog { Dog }
 import ./poll { Poll }
 import ./shrinking { tally, wins_on, wins_with }
 import ./sitting { Sitting }
-import ./verdict { Verdict, mandate_after }
+import ./verdict { Verdict, mandate_after, total }
 
 // The band shows where your dog should be. A prompt adds "Now!", which says when to press.
 pub type Help = unaided | band | prompt
@@ -77,9 +77,11 @@ pub fn is_the_moment(poll: Poll, backed: Dog) -> Bool {
 
   votes_in = poll.votes()
   for ticks in 0..=reaction_time / tick {
-    if mandate_after(votes_in, bleat_after(poll, ticks), poll.election.quota) != backed {
-      return false
-    }
+    invariant every tried in 0..ticks { would_win(poll, backed, bleat_after(poll, tried)) }
+
+    bleat = bleat_after(poll, ticks)
+    prove every dog: Dog { total(votes_in, bleat, dog) == tally_with(poll, bleat, dog) }
+    if mandate_after(votes_in, bleat, poll.election.quota) != backed { return false }
   }
 
   true

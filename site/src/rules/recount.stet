@@ -5,7 +5,7 @@ import ./dog { Dog }
 import ./election { Election }
 import ./mark { Mark, are_true, marks }
 import ./poll { Poll }
-import ./verdict { Verdict, mandate_after }
+import ./verdict { Verdict, mandate_after, total }
 
 // A bleat is moved by whole tenths of a second. A positive move makes it later.
 pub const longest_move = 20
@@ -93,7 +93,9 @@ pub fn Recount.votes(self, move: Move) -> List<Vote> {
 pub fn Recount.mandate(self, move: Move) -> Dog? {
   claim every dog: Dog { (result == dog) == @has_mandate_for(move, dog) }
 
-  mandate_after(all_votes(@earlier), @moved(move), @election.quota)
+  (votes_in, bleat) = (all_votes(@earlier), @moved(move))
+  prove every dog: Dog { total(votes_in, bleat, dog) == @tally(move, dog) }
+  mandate_after(votes_in, bleat, @election.quota)
 }
 
 pub fn Recount.would_win(self, move: Move) -> Bool {

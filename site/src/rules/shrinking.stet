@@ -4,9 +4,9 @@ import ./bleat { Bleat, all_votes, votes_for }
 import ./clock { tick }
 import ./dog { Dog }
 import ./election { Election }
-import ./verdict { judge, mandate_after }
+import ./verdict { judge, mandate_after, total }
 
-pub spec fn tally(counted: [Bleat], last: Bleat, dog: Dog) -> Int {
+pub spec fn tally(counted: [Bleat], last: Bleat, dog: Dog?) -> Int {
   counted.sum(bleat => bleat.votes.count(vote => vote.dog == dog))
     + last.votes.count(vote => vote.dog == dog)
 }
@@ -92,7 +92,12 @@ pub fn find_band(election: Election, counted: [Bleat], dog: Dog) -> Band? {
       }
     }
 
-    if mandate_after(votes_in, election.bleat_at(n * tick), election.quota) != dog {
+    bleat = election.bleat_at(n * tick)
+    prove every rival: Dog {
+      total(votes_in, bleat, rival) == tally(counted, bleat, rival)
+    }
+
+    if mandate_after(votes_in, bleat, election.quota) != dog {
       first = n + 1
     } else if n + 1 - first > longest.span {
       longest = Band { first, span: n + 1 - first }

@@ -57,6 +57,6 @@ pub fn mandate_after(votes_in: [Vote], bleat: Bleat, quota: Int) -> Dog? {
   if judge(votes, quota) is :mandate(dog) { dog } else { none }
 }
 
-spec fn total(votes_in: [Vote], bleat: Bleat, dog: Dog) -> Int {
+pub spec fn total(votes_in: [Vote], bleat: Bleat, dog: Dog) -> Int {
   votes_in.count(vote => vote.dog == dog) + bleat.votes.count(vote => vote.dog == dog)
 }
