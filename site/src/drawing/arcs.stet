@@ -119,9 +119,9 @@ fn draw_score(pen: Pen, sheet: Sheet, poll: Poll, bleat: Bleat) {
   standing = poll.election.parade.standing(poll.clock)
   count = votes_for(bleat.landed_by(poll.clock), standing)
   if count == 0 { return }
-  pen.at(sheet.rock(), scale: sheet.rock_scale(), () => {
+  sheet.at_rock(pen, () => {
     pen.ink(1.0, width: 1.6)
-    pen.solid("M-54 14h108v42h-108Z")
+    pen.shape("M-54 14h108v42h-108Z")
     if standing is none {
       pen.letter("{count} SPOILED", xy(0.0, 36.0), size: 16.0)
     } else {

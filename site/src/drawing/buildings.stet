@@ -83,12 +83,12 @@ fn ringing(poll: Poll, i: Int) -> F64 {
 
 fn draw_barn(pen: Pen, is_closed: Bool, glow: F64) {
   pen.ink(0.85, width: 1.3)
-  pen.solid("M-32 24V-8L-22 -28L0 -39L22 -28L32 -8V24Z", wash: 0.06 + 0.6 * glow)
+  pen.shape("M-32 24V-8L-22 -28L0 -39L22 -28L32 -8V24Z", wash: 0.06 + 0.6 * glow)
   pen.sketch("M-37 -6L-25 -31L0 -44L25 -31L37 -6M-42 24H42M-5 -26h10v10h-10Z")
   pen.sketch("M-15 24V-4H15V24L-15 -4M-15 24L15 -4")
   if is_closed {
     for tilt in [-0.3, 0.3] {
-      pen.at(xy(0.0, 5.0), tilt: tilt, () => pen.solid("M-37 -4h74v8h-74Z", wash: 0.6))
+      pen.at(xy(0.0, 5.0), tilt: tilt, () => pen.shape("M-37 -4h74v8h-74Z", wash: 0.6))
     }
   }
 
@@ -137,7 +137,7 @@ fn point_out_dome(pen: Pen, sign: Sign) {
   pen.arc(Vector {}, hub)
   pen.at(Vector {}, tilt: tail.angle(), () => {
     pen.sketch("M{hub} 0H{tail.length()}")
-    pen.solid("M{hub} 0l13 -4v8Z", wash: 1.0)
+    pen.shape("M{hub} 0l13 -4v8Z", wash: 1.0)
   })
 
   pen.ink(1.0)

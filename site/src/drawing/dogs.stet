@@ -92,12 +92,12 @@ pub fn draw_dog(pen: Pen, dog: Dog, is_solid: Bool = false, stride: F64 = 0.0, w
   for i, x in build.legs {
     swing = stride * (if i % 2 == 0 { 0.45 } else { -0.45 })
     pen.at(xy(x, -build.leg_length), tilt: swing, () => {
-      pen.solid("M-2.5 0L-1.5 {build.leg_length}h6q0 -3 -3 -3L2.5 0Z", wash: wash)
+      pen.shape("M-2.5 0L-1.5 {build.leg_length}h6q0 -3 -3 -3L2.5 0Z", wash: wash)
     })
   }
 
-  pen.at(build.rump, tilt: 0.35 * wag, () => pen.solid(build.tail, wash: wash))
-  pen.solid(build.body, wash: wash)
+  pen.at(build.rump, tilt: 0.35 * wag, () => pen.shape(build.tail, wash: wash))
+  pen.shape(build.body, wash: wash)
   pen.reversed_if(is_solid, () => {
     for (center, radius) in build.puffs { pen.fleece(center, xy(radius, radius), 8, wash: wash) }
     pen.sketch(build.details)

@@ -55,7 +55,7 @@ fn jump(foot: Vector, time_from_foot: Int) -> Step {
 
 pub fn draw_rock(pen: Pen) {
   pen.ink(1.0, width: 1.8)
-  pen.solid("M-56 0H52L64 18L60 34L78 52L88 90H-92L-84 58L-68 44L-70 20Z", wash: 0.08)
+  pen.shape("M-56 0H52L64 18L60 34L78 52L88 90H-92L-84 58L-68 44L-70 20Z", wash: 0.08)
   pen.ink(0.55, width: 1.0)
   pen.sketch("M-68 44l26 -8l12 -22M-42 36l8 20M60 34l-22 6l-10 -18M38 40l8 22l-8 14")
   pen.sketch("M50 46l12 -4M52 54l16 -5M52 63l22 -7M50 73l27 -9M47 83l32 -10M62 87l19 -6")
@@ -117,18 +117,17 @@ fn draw_unlit_band(pen: Pen, rungs: [F64]) {
 // A dog can hide the band itself, so rays burst from it that are too long for any dog to cover.
 fn draw_lit_band(pen: Pen, rungs: [F64]) {
   pen.ink(1.0, width: 2.0)
-  pen.filled(
+  pen.polygon(
     rungs.map(share => on_track(share, outward: -11.0))
-      + rungs.reversed().map(share => on_track(share, outward: 11.0))
+      + rungs.reversed().map(share => on_track(share, outward: 11.0)),
+    wash: 1.0,
   )
 
   pen.ink(1.0, width: 7.0)
-  pen.at(on_track(rungs[rungs.size / 2]) - xy(0.0, 18.0), () => {
-    for ray in 0..16 {
-      angle = F64(ray) * tau / 16.0
-      pen.line([polar(54.0, angle), polar(if ray % 2 == 0 { 74.0 } else { 66.0 }, angle)])
-    }
-  })
+  pen.at(
+    on_track(rungs[rungs.size / 2]) - xy(0.0, 18.0),
+    () => pen.rays(54.0, long: 74.0, short: 66.0),
+  )
 }
 
 // The dog that's `away` is out herding.

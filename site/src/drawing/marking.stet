@@ -75,7 +75,7 @@ fn draw_symbol(pen: Pen, symbol: Symbol, is_inked: Bool) {
   }
 
   radius = symbol.clearing
-  pen.reversed_if(true, () => pen.solid("M{radius} 0a{radius} {radius} 0 1 1 0 -.1Z"))
+  pen.reversed(() => pen.shape("M{radius} 0a{radius} {radius} 0 1 1 0 -.1Z"))
   pen.ink(1.0, width: 3.0)
-  pen.solid(symbol.outline, wash: if symbol.is_solid { 1.0 } else { 0.0 })
+  pen.shape(symbol.outline, wash: if symbol.is_solid { 1.0 } else { 0.0 })
 }

@@ -75,8 +75,16 @@ pub fn Pen.arc(self, center: Vector, radius: F64, from: F64 = 0.0, to: F64 = tau
   @context.stroke()
 }
 
+// A circle of sixteen rays around the origin, which are long and short by turns.
+pub fn Pen.rays(self, from: F64, long: F64, short: F64) {
+  for ray in 0..16 {
+    angle = F64(ray) * tau / 16.0
+    @line([polar(from, angle), polar(if ray % 2 == 0 { long } else { short }, angle)])
+  }
+}
+
 // Closed shapes hide what's behind them. Their `wash` runs from 0 for bare paper to 1 for white.
-pub fn Pen.shape(self, outline: Path2D, wash: F64 = 0.0) {
+fn Pen.paint(self, outline: Path2D, wash: F64) {
   strength = @context.global_alpha
   @context.global_alpha = 1.0
   @context.fill_style = paper
@@ -91,22 +99,26 @@ pub fn Pen.shape(self, outline: Path2D, wash: F64 = 0.0) {
   @context.stroke(outline)
 }
 
-pub fn Pen.filled(self, corners: [Vector]) {
+pub fn Pen.polygon(self, corners: [Vector], wash: F64 = 0.0) {
   outline = Path2D()
   for corner in corners { outline.line_to(corner.x, corner.y) }
   outline.close_path()
-  @shape(outline, wash: 1.0)
+  @paint(outline, wash)
 }
 
-// These two take SVG path data.
-pub fn Pen.solid(self, path: Str, wash: F64 = 0.0) { @shape(Path2D(path), wash: wash) }
+// These two take SVG path data. A shape is closed, and a sketch is only its lines.
+pub fn Pen.shape(self, path: Str, wash: F64 = 0.0) { @paint(Path2D(path), wash) }
 pub fn Pen.sketch(self, path: Str) { @context.stroke(Path2D(path)) }
 
 // Draws in blue, for the details on something white.
-pub fn Pen.reversed_if(self, is_reversed: Bool, draw: fn()) {
-  if is_reversed { @context.stroke_style = paper }
+pub fn Pen.reversed(self, draw: fn()) {
+  @context.stroke_style = paper
   draw()
   @context.stroke_style = white
+}
+
+pub fn Pen.reversed_if(self, is_reversed: Bool, draw: fn()) {
+  if is_reversed { @reversed(draw) } else { draw() }
 }
 
 // An ellipse with a scalloped edge, for wool and for poodles.
@@ -124,13 +136,13 @@ pub fn Pen.fleece(self, center: Vector, size: Vector, curls: Int, wash: F64 = 0.
     )
   }
 
-  @shape(outline, wash: wash)
+  @paint(outline, wash)
 }
 
 // Letters have a margin of bare paper, so that they can be read over lines.
 pub fn Pen.letter(self, text: Str, center: Vector, size: F64 = 12.0, weight: Int = 400) {
   @context.save()
-  @context.font = "{weight} {max(size, @least_text).round()}px {typeface}"
+  @context.font = "{weight} {@letter_height(size)}px {typeface}"
   @context.stroke_style = paper
   @context.line_width = 5
   @context.stroke_text(text, center.x, center.y)
@@ -142,18 +154,25 @@ pub fn Pen.letter(self, text: Str, center: Vector, size: F64 = 12.0, weight: Int
 // Every letter of the typeface is about 0.6 of its size across.
 pub fn width_of(text: Str, size: F64) -> F64 { 0.6 * size * F64(text.char_count()) }
 
+fn Pen.letter_height(self, size: F64) -> F64 { max(size, @least_text).round() }
+
+// Half the size of a box around these words, with this much to spare at each side.
+fn Pen.half_box(self, text: Str, size: F64, margin: Vector) -> Vector {
+  height = @letter_height(size)
+  xy(width_of(text, height), height) / 2.0 + margin
+}
+
+fn Pen.rub_out(self, center: Vector, half: Vector) {
+  @context.clear_rect(center.x - half.x, center.y - half.y, 2.0 * half.x, 2.0 * half.y)
+}
+
 // Blue letters on a white plate, which has a margin of bare paper.
 pub fn Pen.placard(self, text: Str, center: Vector, size: F64) {
-  height = max(size, @least_text).round()
-  half = xy(width_of(text, height), height) / 2.0 + xy(height, 3.0)
+  height = @letter_height(size)
+  half = @half_box(text, size, xy(height, 3.0))
+  @rub_out(center, half + xy(4.0, 4.0))
   @context.save()
   @context.global_alpha = 1.0
-  @context.clear_rect(
-    center.x - half.x - 4.0,
-    center.y - half.y - 4.0,
-    2.0 * half.x + 8.0,
-    2.0 * half.y + 8.0,
-  )
   @context.fill_style = white
   @context.fill_rect(center.x - half.x, center.y - half.y, 2.0 * half.x, 2.0 * half.y)
   @context.font = "700 {height}px {typeface}"
@@ -162,21 +181,14 @@ pub fn Pen.placard(self, text: Str, center: Vector, size: F64) {
   @context.restore()
 }
 
-// Rubs out whatever is drawn where these words will go.
-pub fn Pen.make_room(self, text: Str, center: Vector, size: F64) {
-  height = max(size, @least_text).round()
-  half = xy(width_of(text, height), height) / 2.0 + xy(5.0, 3.0)
-  @context.clear_rect(center.x - half.x, center.y - half.y, 2.0 * half.x, 2.0 * half.y)
-}
-
-// A label over an arrowhead that points down.
+// A label over an arrowhead that points down. To make room, it rubs out what's drawn behind it.
 pub fn Pen.pointer(self, label: Str, tip: Vector, makes_room: Bool = false) {
   (center, size) = (xy(0.0, -19.0), 14.0)
   @ink(1.0)
   @at(tip, () => {
-    if makes_room { @make_room(label, center, size) }
+    if makes_room { @rub_out(center, @half_box(label, size, xy(5.0, 3.0))) }
     @letter(label, center, size: size, weight: 700)
-    @solid("M0 0l-4 -8h8Z", wash: 1.0)
+    @shape("M0 0l-4 -8h8Z", wash: 1.0)
   })
 }
 

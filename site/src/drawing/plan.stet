@@ -1,5 +1,4 @@
 // The whole drawing, from the back to the front.
-import math { tau }
 import ../clerk { delay_in_seconds }
 import ../rules/coaching { BandLight }
 import ../rules/cry { you }
@@ -7,7 +6,7 @@ import ../rules/dog { Dog }
 import ../rules/election { Election }
 import ../rules/mark { Mark }
 import ../rules/poll { Poll }
-import ../vector { polar, xy }
+import ../vector { xy }
 import ./arcs { draw_construction, draw_sound }
 import ./buildings { draw_capitol, draw_echoes }
 import ./flock { draw_detail, draw_flock, point_you_out, sheep_scale }
@@ -33,7 +32,7 @@ pub fn draw_recount(pen: Pen, sheet: Sheet, replay: Poll, backed: Dog, marks: [M
   draw_echoes(pen, sheet, replay)
   draw_construction(pen, sheet, replay)
   draw_flock(pen, sheet, replay)
-  pen.at(sheet.rock(), scale: sheet.rock_scale(), () => {
+  sheet.at_rock(pen, () => {
     draw_rock(pen)
     draw_track(pen, replay.election.parade)
   })
@@ -44,10 +43,10 @@ pub fn draw_recount(pen: Pen, sheet: Sheet, replay: Poll, backed: Dog, marks: [M
 
 // The lettering comes last, so that nothing is drawn through it.
 fn draw_dogs_and_sound(pen: Pen, sheet: Sheet, poll: Poll, backed: Dog) {
-  (parade, scale) = (poll.election.parade, sheet.rock_scale())
-  pen.at(sheet.rock(), scale: scale, () => draw_parade(pen, parade, poll.clock))
+  parade = poll.election.parade
+  sheet.at_rock(pen, () => draw_parade(pen, parade, poll.clock))
   draw_sound(pen, sheet, poll)
-  pen.at(sheet.rock(), scale: scale, () => {
+  sheet.at_rock(pen, () => {
     name_the_rock(pen)
     point_out_your_dog(pen, parade, poll.clock, backed)
   })
@@ -66,7 +65,7 @@ pub fn draw_herding(
   draw_site(pen, sheet, poll)
   draw_guide(pen, sheet, election, progress)
   draw_drove(pen, sheet, before, poll, progress)
-  pen.at(sheet.rock(), scale: sheet.rock_scale(), () => {
+  sheet.at_rock(pen, () => {
     name_the_rock(pen)
     draw_parade(pen, election.parade, poll.clock, away: election.incumbent)
     if backed != election.incumbent { point_out_your_dog(pen, election.parade, poll.clock, backed) }
@@ -84,20 +83,13 @@ pub fn draw_help(
   light: BandLight,
   is_prompting: Bool,
 ) {
-  pen.at(
-    sheet.rock(),
-    scale: sheet.rock_scale(),
-    () => draw_band(pen, election.parade, backed, light),
-  )
+  sheet.at_rock(pen, () => draw_band(pen, election.parade, backed, light))
   if not is_prompting { return }
 
   // Rays burst from you while the button says "Now!".
   pen.ink(1.0, width: 2.0)
   pen.at(sheet.place(election.voices[you].place), scale: sheep_scale(election), () => {
-    for ray in 0..16 {
-      angle = F64(ray) * tau / 16.0
-      pen.line([polar(31.0, angle), polar(if ray % 2 == 0 { 44.0 } else { 38.0 }, angle)])
-    }
+    pen.rays(31.0, long: 44.0, short: 38.0)
   })
 }
 
@@ -106,7 +98,7 @@ pub fn draw_stamp(pen: Pen, heading: Str, small_print: Str, age: Int) {
   landed = ease(F64(age), 0.0, 180.0)
   pen.at(xy(0.0, 0.0), scale: 1.6 - 0.6 * landed, tilt: -0.11, () => {
     pen.ink(landed, width: 5.0)
-    pen.solid("M-265 -66h530v132h-530Z")
+    pen.shape("M-265 -66h530v132h-530Z")
     pen.ink(landed, width: 1.5)
     pen.sketch("M-255 -56h510v112h-510ZM-255 18h510")
     pen.letter(heading.upper_ascii(), xy(0.0, -16.0), size: 46.0, weight: 700)
@@ -117,7 +109,7 @@ pub fn draw_stamp(pen: Pen, heading: Str, small_print: Str, age: Int) {
 fn draw_site(pen: Pen, sheet: Sheet, poll: Poll) {
   if sheet.has_room_for_detail() { draw_detail(pen, poll) }
   draw_echoes(pen, sheet, poll)
-  pen.at(sheet.rock(), scale: sheet.rock_scale(), () => {
+  sheet.at_rock(pen, () => {
     draw_capitol(pen, poll.election.venue)
     draw_rock(pen)
     draw_track(pen, poll.election.parade)

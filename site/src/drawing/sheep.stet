@@ -22,7 +22,7 @@ pub fn draw_sheep(pen: Pen, pose: Pose, weight: F64 = 1.2) {
   swing = 4.0 * pose.stride
   pen.sketch("M-10 8l{swing} 12h2M-5 8l{-swing} 12h2M5 8l{swing} 12h2M10 8l{-swing} 12h2")
   if pose.lift < 0.5 { pen.sketch("M25 21l-1 -4M28 21l1 -6M31 21l3 -4") }
-  pen.solid("M-15 -5q-9 -2 -7 5q5 2 8 -2", wash: pose.wash)
+  pen.shape("M-15 -5q-9 -2 -7 5q5 2 8 -2", wash: pose.wash)
   pen.fleece(Vector {}, xy(15.0, 10.5), 10, wash: pose.wash)
   pen.reversed_if(pose.wash > 0.6, () => pen.sketch("M-8 -1a3 3 0 1 1 4 3M2 3a2.5 2.5 0 1 0 3 -4"))
 
@@ -37,9 +37,9 @@ fn draw_head(pen: Pen, pose: Pose) {
   wash = if is_up { 1.0 } else { 0.0 }
   mouth = if pose.is_crying { "L6 2L12 6" } else { "Q14 4 10 4.5" }
   face = "M-4 0Q-4 -6 3 -5.5Q9 -4.5 13 -1{mouth}Q3 7 -1 5Q-4 3 -4 0Z"
-  pen.solid("M-1 -4Q-7 -9 -12 -5Q-7 0 -2 -1Z", wash: wash)
-  pen.reversed_if(pose.wash > 0.6, () => pen.solid(face, wash: wash))
-  if is_up { pen.reversed_if(true, () => pen.arc(xy(4.0, -1.5), 0.6)) }
+  pen.shape("M-1 -4Q-7 -9 -12 -5Q-7 0 -2 -1Z", wash: wash)
+  pen.reversed_if(pose.wash > 0.6, () => pen.shape(face, wash: wash))
+  if is_up { pen.reversed(() => pen.arc(xy(4.0, -1.5), 0.6)) }
 }
 
 test "a head is drawn up exactly when the rules say that it's up" (time: u16) {

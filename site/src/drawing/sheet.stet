@@ -2,6 +2,7 @@
 // a tall one the plan is turned so that the rock is above, and is drawn nearer than it is.
 import ../rules/ground { Point }
 import ../vector { Vector, from_point, xy }
+import ./pen { Pen }
 
 // `origin` is the middle of the flock, in CSS pixels.
 pub data Sheet { is_tall: Bool, scale: F64, origin: Vector, is_close_up: Bool = false }
@@ -49,5 +50,8 @@ pub fn Sheet.rock(self) -> Vector {
 pub fn Sheet.rock_scale(self) -> F64 {
   if @is_tall or @is_close_up { 0.82 } else { 1.0 }
 }
+
+// Draws with the origin at the top of the rock, and at the rock's scale.
+pub fn Sheet.at_rock(self, pen: Pen, draw: fn()) { pen.at(@rock(), draw, scale: @rock_scale()) }
 
 expect not Sheet(xy(1280.0, 560.0)).is_tall and Sheet(xy(390.0, 560.0)).is_tall
