@@ -4,15 +4,10 @@ import ./clerk
 import ./drawing/pen { fresh }
 import ./drawing/plan { draw_help, draw_herding, draw_poll, draw_stamp }
 import ./drawing/sheet { Sheet }
+import ./frames { FrameClock }
 import ./game
 import ./pressing
 import ./vector { xy }
-
-// A hidden tab gets no frames, so a longer gap than this counts as a pause.
-pub const longest_frame = 250
-
-// However slow the frames are, none of them jumps right over a dog's chance of 0.4 s.
-claim longest_frame <= 400
 
 pub view Field() {
   <div
@@ -32,13 +27,11 @@ pub view Field() {
 }
 
 fn animate(canvas: HTMLCanvasElement) {
-  var last_frame = (await Window.next_frame()).round()
+  var clock = await FrameClock.start()
   loop {
     // A recount covers the field, and has a drawing of its own.
     if game.overlay is not some(:recount) { draw(canvas) }
-    now = (await Window.next_frame()).round()
-    game.advance((now - last_frame).to_int_clamped(0, longest_frame))
-    last_frame = now
+    game.advance(await clock.next())
   }
 }
 

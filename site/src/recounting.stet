@@ -6,7 +6,7 @@ import ./drawing/marking { symbol }
 import ./drawing/pen { fresh }
 import ./drawing/plan { draw_recount }
 import ./drawing/sheet { Sheet }
-import ./field { longest_frame }
+import ./frames { FrameClock }
 import ./game
 import ./minutes
 import ./pressing
@@ -75,11 +75,9 @@ pub view RecountSheet(recounts: List<Recount>) {
     restart if running
 
     @rewound = @length
-    var last_frame = (await Window.next_frame()).round(), watched = 0
+    var clock = await FrameClock.start(), watched = 0
     while @rewound > 0 {
-      now = (await Window.next_frame()).round()
-      watched += (now - last_frame).to_int_clamped(0, longest_frame)
-      last_frame = now
+      watched += await clock.next()
       @rewound = max(0, @length - watched / 2)
     }
   }
