@@ -1,20 +1,18 @@
 // The Baas Have It: time one bleat, so that it swells through the flock and elects your sheepdog.
 import icons { Icon }
-import widgets/shortcuts { Command }
 import widgets/tooltips { Tooltips }
 import ./ballot { Ballot }
 import ./dialogs { Dialogs }
 import ./field { Field }
 import ./game
+import ./keys { Tool }
 import ./minutes
 import ./pressing
 import ./recounting { RecountButton }
 import ./rules/career { Career }
-import ./rules/dog { Dog }
 import ./rules/sitting { Sitting }
 import ./rules/venue { Venue }
 import ./speaker
-import ./tool { Tool }
 
 // Only the sitting records a result, and only starting over or another tab can cut one short.
 claim never uses Career.record except [Sitting.advance]
@@ -22,38 +20,10 @@ claim never uses Sitting.new except [game.sitting, game.take_up]
 claim never uses game.take_up except [game.start_over, game.follow_other_tabs]
 claim never uses minutes.dissolve except [game.start_over]
 
-type Key = bleat | recount | notes | mute | back(Dog)
-
-live commands = [
-  Command { id: Key.bleat, label: "Bleat", keys: "space" },
-  Command { id: Key.recount, label: "Recount", keys: "r" },
-  Command { id: Key.notes, label: "How to play", keys: "?" },
-  Command { id: Key.mute, label: "Mute", keys: "m" },
-]
-  + game.poll.election.parade.dogs.map(dog => {
-    Command { id: Key.back(dog), label: "Back the {dog.title}", keys: "{Int(dog) + 1}" }
-  })
-
-var listener = shortcuts.Listener()
-
-fn press(event: KeyEvent) {
-  command = @listener.press(event, @commands) else return
-
-  // A key that's held down mustn't spend one breath after another, or turn the sound on and off.
-  if event.repeat { return }
-  match command {
-    :bleat => game.bleat()
-    :recount => game.open_recount()
-    :notes => game.show(:notes)
-    :mute => speaker.toggle()
-    :back(dog) => game.back(dog)
-  }
-}
-
 view Page() {
   <main
     class="dark"
-    on.keydown={press(event)}
+    on.keydown={keys.run_shortcut(event)}
     on.pointerdown={pressing.page_pointer_down(event)}
     on.mousedown={pressing.page_mouse_down(event)}
     on.pointerup={pressing.page_pointer_up(event)}

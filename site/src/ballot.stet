@@ -1,5 +1,6 @@
 // The strip along the bottom of the sheet: the candidates, their votes, and the one button.
 import ./game
+import ./keys
 import ./portrait { Portrait }
 import ./pressing
 import ./rules/bleat { votes_for }
@@ -57,7 +58,7 @@ view BleatButton() {
     on.pointerdown={pressing.pointer_down(event)}
     on.mousedown={pressing.mouse_down(event)}
     on.click={pressing.click(event)}
-    on.keyup={pressing.key_up(event)}
+    on.keyup={keys.ignore_space_release(event)}
   >
     <strong>
       if game.is_prompting { "Now!" } else { "Bleat" }

@@ -72,8 +72,3 @@ pub fn card_click(event: PointerEvent) {
   began_at = if ends_a_press(event) { @pressed_at } else { event.time_stamp }
   if is_stray(began_at) and not is_by_key(event) { event.prevent_default() }
 }
-
-// Shift+Space isn't a shortcut, so it would click the button as it came up.
-pub fn key_up(event: KeyEvent) {
-  if event.key == " " { event.prevent_default() }
-}

@@ -8,6 +8,7 @@ import ./drawing/plan { draw_recount }
 import ./drawing/sheet { Sheet }
 import ./frames { FrameClock }
 import ./game
+import ./keys
 import ./minutes
 import ./pressing
 import ./rules/bleat { votes_for }
@@ -19,13 +20,12 @@ import ./speaker
 import ./strip { Strip }
 import ./vector { xy }
 
-// The page would take Space for a bleat, so it isn't told of one that's pressed on this button.
 pub view RecountButton() {
   <button
     class="demand"
     disabled={not game.can_recount}
     on.click={game.open_recount()}
-    on.keydown.space={event.stop_propagation()}
+    on.keydown.space={keys.keep_space(event)}
   >
     "Recount"
   </button>
