@@ -7,7 +7,7 @@ import ./field { Field }
 import ./game
 import ./keys { Tool }
 import ./minutes
-import ./pressing
+import ./pressing { GamePage }
 import ./recounting { RecountButton }
 import ./rules/career { Career }
 import ./rules/sitting { Sitting }
@@ -21,13 +21,7 @@ claim never uses game.take_up except [game.start_over, game.follow_other_tabs]
 claim never uses minutes.dissolve except [game.start_over]
 
 view Page() {
-  <main
-    class="dark"
-    on.keydown={keys.run_shortcut(event)}
-    on.pointerdown={pressing.page_pointer_down(event)}
-    on.mousedown={pressing.page_mouse_down(event)}
-    on.pointerup={pressing.page_pointer_up(event)}
-  >
+  <GamePage class="dark">
     <header>
       <h1>"The Baas Have It"</h1>
       <Ladder/>
@@ -41,7 +35,7 @@ view Page() {
     <Ballot/>
     <Dialogs/>
     <Tooltips/>
-  </main>
+  </GamePage>
 }
 
 view Ladder() {

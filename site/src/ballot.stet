@@ -2,7 +2,7 @@
 import ./game
 import ./keys
 import ./portrait { Portrait }
-import ./pressing
+import ./pressing { BleatZone }
 import ./rules/bleat { votes_for }
 import ./rules/dog { Dog }
 import ./rules/poll { breaths }
@@ -12,7 +12,7 @@ pub view Ballot() {
     <div class="candidates" role="radiogroup" aria-label="The dog that you back">
       for dog in game.poll.election.parade.dogs { <Candidate dog={dog}/> }
     </div>
-    <BleatButton/>
+    <BleatZone><BleatButton/></BleatZone>
   </footer>
 }
 
@@ -28,7 +28,7 @@ view Candidate(dog: Dog) {
       aria-label="Back the {dog.title}"
       checked={@is_backed}
       disabled={not game.can_choose}
-      on.click={pressing.card_click(event)}
+      on.click={pressing.ignore_if_stray(event)}
       on.change={game.back(dog)}
     />
     <Portrait dog={dog}/>
@@ -55,9 +55,6 @@ view BleatButton() {
     aria-label="Bleat"
     aria-describedby="breaths"
     aria-disabled={not game.can_bleat}
-    on.pointerdown={pressing.pointer_down(event)}
-    on.mousedown={pressing.mouse_down(event)}
-    on.click={pressing.click(event)}
     on.keyup={keys.ignore_space_release(event)}
   >
     <strong>

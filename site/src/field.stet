@@ -6,24 +6,20 @@ import ./drawing/plan { draw_help, draw_herding, draw_poll, draw_stamp }
 import ./drawing/sheet { Sheet }
 import ./frames { FrameClock }
 import ./game
-import ./pressing
+import ./pressing { BleatZone }
 import ./vector { xy }
 
 pub view Field() {
-  <div
-    class="stage"
-    role="presentation"
-    on.pointerdown={pressing.pointer_down(event)}
-    on.mousedown={pressing.mouse_down(event)}
-    on.click={pressing.click(event)}
-  >
-    <canvas
-      id="field"
-      role="img"
-      aria-label={clerk.describe(game.poll.election)}
-      on.mount={await animate(element)}
-    ></canvas>
-  </div>
+  <BleatZone>
+    <div class="stage">
+      <canvas
+        id="field"
+        role="img"
+        aria-label={clerk.describe(game.poll.election)}
+        on.mount={await animate(element)}
+      ></canvas>
+    </div>
+  </BleatZone>
 }
 
 fn animate(canvas: HTMLCanvasElement) {

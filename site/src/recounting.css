@@ -2,7 +2,8 @@ button { border: 1px solid var(--rule); font-size: 0.75rem; text-transform: uppe
 button:not(.primary, :hover) { background: none }
 button:focus-visible { outline: 2px dashed currentColor; outline-offset: -6px }
 
-.recount {
+/* This is the dialog around the sheet, which dialogs.stet draws. */
+:global(.recount) {
   display: grid;
   grid-template: auto minmax(0, 1fr) / minmax(0, 1fr);
   gap: 0;
@@ -15,7 +16,7 @@ button:focus-visible { outline: 2px dashed currentColor; outline-offset: -6px }
   touch-action: manipulation;
 }
 
-.recount > *, .recount h2, p, h3, ul, li { margin: 0 }
+:global(.recount) > *, :global(.recount) h2, p, h3, ul, li { margin: 0 }
 
 header {
   display: flex;
@@ -26,7 +27,7 @@ header {
   border-bottom: 1px solid var(--rule);
 }
 
-.recount h2 { flex: none }
+:global(.recount) h2 { flex: none }
 .bleats { display: flex; margin-inline: auto }
 .bleats [aria-pressed="true"] { background: var(--faint); box-shadow: inset 0 0 0 2px #fff }
 .evidence { display: grid; grid-template: minmax(0, 1fr) auto / minmax(0, 1fr) 21rem }
@@ -106,7 +107,7 @@ li b { margin-left: auto }
 }
 
 @media (max-width: 820px), (max-height: 520px) {
-  .recount { width: 100vw; height: 100dvh; border: 0; box-shadow: none }
+  :global(.recount) { width: 100vw; height: 100dvh; border: 0; box-shadow: none }
   header { padding: 0 0 0 0.75rem }
   button { padding-inline: 0.4rem }
   .evidence { grid-template-columns: minmax(0, 1fr) 19rem; font-size: 0.75rem }

@@ -1,6 +1,5 @@
 // The recount, which is a sheet of its own, laid over the whole game.
 import browser
-import widgets/dialog { Dialog }
 import ./clerk
 import ./drawing/marking { symbol }
 import ./drawing/pen { fresh }
@@ -10,7 +9,6 @@ import ./frames { FrameClock }
 import ./game
 import ./keys
 import ./minutes
-import ./pressing
 import ./rules/bleat { votes_for }
 import ./rules/mark { Mark }
 import ./rules/poll { Poll }
@@ -95,61 +93,52 @@ pub view RecountSheet(recounts: List<Recount>) {
     }
   }
 
-  <Dialog
-    class="recount"
-    aria-label="The recount"
-    on.close={game.resume()}
-    on.click={pressing.dialog_click(event)}
-  >
-    <header>
-      <h2>"Recount"</h2>
-      <div class="bleats" role="group" aria-label="Your bleats">
-        for i in 0..recounts.size {
-          <button aria-pressed={i == @picked} on.click={pick(i)}>"Bleat {i + 1}"</button>
-        }
-      </div>
-      <button class="primary" on.click={game.resume()}>"Close"</button>
-    </header>
-    <div class="evidence">
-      <figure>
-        <canvas
-          id="exhibit"
-          role="img"
-          aria-label={clerk.describe(@recount.election)}
-          on.mount={await animate(element)}
-        ></canvas>
-        <figcaption>{@status}</figcaption>
-      </figure>
-      <div class="replay">
-        seconds = clerk.in_seconds(@elapsed / 100)
-        <button autofocus on.click={play()}>"Play"</button>
-        <input
-          type="range"
-          aria-label="Time since the bleat"
-          aria-valuetext={seconds}
-          min="0"
-          max="100"
-          value={100 * @elapsed / @length}
-          on.input={slide_to(value)}
-        />
-        <span>{seconds}</span>
-      </div>
-      <div class="findings">
-        <p class="early-or-late">
-          {clerk.early_or_late(@recount.timing()) else "The baas had it."}
-        </p>
-        <Strip recount={@recount} shown={@move}/>
-        // At the strip's ends these are only marked as disabled, so that they keep the focus.
-        <div class="moves">
-          <button aria-disabled={@move == -longest_move} on.click={nudge(-1)}>"Earlier"</button>
-          <h3>{@status}</h3>
-          <button aria-disabled={@move == longest_move} on.click={nudge(1)}>"Later"</button>
-        </div>
-        <Key marked={@marked}/>
-        <Returns recount={@recount} move={@move}/>
-      </div>
+  <header>
+    <h2>"Recount"</h2>
+    <div class="bleats" role="group" aria-label="Your bleats">
+      for i in 0..recounts.size {
+        <button aria-pressed={i == @picked} on.click={pick(i)}>"Bleat {i + 1}"</button>
+      }
     </div>
-  </Dialog>
+    <button class="primary" on.click={game.resume()}>"Close"</button>
+  </header>
+  <div class="evidence">
+    <figure>
+      <canvas
+        id="exhibit"
+        role="img"
+        aria-label={clerk.describe(@recount.election)}
+        on.mount={await animate(element)}
+      ></canvas>
+      <figcaption>{@status}</figcaption>
+    </figure>
+    <div class="replay">
+      seconds = clerk.in_seconds(@elapsed / 100)
+      <button autofocus on.click={play()}>"Play"</button>
+      <input
+        type="range"
+        aria-label="Time since the bleat"
+        aria-valuetext={seconds}
+        min="0"
+        max="100"
+        value={100 * @elapsed / @length}
+        on.input={slide_to(value)}
+      />
+      <span>{seconds}</span>
+    </div>
+    <div class="findings">
+      <p class="early-or-late">{clerk.early_or_late(@recount.timing()) else "The baas had it."}</p>
+      <Strip recount={@recount} shown={@move}/>
+      // At the strip's ends these are only marked as disabled, so that they keep the focus.
+      <div class="moves">
+        <button aria-disabled={@move == -longest_move} on.click={nudge(-1)}>"Earlier"</button>
+        <h3>{@status}</h3>
+        <button aria-disabled={@move == longest_move} on.click={nudge(1)}>"Later"</button>
+      </div>
+      <Key marked={@marked}/>
+      <Returns recount={@recount} move={@move}/>
+    </div>
+  </div>
 }
 
 view Key(marked: List<Mark?>) {
