@@ -55,6 +55,8 @@ pub fn the_band_never_misleads(sitting: Sitting, count_for: Size) -> Bool {
   prove wins_with(before.election.quota, before.counted, bleat, backed)
   after = bleated.after(count_for)
   if after.flight is not none { return true }
+
+  // Counting it gives the tallies that the band foresaw.
   prove after.counted == before.counted + [bleat]
   prove every rival: Dog { after.tally(rival) == tally(before.counted, bleat, rival) } by {
     the_last_bleat_adds_its_votes(after, before.counted, bleat, rival)

@@ -151,6 +151,8 @@ pub fn a_recount_never_misleads(
   // A move is a whole number of ticks, so both bleats start on the same one.
   waited = poll.after(length + 100 * move)
   prove waited.clock / 20 == (recount.bleat.start + 100 * move).floor_mod(length) / 20
+
+  // Waiting changes no tally, so the poll is still open.
   prove every rival: Dog { waited.tally(rival) == poll.tally(rival) }
   prove not waited.is_closed()
   bleated = waited.after_bleat()

@@ -29,7 +29,6 @@ proof fn a_first_bleat_wins_on_the_usual_band(election: Election, dog: Dog, n: I
 
   if election.bleat_at(n * tick) returns bleat {
     prove judge(bleat.votes, election.quota) == :mandate(dog)
-    prove every rival: Dog { votes_for(bleat.votes, rival) == tally([], bleat, rival) }
   }
 }
 
