@@ -50,8 +50,8 @@ tie is held again. Every candidate can win every election with the right timing.
 **Your dog** is given to you. Until your first bleat, a dog's card or its number key backs another.
 
 **The flock rises** one venue when your dog wins a mandate, and there are six venues, from the
-paddock to parliament. Any other winner takes office and herds you too, but the flock stays at the
-same venue. Carrying parliament raises the dome, and after that you play for further terms.
+paddock to parliament. A rival or a caretaker takes office and herds you too, but the flock stays at
+the same venue. Carrying parliament raises the dome, and after that you play for further terms.
 
 **Your score** is the breaths of all the elections that you finished on the rise, so six is perfect.
 Each result is saved in the browser.
